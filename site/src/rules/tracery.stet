@@ -36,7 +36,7 @@ pub fn cut(rings: [Ring], spokes: Int) -> List<Opening> {
     first = room.grow(ring.shape, center, index)
 
     // A foil takes up its whole circle, since its lobes needn't line up with the spokes.
-    space = if ring.shape is :foil(_) { room.grow(:foil(0), center, index) } else { first }
+    space = room.grow(if ring.shape is :foil(_) { :foil(0) } else { ring.shape }, center, index)
     for turn in 0..(if index == 0 { 1 } else { spokes }) {
       openings.push(first.rotated(step * F64(turn)))
       taken.push(space.rotated(step * F64(turn)))
@@ -47,7 +47,7 @@ pub fn cut(rings: [Ring], spokes: Int) -> List<Opening> {
 }
 
 // The space that one opening may take. It's a wedge around a spoke, except in the middle.
-type Room { earlier: List<Opening>, spoke: F64, half_angle: F64?, reach: F64 }
+type Room { earlier: [Opening], spoke: F64, half_angle: F64?, reach: F64 }
 
 // The radius of the largest circle around this point that stays in the room.
 fn Room.clearance(self, point: Vector) -> F64 {
