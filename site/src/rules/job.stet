@@ -1,0 +1,155 @@
+// One whole game: a wall, a climber and her panes, and what happens when they meet.
+import ./climber { Climber, Controls, ticks_per_second }
+import ./vector { Vector }
+import ./wall { Wall }
+import ./workshop { Workshop }
+
+// To fit a pane, she has to stay this close to its opening, and this slow, for this long.
+pub const arms_reach = 0.6
+pub const nearly_still = 0.35
+pub const ticks_to_fit = ticks_per_second * 6 / 10
+
+// If she drops into an empty opening faster than this, the pane in her hands hits the stone.
+const jarring_speed = 4.0
+
+const ticks_to_lower_a_pane = ticks_per_second * 7 / 10
+
+pub type Event =
+  | kicked
+  | landed
+  | slipped
+  | handed(pane: Int)
+  | fitted(pane: Int)
+  | cracked(pane: Int)
+
+pub data Tally { ticks: Int = 0, kicks: Int = 0, cracks: Int = 0 }
+
+pub type Job {
+  pub readonly wall: Wall,
+  pub readonly workshop: Workshop,
+  pub readonly climber: Climber,
+  pub readonly tally: Tally,
+  // How long she has been steady beside the right opening.
+  pub readonly steady_ticks: Int,
+  // How long her hands have been empty.
+  idle_ticks: Int,
+}
+  claim @workshop.fitted.size == @wall.rose.openings.size
+  claim @climber.is_sound(@wall)
+  // Her feet touch only stone. When they aren't on it, she's in the air or in an empty opening.
+  claim if @climber.stance is :standing { @wall.rose.is_stone(@climber.position) }
+  claim if @climber.stance is :hanging(opening) { not @workshop.is_fitted(opening) }
+
+pub fn Job.new(take wall: Wall) -> Job {
+  Job.resume(wall, Workshop(wall.rose.openings.size), Tally {}) else panic("the sizes match")
+}
+
+// She begins above the window. It's none if this is the workshop of a different size of window.
+pub fn Job.resume(take wall: Wall, take workshop: Workshop, tally: Tally) -> Job? {
+  if workshop.fitted.size != wall.rose.openings.size { return none }
+  var ready = workshop
+  ready.send_next()
+  anchor = wall.rig.serving[ready.in_hand else 0]
+  position = Vector { x: anchor.position().x, y: wall.top() }
+  if not wall.rose.is_stone(position) { panic("the wall is solid above the window") }
+  climber = Climber { position, anchor }
+  Job { wall, workshop: ready, climber, tally, steady_ticks: 0, idle_ticks: 0 }
+}
+
+pub fn Job.is_done(self) -> Bool { @workshop.is_done() }
+
+pub fn Job.is_beside(self, opening: Int) -> Bool {
+  @climber.stance is :standing
+    and @wall.rose.openings[opening].distance_to(@climber.position) <= arms_reach
+}
+
+// Moves the game on by one tick.
+pub fn Job.step(edit self, controls: Controls) -> Event? {
+  claim identical(@wall, old @wall)
+
+  // A pane goes in only from her hands, while she stands nearly still beside its own opening.
+  claim every pane in 0..@workshop.fitted.size {
+    if @workshop.is_fitted(pane) and not old @workshop.is_fitted(pane) {
+      old @workshop.in_hand == pane
+        and @climber.stance is :standing
+        and @climber.speed() <= nearly_still
+        and @wall.rose.openings[pane].distance_to(@climber.position) <= arms_reach
+    }
+  }
+
+  // A pane comes out only if she has come down on it.
+  claim every pane in 0..@workshop.fitted.size {
+    if old @workshop.is_fitted(pane) and not @workshop.is_fitted(pane) {
+      result == :cracked(pane) and @climber.stance == :hanging(pane)
+    }
+  }
+
+  // A cracked pane is back on the list.
+  claim if result is some(:cracked(pane)) { @workshop.list == old @workshop.list + [pane] }
+
+  // Nothing can spoil a finished window.
+  claim if old @is_done() { identical(self, old self) }
+
+  if @is_done() { return none }
+  @tally.ticks += 1
+  if @move(controls) is some(event) {
+    @steady_ticks = 0
+    return event
+  }
+
+  if @workshop.in_hand is some(pane) { @work_on(pane) } else { @wait_for_pane() }
+}
+
+fn Job.move(edit self, controls: Controls) -> Event? {
+  before = @climber
+  @climber.step(@wall, controls)
+  if cracked_by(before, @climber, @workshop) is some(pane) {
+    @workshop.crack(pane)
+    @tally.cracks += 1
+    return :cracked(pane)
+  }
+
+  match (before.stance, @climber.stance) {
+    (:standing, :flying(_)) => {
+      @tally.kicks += 1
+      :kicked
+    }
+    (:flying(_) | :hanging(_), :standing) => :landed
+    (:flying(_), :hanging(_)) => :slipped
+    else => none
+  }
+}
+
+// The pane that cracks, if one does, when a tick takes her from `before` to `after`.
+pub fn cracked_by(before: Climber, after: Climber, workshop: Workshop) -> Int? {
+  :hanging(opening) = after.stance else return none
+  if workshop.is_fitted(opening) { return opening }
+  if before.stance is :flying(_) and after.speed() > jarring_speed {
+    workshop.in_hand
+  } else {
+    none
+  }
+}
+
+fn Job.work_on(edit self, pane: Int) -> Event? {
+  if not (@is_beside(pane) and @climber.speed() <= nearly_still) {
+    @steady_ticks = 0
+    return none
+  }
+
+  @steady_ticks += 1
+  if @steady_ticks < ticks_to_fit or not @workshop.fit(pane) { return none }
+  @steady_ticks = 0
+  :fitted(pane)
+}
+
+// Once she's on her feet, the crew lowers the next pane and moves her rope to the anchor for it.
+fn Job.wait_for_pane(edit self) -> Event? {
+  @idle_ticks += 1
+  if @idle_ticks < ticks_to_lower_a_pane or @climber.stance is not :standing { return none }
+  @idle_ticks = 0
+  @workshop.send_next()
+  pane = try @workshop.in_hand
+  @climber.anchor = @wall.rig.serving[pane]
+  :handed(pane)
+}
