@@ -1,0 +1,48 @@
+// Each picture is a stack of canvases, so that only what has changed is painted again.
+import browser
+import ./art/facade
+import ./art/drawing { Pen, begin }
+import ./session
+
+type Layer = stone
+
+pub view Outside() {
+  <div class="picture outside" role="img" aria-label="The window from outside">
+    <Sheet layer={:stone}/>
+  </div>
+}
+
+view Sheet(layer: Layer) {
+  <canvas class="layer-{layer.name}" on.mount={await keep_painted(element, layer)}></canvas>
+}
+
+fn keep_painted(canvas: HTMLCanvasElement, layer: Layer) {
+  pen = canvas.get_context("2d") else return
+  var painted: (Int, Int, Int)? = none
+  loop {
+    _ = await Window.next_frame()
+    sharpness = min(window.device_pixel_ratio, 2.0)
+    width = (F64(canvas.client_width) * sharpness).round().to_int_clamped(0, 8192)
+    height = (F64(canvas.client_height) * sharpness).round().to_int_clamped(0, 8192)
+    wanted = (width, height, version_of(layer))
+    if painted == wanted or width == 0 or height == 0 { continue }
+    if canvas.width != width { canvas.width = width }
+    if canvas.height != height { canvas.height = height }
+    paint(pen, layer)
+    painted = wanted
+  }
+}
+
+// A number that changes whenever the layer has to be painted again.
+fn version_of(layer: Layer) -> Int {
+  match layer {
+    :stone => session.job.wall.seed
+  }
+}
+
+fn paint(pen: Pen, layer: Layer) {
+  wall = session.job.wall
+  match layer {
+    :stone => facade.paint(pen, begin(pen, facade.subject(wall)), wall)
+  }
+}
