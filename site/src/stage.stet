@@ -2,13 +2,15 @@
 import browser
 import ./art/facade
 import ./art/drawing { Pen, begin }
+import ./art/glass
 import ./session
 
-type Layer = stone
+type Layer = stone | glass
 
 pub view Outside() {
   <div class="picture outside" role="img" aria-label="The window from outside">
     <Sheet layer={:stone}/>
+    <Sheet layer={:glass}/>
   </div>
 }
 
@@ -37,6 +39,7 @@ fn keep_painted(canvas: HTMLCanvasElement, layer: Layer) {
 fn version_of(layer: Layer) -> Int {
   match layer {
     :stone => session.job.wall.seed
+    :glass => session.job.workshop.fitted_count()
   }
 }
 
@@ -44,5 +47,9 @@ fn paint(pen: Pen, layer: Layer) {
   wall = session.job.wall
   match layer {
     :stone => facade.paint(pen, begin(pen, facade.subject(wall)), wall)
+    :glass => {
+      _ = begin(pen, facade.subject(wall))
+      glass.paint(pen, session.job, session.panes)
+    }
   }
 }

@@ -76,7 +76,10 @@ pub fn box(pen: Pen, frame: Frame, color: Str) {
 // Fills a frame with colors that are evenly spaced from its top to its bottom.
 pub fn wash(pen: Pen, frame: Frame, colors: [Str]) {
   gradient = pen.create_linear_gradient(0, frame.top, 0, frame.bottom)
-  for index, color in colors { gradient.add_color_stop(F64(index) / F64(colors.size - 1), color) }
+  for index, color in colors {
+    gradient.add_color_stop(F64(index) / F64(colors.size - 1), color)
+  }
+
   pen.fill_style = gradient
   pen.fill_rect(frame.left, frame.top, frame.width(), frame.height())
 }

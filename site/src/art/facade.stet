@@ -70,7 +70,13 @@ fn paint_masonry(pen: Pen, face: Frame, stone: Color, edit rng: Rng) {
     var left = face.left - rng.float()
     while left < face.right {
       right = left + 0.8 + 0.7 * rng.float()
-      block = Frame { left: max(left, face.left), top, right: min(right - 0.025, face.right), bottom: top + 0.475 }
+      block = Frame {
+        left: max(left, face.left),
+        top,
+        right: min(right - 0.025, face.right),
+        bottom: top + 0.475,
+      }
+
       if block.width() > 0.0 { box(pen, block, weathered(stone, edit rng).css()) }
       left = right
     }
@@ -138,7 +144,11 @@ fn paint_rim(pen: Pen, wall: Wall, edit rng: Rng) {
   pen.fill()
   carve(pen, 0.05, () => circle(pen, Vector {}, inner))
   for _ in 0..900 {
-    circle(pen, toward(tau * rng.float()) * (outer * rng.float().sqrt()), 0.01 + 0.025 * rng.float())
+    circle(
+      pen,
+      toward(tau * rng.float()) * (outer * rng.float().sqrt()),
+      0.01 + 0.025 * rng.float(),
+    )
     fill(pen, shade.css(0.08))
   }
 }
@@ -166,7 +176,9 @@ fn paint_hole(pen: Pen, opening: Opening) {
 fn paint_ledge(pen: Pen, below: Frame) {
   ledge = Frame { ..below, bottom: below.top + 0.26 }
   wash(pen, ledge, [limestone.lighter(12.0).css(), limestone.lighter(-14.0).css()])
-  wash(pen, Frame { ..below, top: ledge.bottom, bottom: ledge.bottom + 0.5 }, [shade.css(0.55), shade.css(0.0)])
+  wash(pen, Frame { ..below, top: ledge.bottom, bottom: ledge.bottom + 0.5 }, [
+    shade.css(0.55), shade.css(0.0),
+  ])
 }
 
 // The anchors are set in a band of stone, under a row of small arches that's open to the sky.
@@ -185,12 +197,21 @@ fn paint_cornice(pen: Pen, front: Frame) {
 
   pen.fill_style = limestone.lighter(5.0).css()
   pen.fill(:evenodd)
-  wash(pen, band, [limestone.lighter(18.0).css(), limestone.lighter(4.0).css(), limestone.lighter(-8.0).css()])
-  wash(pen, Frame { ..band, top: band.bottom, bottom: band.bottom + 0.55 }, [shade.css(0.5), shade.css(0.0)])
+  wash(pen, band, [
+    limestone.lighter(18.0).css(),
+    limestone.lighter(4.0).css(),
+    limestone.lighter(-8.0).css(),
+  ])
+  wash(pen, Frame { ..band, top: band.bottom, bottom: band.bottom + 0.55 }, [
+    shade.css(0.5), shade.css(0.0),
+  ])
 }
 
 fn paint_buttress(pen: Pen, pier: Frame, edit rng: Rng) {
-  if pier.left < 0.0 { box(pen, Frame { ..pier, left: pier.right, right: pier.right + 0.3 }, shade.css(0.3)) }
+  if pier.left < 0.0 {
+    box(pen, Frame { ..pier, left: pier.right, right: pier.right + 0.3 }, shade.css(0.3))
+  }
+
   shaft = Frame { ..pier, top: pier.top - 0.5 }
   paint_masonry(pen, shaft, limestone.lighter(1.0), edit rng)
   box(pen, Frame { ..shaft, right: shaft.left + 0.1 }, sunlight.css(0.4))
@@ -208,7 +229,11 @@ fn paint_buttress(pen: Pen, pier: Frame, edit rng: Rng) {
 }
 
 fn paint_anchor(pen: Pen, at: Vector) {
-  box(pen, Frame { left: at.x - 0.17, top: at.y - 0.19, right: at.x + 0.17, bottom: at.y + 0.03 }, "#3b3644")
+  box(
+    pen,
+    Frame { left: at.x - 0.17, top: at.y - 0.19, right: at.x + 0.17, bottom: at.y + 0.03 },
+    "#3b3644",
+  )
   circle(pen, at + Vector { y: 0.04 }, 0.12)
   stroke(pen, "#26222e", 0.08)
   stroke(pen, "#a8adbd", 0.035)

@@ -1,0 +1,33 @@
+// Paints the panes that are in the window, and the numbers of the openings that are still empty.
+import browser
+import ../rules/job { Job }
+import ../rules/opening { Opening }
+import ./drawing { Pen, fill, glow, shape, stroke, write }
+import ./glazing { Pane }
+
+const lead = "#1c1522"
+
+pub fn paint(pen: Pen, job: Job, panes: [Pane]) {
+  for index, opening in job.wall.rose.openings {
+    if job.workshop.is_fitted(index) {
+      paint_pane(pen, opening, panes[index])
+    } else {
+      write(pen, "{index + 1}", opening.center, 0.46, "#9d90ad")
+    }
+  }
+}
+
+pub fn paint_pane(pen: Pen, opening: Opening, pane: Pane) {
+  for piece in pane.pieces {
+    shape(pen, piece.outline)
+    fill(pen, piece.color.css())
+    stroke(pen, lead, 0.028)
+  }
+
+  pen.save()
+  shape(pen, opening.outline)
+  stroke(pen, lead, 0.06)
+  pen.clip()
+  glow(pen, opening.center, opening.radius, pane.color.lighter(35.0), 0.28)
+  pen.restore()
+}
