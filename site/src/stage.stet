@@ -3,14 +3,16 @@ import browser
 import ./art/facade
 import ./art/drawing { Pen, begin }
 import ./art/glass
+import ./art/worker
 import ./session
 
-type Layer = stone | glass
+type Layer = stone | glass | worker
 
 pub view Outside() {
   <div class="picture outside" role="img" aria-label="The window from outside">
     <Sheet layer={:stone}/>
     <Sheet layer={:glass}/>
+    <Sheet layer={:worker}/>
   </div>
 }
 
@@ -40,16 +42,16 @@ fn version_of(layer: Layer) -> Int {
   match layer {
     :stone => session.job.wall.seed
     :glass => session.job.workshop.fitted_count()
+    :worker => session.job.tally.ticks
   }
 }
 
 fn paint(pen: Pen, layer: Layer) {
-  wall = session.job.wall
+  job = session.job
+  frame = begin(pen, facade.subject(job.wall))
   match layer {
-    :stone => facade.paint(pen, begin(pen, facade.subject(wall)), wall)
-    :glass => {
-      _ = begin(pen, facade.subject(wall))
-      glass.paint(pen, session.job, session.panes)
-    }
+    :stone => facade.paint(pen, frame, job.wall)
+    :glass => glass.paint(pen, job, session.panes)
+    :worker => worker.paint(pen, job, session.motion, session.panes)
   }
 }
