@@ -1,5 +1,5 @@
 // How she moves on the rope. She knows stone from openings, but nothing here knows about glass.
-import ./rig { Anchor, Spot }
+import ./rig { Anchor, Spot, swing_slope }
 import ./vector { Vector }
 import ./wall { Wall }
 
@@ -77,8 +77,8 @@ pub fn Climber.step(edit self, wall: Wall, controls: Controls) {
 }
 
 fn Climber.kick_off(edit self, controls: Controls) {
-  way = F64(controls.run)
-  if controls.run != 0 { @swing = way * max(leap_speed, @swing * way + 0.8) }
+  way = @effort(controls).swing
+  if controls.run != 0 and way != 0.0 { @swing = way * max(leap_speed, @swing * way + 0.8) }
   @stance = :flying(Flight { out: 0.0, speed: kick_speed })
 }
 
@@ -110,8 +110,9 @@ fn Climber.settle(edit self, wall: Wall, foothold: Vector?) {
 
 fn Climber.swing_freely(edit self, wall: Wall, controls: Controls, drag: F64) {
   toward_plumb = -gravity * @rope().x / @rope().length()
-  @swing += (toward_plumb + push_in_air * F64(controls.run) - drag * @swing) * tick
-  @reel = approach(@reel, rope_speed * F64(controls.pay_out))
+  effort = @effort(controls)
+  @swing += (toward_plumb + push_in_air * effort.swing - drag * @swing) * tick
+  @reel = approach(@reel, rope_speed * effort.reel)
   next = @next_position()
   @position = wall.confine(next)
   if @position.x != next.x { @swing = 0.0 }
@@ -124,10 +125,9 @@ fn Climber.walk(edit self, wall: Wall, controls: Controls) {
   claim if wall.rose.is_stone(old @position) { wall.rose.is_stone(@position) }
 
   pace = if @position.length() < wall.rose.radius { tracery_speed } else { running_speed }
-  is_outward = F64(controls.run) * @rope().x > 0.0
-  is_held_back = is_outward and not @anchor.reaches(Spot.of(@position))
-  @swing = approach(@swing, if is_held_back { 0.0 } else { pace * F64(controls.run) })
-  @reel = approach(@reel, pace * F64(controls.pay_out))
+  effort = @effort(controls)
+  @swing = approach(@swing, pace * effort.swing)
+  @reel = approach(@reel, pace * effort.reel)
   if @swing == 0.0 and @reel == 0.0 { return }
 
   stride = @next_position() - @position
@@ -141,6 +141,20 @@ fn Climber.walk(edit self, wall: Wall, controls: Controls) {
 
   @swing = 0.0
   @reel = 0.0
+}
+
+data Effort { swing: F64, reel: F64 }
+
+// Within the rope's swing, running is across the rope and paying out is along it. She can't run
+// beyond the swing, though momentum or a new anchor can leave her there. The rope is then so
+// slanted that "left" would mean "down", so the controls stay as they were at the swing's edge.
+fn Climber.effort(self, controls: Controls) -> Effort {
+  (run, pay_out) = (F64(controls.run), F64(controls.pay_out))
+  if @anchor.reaches(Spot.of(@position)) { return Effort { swing: run, reel: pay_out } }
+  slant = @rope().x.atan2(@rope().y)
+  beyond = slant - slant.clamp(-swing_slope.atan(), swing_slope.atan())
+  turned = Vector { x: if run * slant > 0.0 { 0.0 } else { run }, y: pay_out }.rotated(beyond)
+  Effort { swing: turned.x, reel: turned.y }
 }
 
 // Swinging takes her round the anchor, and only reeling changes the length of the rope.

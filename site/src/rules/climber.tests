@@ -44,6 +44,13 @@ test "running follows the rope's arc, as far as the edge of its swing" {
   expect 1.5 < climber.rope().x < 1.9 and climber.speed() == 0.0
 }
 
+test "on a rope that's nearly level, running toward the anchor still takes her sideways" {
+  var climber = standing_at(Vector { x: 5.0, y: -4.5 }, -300)
+  hold(edit climber, chapel(), Controls { run: -1 }, 0.4)
+  moved = climber.position - Vector { x: 5.0, y: -4.5 }
+  expect moved.x < -0.7 and 0.0 < moved.y < -moved.x
+}
+
 test "holding a kick makes it longer, and a held kick doesn't repeat" {
   wall = chapel()
   var climber = standing_at(Vector { x: -5.0, y: 0.0 }, -500)

@@ -6,7 +6,7 @@ const rope_length = 3500
 const shortest_drop = 100
 
 // The anchors are at least this far above the window, which leaves her room to work at its top.
-const headroom = 210
+const headroom = 260
 
 type Coordinate = Int where -900 <= it <= 900
 

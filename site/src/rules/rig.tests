@@ -17,6 +17,6 @@ test "a window needs only a few anchors, in a row just above it" {
   expect 2 <= rig.anchors.size <= 5
   for anchor in rig.anchors {
     expect anchor.y == rig.anchors[0].y
-    expect 1.7 < -anchor.position().y - church.radius < 2.5
+    expect 2.2 < -anchor.position().y - church.radius < 3.0
   }
 }

@@ -19,7 +19,7 @@ pub fn Wall.cornice(self) -> F64 { @rig.anchors[0].position().y }
 
 // How far her feet can go. A buttress stands on each side, and there's a ledge below.
 pub fn Wall.side(self) -> F64 { @rose.radius + 0.8 }
-pub fn Wall.top(self) -> F64 { @cornice() + 1.4 }
+pub fn Wall.top(self) -> F64 { @cornice() + 2.0 }
 pub fn Wall.bottom(self) -> F64 { @rose.radius + 0.6 }
 
 pub fn Wall.confine(self, point: Vector) -> Vector {
