@@ -3,6 +3,7 @@ import browser
 import ./art/facade
 import ./art/drawing { Pen, begin }
 import ./art/glass
+import ./art/guides
 import ./art/worker
 import ./session
 
@@ -52,6 +53,12 @@ fn paint(pen: Pen, layer: Layer) {
   match layer {
     :stone => facade.paint(pen, frame, job.wall)
     :glass => glass.paint(pen, job, session.panes)
-    :worker => worker.paint(pen, job, session.motion, session.panes)
+    :worker => {
+      guides.paint_goal(pen, job)
+      session.effects.paint_flash(pen, job)
+      worker.paint(pen, job, session.motion, session.panes)
+      if session.forecast is some(forecast) { guides.paint_forecast(pen, forecast) }
+      session.effects.paint_specks(pen)
+    }
   }
 }
