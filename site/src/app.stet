@@ -8,5 +8,6 @@ view Page() {
     on.keyup={input.release(event)}
   >
     <stage.Outside/>
+    <stage.Inside/>
   </main>
 }

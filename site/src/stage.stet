@@ -4,16 +4,32 @@ import ./art/facade
 import ./art/drawing { Pen, begin }
 import ./art/glass
 import ./art/guides
+import ./art/nave
+import ./art/perspective
+import ./art/sunlight
 import ./art/worker
 import ./session
 
-type Layer = stone | glass | worker
+type Layer = stone | glass | worker | nave | floor | light | shadow
 
 pub view Outside() {
   <div class="picture outside" role="img" aria-label="The window from outside">
     <Sheet layer={:stone}/>
     <Sheet layer={:glass}/>
     <Sheet layer={:worker}/>
+  </div>
+}
+
+pub view Inside() {
+  <div
+    class="picture inside"
+    role="img"
+    aria-label="The window from inside, and its light on the floor"
+  >
+    <Sheet layer={:nave}/>
+    <Sheet layer={:floor}/>
+    <Sheet layer={:light}/>
+    <Sheet layer={:shadow}/>
   </div>
 }
 
@@ -41,15 +57,16 @@ fn keep_painted(canvas: HTMLCanvasElement, layer: Layer) {
 // A number that changes whenever the layer has to be painted again.
 fn version_of(layer: Layer) -> Int {
   match layer {
-    :stone => session.job.wall.seed
-    :glass => session.job.workshop.fitted_count()
-    :worker => session.job.tally.ticks
+    :stone | :nave => session.job.wall.seed
+    :glass | :floor | :light => session.job.workshop.fitted_count()
+    :worker | :shadow => session.job.tally.ticks
   }
 }
 
 fn paint(pen: Pen, layer: Layer) {
   job = session.job
-  frame = begin(pen, facade.subject(job.wall))
+  is_outside = layer is :stone | :glass | :worker
+  frame = begin(pen, if is_outside { facade.subject(job.wall) } else { perspective.subject })
   match layer {
     :stone => facade.paint(pen, frame, job.wall)
     :glass => glass.paint(pen, job, session.panes)
@@ -59,6 +76,13 @@ fn paint(pen: Pen, layer: Layer) {
       worker.paint(pen, job, session.motion, session.panes)
       if session.forecast is some(forecast) { guides.paint_forecast(pen, forecast) }
       session.effects.paint_specks(pen)
+    }
+    :nave => nave.paint(pen, frame)
+    :floor => sunlight.paint_floor(pen, job, session.panes)
+    :light => sunlight.paint_beams_and_window(pen, job, session.panes)
+    :shadow => {
+      if session.effects.flash is some(flash) { sunlight.paint_flash(pen, job, flash) }
+      sunlight.paint_shadow(pen, job, session.motion)
     }
   }
 }
