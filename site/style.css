@@ -1,13 +1,52 @@
 @import "stet/look";
 
-@palette { color: #e8b04a }
+@palette { color: #f0bd4f }
 
-body { margin: 0; background: #14101d; }
+:root {
+  --font-heading: "Iowan Old Style", "Palatino Linotype", Palatino, Georgia, serif;
+  --night: #110d19;
+  --parchment: #f4ead6;
+  --faded: #b3a7c2;
+  --gold: #ffd77a;
+  --rule: #2f2740;
+  --side: clamp(20rem, 33vw, 36rem);
+}
 
-.game { display: grid; grid-template-columns: 1fr 500px; height: 100dvh; }
+body { margin: 0; background: var(--night); color: var(--parchment); }
+
+.game {
+  display: grid;
+  grid-template: "large small" minmax(0, 1fr) "large panel" auto / minmax(0, 1fr) var(--side);
+  height: 100dvh;
+  outline: none;
+  background: var(--night);
+  color: var(--parchment);
+}
+
+/* The two pictures */
 
 .picture { position: relative; overflow: hidden; }
 .picture canvas { position: absolute; inset: 0; width: 100%; height: 100%; }
+.outside { grid-area: large; }
+.inside { grid-area: small; }
 
 /* Light that has crossed a church has soft edges. */
 .layer-floor { filter: blur(1.3px); }
+
+.advice {
+  grid-area: large;
+  place-self: end center;
+  z-index: 1;
+  margin: 0 0.5rem 0.35rem;
+  padding: 0.25rem 1rem;
+  border-radius: 1rem;
+  background: rgb(17 13 25 / 0.85);
+  font-variant-numeric: tabular-nums;
+  text-align: center;
+}
+
+.toasts { --toasts-inset: 1rem 1rem auto auto; }
+
+/* The panel, whichever is showing */
+
+.panel { grid-area: panel; padding: 1rem 1.4rem 1.2rem; border-top: 1px solid var(--rule); }

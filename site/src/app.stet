@@ -1,4 +1,6 @@
+import widgets/toasts
 import ./input
+import ./panel
 import ./stage
 
 view Page() {
@@ -9,5 +11,8 @@ view Page() {
   >
     <stage.Outside/>
     <stage.Inside/>
+    <panel.Advice/>
+    <panel.Progress/>
+    <toasts.ToastList/>
   </main>
 }

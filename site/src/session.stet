@@ -1,4 +1,5 @@
 // The game that's on the page, and the loop that runs it.
+import widgets/toasts
 import ./art/effects { Effects }
 import ./art/glazing
 import ./art/motion { Motion }
@@ -48,6 +49,13 @@ fn step() {
   event = @job.step(input.read())
   @motion.follow(@job, event)
   @effects.follow(@job, @panes, event)
+  if event is some(:cracked(pane)) {
+    toasts.show(
+      "Pane {pane + 1} cracked, and is back on the workshop list.",
+      kind: :warning,
+      duration: 3s,
+    )
+  }
 }
 
 // A key that's let go in another window is never reported.

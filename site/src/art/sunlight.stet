@@ -12,7 +12,7 @@ import ./glazing { Pane }
 import ./motion { Motion }
 import ./perspective { on_floor, on_window }
 
-const daylight = hsl(42.0, 45.0, 86.0)
+const daylight = hsl(220.0, 30.0, 88.0)
 const sky = hsl(208.0, 55.0, 86.0)
 const shadow = hsl(255.0, 43.0, 6.0)
 
@@ -26,7 +26,7 @@ pub fn paint_floor(pen: Pen, job: Job, panes: [Pane]) {
       paint_colored_patch(pen, panes[index], radius)
     } else {
       shape(pen, opening.outline.map(corner => on_floor(corner, radius)))
-      fill(pen, daylight.css(0.45))
+      fill(pen, daylight.css(0.5))
     }
   }
 }
@@ -35,7 +35,7 @@ pub fn paint_beams_and_window(pen: Pen, job: Job, panes: [Pane]) {
   radius = job.wall.rose.radius
   pen.global_composite_operation = :lighter
   for index, opening in job.wall.rose.openings {
-    color = if job.workshop.is_fitted(index) { panes[index].color } else { daylight.lighter(-45.0) }
+    color = if job.workshop.is_fitted(index) { panes[index].color } else { daylight.lighter(-50.0) }
     paint_beam(pen, opening, color, radius)
   }
 

@@ -1,0 +1,52 @@
+.progress { display: grid; gap: 0.9rem; }
+
+h2, .tally dt {
+  margin: 0;
+  color: var(--faded);
+  font: 600 0.7rem/1.6 var(--font-sans);
+  letter-spacing: 0.1em;
+  text-transform: uppercase;
+}
+
+dl, dd, p { margin: 0; }
+
+.tally { display: grid; grid-template-columns: 1.4fr 1fr 1fr; }
+.tally div { display: block; }
+.tally dd { font: 1.6rem/1.15 var(--font-heading); font-variant-numeric: lining-nums tabular-nums; }
+
+/* The list keeps room for three rows, so that the picture above doesn't jump as it empties. */
+.panes { display: grid; grid-template-columns: auto 1fr; gap: 1.1rem; height: 6.6rem; }
+.panes > div { display: grid; grid-template-rows: auto minmax(0, 1fr); gap: 0.2rem; min-height: 0; }
+.panes p { position: absolute; margin-top: 1.4rem; }
+ol { display: flex; flex-wrap: wrap; align-content: start; gap: 3px; margin: 0; padding: 0; overflow-y: auto; }
+
+.pane {
+  display: grid;
+  place-items: center;
+  width: 1.4rem;
+  height: 1.6rem;
+  margin: 0;
+  padding-top: 2px;
+  border-radius: 0.7rem 0.7rem 2px 2px;
+  background: linear-gradient(hsl(var(--hue) 70% 36%), hsl(var(--hue) 70% 23%));
+  color: white;
+  font-size: 0.72rem;
+  font-weight: 600;
+}
+
+.in-hand .pane {
+  width: 3.6rem;
+  height: 100%;
+  border: 2px solid var(--gold);
+  border-radius: 1.8rem 1.8rem 4px 4px;
+  box-shadow: 0 0 1.2rem hsl(var(--hue) 90% 55% / 0.5);
+  font: 1.8rem var(--font-heading);
+  font-variant-numeric: lining-nums;
+}
+
+.in-hand .none { border: 2px dashed var(--rule); }
+
+.keys { display: flex; flex-wrap: wrap; gap: 0.35rem 1.1rem; color: var(--faded); font-size: 0.85rem; }
+.keys div, .keys dt { display: flex; align-items: center; gap: 0.45rem; }
+.keys dt { gap: 0.15rem; }
+kbd { color: var(--parchment); }

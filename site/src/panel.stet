@@ -1,0 +1,50 @@
+// The panel beside the window while she works: the pane in hand, the tally and the workshop list.
+import ./session
+import ./words
+
+pub view Progress() {
+  live workshop = session.job.workshop
+  live tally = session.job.tally
+
+  <section class="panel progress" aria-label="Progress">
+    <dl class="tally">
+      <div><dt>"Fitted"</dt><dd>"{@workshop.fitted_count()} of {@workshop.fitted.size}"</dd></div>
+      <div><dt>"Cracked"</dt><dd>{@tally.cracks}</dd></div>
+      <div><dt>"Time"</dt><dd>{words.clock(@tally.ticks)}</dd></div>
+    </dl>
+    <div class="panes">
+      <div class="in-hand" role="status">
+        <h2>"In hand"</h2>
+        if @workshop.in_hand is some(pane) {
+          <span class="pane" style.--hue={hue_of(pane)}>{pane + 1}</span>
+        } else {
+          <span class="pane none"><span class="sr-only">"Nothing"</span></span>
+        }
+      </div>
+      <div>
+        <h2>"Workshop list"</h2>
+        if @workshop.list.is_empty() { <p class="muted">"No more panes are waiting."</p> }
+        <ol aria-label="Workshop list">
+          for pane in @workshop.list {
+            <li class="pane" style.--hue={hue_of(pane)}>{pane + 1}</li>
+          }
+        </ol>
+      </div>
+    </div>
+    <Keys/>
+  </section>
+}
+
+fn hue_of(pane: Int) -> F64 { session.panes[pane].color.hue }
+
+pub view Keys() {
+  <dl class="keys">
+    <div><dt><kbd>"←"</kbd><kbd>"→"</kbd></dt><dd>"Run, or steer"</dd></div>
+    <div><dt><kbd>"↑"</kbd><kbd>"↓"</kbd></dt><dd>"Haul in, pay out"</dd></div>
+    <div><dt><kbd>"Space"</kbd></dt><dd>"Kick off. Hold it to swing farther"</dd></div>
+  </dl>
+}
+
+pub view Advice() {
+  <p class="advice">{words.advice(session.job)}</p>
+}

@@ -1,0 +1,22 @@
+import ./rules/climber { Controls }
+import ./rules/helpers { play }
+import ./rules/pilot { Pilot }
+import ./rules/wall { Wall }
+
+expect clock(0) == "0:00"
+expect clock(120 * 60 - 1) == "0:59"
+expect clock(120 * 3725) == "62:05"
+
+expect distance(-2.6, "left", "right") == "3 m left"
+expect distance(0.4, "left", "right") is none
+
+test "the advice leads to the opening, and then says to hold still" {
+  // She starts at (-2.59, -4.92), and the opening is at (-3.10, -1.79).
+  var job = Job(Wall(:chapel, 1))
+  expect advice(job) == "Opening 1 is 1 m left and 3 m down."
+  var pilot = Pilot()
+  while not job.is_beside(0) { _ = job.step(pilot.controls(job)) }
+  expect advice(job) == "Hold still, and she'll fit it."
+  _ = play(edit job, Controls {}, 0.8)
+  expect advice(job) == "The next pane comes down once she's on her feet."
+}
