@@ -23,12 +23,22 @@ body { margin: 0; background: var(--night); color: var(--parchment); }
   color: var(--parchment);
 }
 
+dialog { background: #1a1426; }
+.game button:not(.primary, .ghost) { background: #282037; }
+.game button:not(.primary):hover { background: #382d4d; }
+
 /* The two pictures */
 
 .picture { position: relative; overflow: hidden; }
 .picture canvas { position: absolute; inset: 0; width: 100%; height: 100%; }
 .outside { grid-area: large; }
 .inside { grid-area: small; }
+
+/* When the work is done, we go in to look at it. */
+.phase-finished .inside { grid-area: large; animation: fade-in 1.6s; }
+.phase-finished .outside { grid-area: small; animation: fade-in 1.6s; }
+
+@keyframes fade-in { from { opacity: 0; } }
 
 /* Light that has crossed a church has soft edges. */
 .layer-floor { filter: blur(1.3px); }
@@ -45,7 +55,9 @@ body { margin: 0; background: var(--night); color: var(--parchment); }
   text-align: center;
 }
 
-.toasts { --toasts-inset: 1rem 1rem auto auto; }
+.tools { grid-area: small; place-self: start end; z-index: 1; display: flex; gap: 0.4rem; margin: 0.6rem; }
+
+.toasts { --toasts-inset: 3.4rem 0.6rem auto auto; }
 
 /* The panel, whichever is showing */
 

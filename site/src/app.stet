@@ -1,18 +1,62 @@
+import icons { Icon }
+import widgets/dialog
+import widgets/shortcuts { Command }
 import widgets/toasts
 import ./input
+import ./menus
 import ./panel
+import ./session
 import ./stage
+
+type Shortcut = pause
+
+const commands = [
+  Command { id: Shortcut.pause, label: "Pause", keys: "p" },
+  Command { id: Shortcut.pause, label: "Pause", keys: "escape" },
+]
+
+var listener = shortcuts.Listener()
+
+fn press(key: KeyEvent) {
+  if session.phase != :playing { return }
+  if input.press(key) { key.prevent_default() }
+  match @listener.press(key, commands) else return {
+    :pause => session.pause()
+  }
+}
+
+// Some browsers press a focused button when Space comes up, even if its going down was prevented.
+fn release(key: KeyEvent) {
+  if input.release(key) { key.prevent_default() }
+}
 
 view Page() {
   <main
-    class="game dark"
-    on.keydown={if input.press(event) { event.prevent_default() }}
-    on.keyup={input.release(event)}
+    class="game dark phase-{session.phase.name}"
+    on.keydown={press(event)}
+    on.keyup={release(event)}
   >
     <stage.Outside/>
     <stage.Inside/>
-    <panel.Advice/>
-    <panel.Progress/>
+    match session.phase {
+      :title => <menus.Title/>
+      :playing | :paused => {
+        <panel.Advice/>
+        <panel.Progress/>
+        <Tools/>
+      }
+      :finished => <menus.Finished/>
+    }
+    if session.phase == :paused { <menus.Paused/> }
+    <dialog.ConfirmDialog/>
     <toasts.ToastList/>
   </main>
+}
+
+view Tools() {
+  <div class="tools">
+    <button class="icon" aria-label="Pause and help" on.click={session.pause()}>
+      <Icon name={icons.pause}/>
+    </button>
+  </div>
 }

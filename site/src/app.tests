@@ -1,44 +1,71 @@
-import test_tabs { BrowserTab, css, open_tab, wait }
+import test_tabs { css, open_tab, role, wait }
+import ./helpers { advice, fit_pane_below, hold, in_hand, start_game, tally, wheel, workshop_list }
 
 with test_tabs
 
-test "the wall is pale stone, and its openings are dark" {
+test "a game starts with the first pane in hand and the rest on the list" {
   tab = open_tab("/")
-  wait(100ms)
-  expect tab.color_at(css(".layer-stone"), 429.0, 440.0).r < 60
-  expect tab.color_at(css(".layer-stone"), 429.0, 110.0).r > 140
+  tab.click("Abbey 25 panes")
+  tab.click("Take the rope")
+  expect tally(tab) == ["0 of 25", "0", "0:00"] and in_hand(tab) == "1"
+  expect workshop_list(tab) == List.filled_by(24, i => "{i + 2}").join(" ")
 }
 
-// How far down this column of pixels her white helmet is.
-fn helmet_height(tab: BrowserTab, x: F64) -> Int {
-  for y in 0..400 by 5 {
-    if tab.color_at(css(".layer-worker"), x, F64(y)).b == 255 { return y }
-  }
-
-  panic("she isn't there")
+test "the address names the window, and one that makes no sense is ignored" {
+  tab = open_tab("/?church=cathedral&window=77")
+  expect tab.is_visible("Window no. 77")
+  expect tab.texts(css("[aria-pressed=true]")) == ["Cathedral 37 panes"]
+  tab.click("Abbey 25 panes")
+  expect tab.address() == "/?church=abbey&window=77"
+  tab.click("Another")
+  expect not tab.is_visible("Window no. 77")
+  tab.visit("/?church=barn&window=-5")
+  expect tab.texts(css("[aria-pressed=true]")) == ["Chapel 13 panes"]
 }
 
-test "she goes down the wall while the down arrow is held" {
-  tab = open_tab("/")
-  wait(100ms)
-  before = helmet_height(tab, 242.0)
-  tab.key_down("down")
+test "nothing that the pilot does behind the title counts for the player" {
+  tab = open_tab(wheel)
+  tab.set_frame_rate(10)
+  wait(4s)
+  tab.press("space")
+  expect tally(tab) == ["0 of 13", "0", "0:00"]
   wait(500ms)
-
-  // That's 1.3 meters, at about 50 pixels each.
-  expect 55 <= helmet_height(tab, 242.0) - before <= 75
+  expect advice(tab) == "Kick off and pay out rope, to bound down to opening 1."
 }
 
-test "seen from inside, an empty window lays plain light on the floor" {
-  tab = open_tab("/")
-  wait(100ms)
-  patch = tab.color_at(css(".layer-floor"), 211.0, 402.0)
-  expect patch.a > 100 and (patch.r - patch.b).abs() < 50
+test "she fits a pane by standing still beside its opening, and is handed the next" {
+  tab = start_game()
+  fit_pane_below(tab)
+  expect tally(tab)[..2] == ["1 of 13", "0"] and in_hand(tab) == "2"
+  expect workshop_list(tab) == "3 4 5 6 7 8 9 10 11 12 13"
 }
 
-test "the panel starts with the first pane in hand and the rest on the list" {
-  tab = open_tab("/")
-  expect tab.texts(css(".tally div")) == ["Fitted 0 of 25", "Cracked 0", "Time 0:00"]
-  expect tab.texts(css(".in-hand .pane")) == ["1"]
-  expect tab.texts(css("li.pane")) == List.filled_by(24, i => "{i + 2}")
+test "a tap of Space that's over before the next frame is still a kick" {
+  tab = start_game()
+  tab.press("space")
+  wait(200ms)
+  expect advice(tab) == "She'll come down at the ring. Steer it onto stone."
+}
+
+test "pausing stops the clock, and lets go of the keys" {
+  tab = start_game()
+  tab.press("space")
+  wait(2s)
+  tab.key_down("s")
+  tab.press(each("p", "escape"))
+  expect tab.is_visible(role(:dialog))
+  wait(5s)
+  expect tally(tab)[2] == "0:02"
+  tab.click("Carry on")
+  wait(1s)
+  expect tally(tab)[2] == "0:03" and advice(tab) == "Opening 1 is 1 m left and 3 m down."
+}
+
+test "W, A, S and D work as the arrows do" {
+  tab = start_game()
+  tab.press("space")
+  wait(1s)
+  hold(tab, ["a"], 400ms)
+  wait(300ms)
+  expect advice(tab) == "Opening 1 is 1 m right and 3 m down."
 }

@@ -27,7 +27,12 @@ pub fn press(key: KeyEvent) -> Bool {
   true
 }
 
-pub fn release(key: KeyEvent) { @held_keys.retain(code => code != key.code) }
+// Returns false if the game wasn't holding this key.
+pub fn release(key: KeyEvent) -> Bool {
+  position = @held_keys.find(key.code) else return false
+  _ = @held_keys.remove(position)
+  true
+}
 
 pub fn release_all() {
   @held_keys = []

@@ -1,27 +1,86 @@
 // The game that's on the page, and the loop that runs it.
 import widgets/toasts
+import ./address
 import ./art/effects { Effects }
 import ./art/glazing
 import ./art/motion { Motion }
 import ./input
-import ./rules/climber { tick }
+import ./rules/climber { Controls, tick, ticks_per_second }
 import ./rules/forecast { Forecast }
-import ./rules/job { Job }
+import ./rules/job { Event, Job }
+import ./rules/pilot { Pilot, half_done }
+import ./rules/rose { Church, Seed }
 import ./rules/wall { Wall }
+import ./saves
 
 // Time runs at this rate while she's about to crack something, to give the player a last chance.
 const slow_motion = 0.4
 const ticks_of_warning = 45
 
-pub var job = Job(Wall(:abbey, 3))
+// A finished window stays on view for this long before the page moves on.
+const ticks_to_admire = 2 * ticks_per_second
+
+// On the title screen, the pilot plays the window that's been chosen.
+pub type Phase = title | playing | paused | finished
+
+pub var phase = Phase.title
+pub var job = half_done(Wall(address.church() else :chapel, address.seed() else any_seed()))
 pub var panes = glazing.design(@job.wall)
 pub var motion = Motion(@job)
 pub var effects = Effects()
 
+// These count the jobs that have been shown and their ticks, so that the canvases know when to
+// paint.
+pub var jobs_shown = 0
+pub var ticks_shown = 0
+
+var pilot = Pilot()
+var ticks_since_done = 0
+
 pub live forecast = Forecast.of(@job)
+
+pub fn any_seed() -> Seed { 1 + Random.below(9999) }
+
+// Goes to the title screen, with this window behind it.
+pub fn choose(church: Church, seed: Seed) {
+  show(half_done(Wall(church, seed)), :title)
+  address.show(church, seed)
+}
+
+pub fn play(take next: Job) {
+  address.show(next.wall.church, next.wall.seed)
+  show(next, :playing)
+}
+
+pub fn pause() {
+  input.release_all()
+  if @phase != :playing { return }
+  @phase = :paused
+  saves.keep(@job)
+}
+
+pub fn resume() {
+  if @phase == :paused { @phase = :playing }
+}
+
+fn show(take next: Job, next_phase: Phase) {
+  @panes = glazing.design(next.wall)
+  @motion = Motion(next)
+  @job = next
+  @phase = next_phase
+  @effects = Effects()
+  @pilot = Pilot()
+  @ticks_since_done = 0
+  @jobs_shown += 1
+  input.release_all()
+}
 
 // The rules move in ticks of one length, whatever the screen's rate.
 task run {
+  run while @phase == :playing or @phase == :title
+
+  // Nothing moves by itself for someone who has asked for less motion.
+  wants_stillness = Window.matches_media("(prefers-reduced-motion: reduce)")
   var last_frame = await Window.next_frame(), owed = 0.0
   loop {
     now = await Window.next_frame()
@@ -31,37 +90,42 @@ task run {
     last_frame = now
     while owed >= tick {
       owed -= tick
-      step()
+      if @phase == :playing { step(input.read()) }
+      if @phase == :title and not wants_stillness { step(@pilot.controls(@job)) }
     }
   }
 }
 
 fn pace() -> F64 {
   coming = @forecast else return 1.0
-  if coming.outcome == :cracking and coming.path.size < ticks_of_warning {
-    slow_motion
-  } else {
-    1.0
-  }
+  is_close_call = coming.outcome == :cracking and coming.path.size < ticks_of_warning
+  if is_close_call and @phase == :playing { slow_motion } else { 1.0 }
 }
 
-fn step() {
-  event = @job.step(input.read())
+fn step(controls: Controls) {
+  event = @job.step(controls)
   @motion.follow(@job, event)
   @effects.follow(@job, @panes, event)
-  if event is some(:cracked(pane)) {
-    toasts.show(
-      "Pane {pane + 1} cracked, and is back on the workshop list.",
-      kind: :warning,
-      duration: 3s,
-    )
+  @ticks_shown += 1
+  if @phase == :playing and event is some(news) { announce(news) }
+  if @job.is_done() { @ticks_since_done += 1 }
+  if @ticks_since_done == ticks_to_admire {
+    if @phase == :title { show(Job(@job.wall), :title) } else { @phase = :finished }
   }
 }
 
-// A key that's let go in another window is never reported.
-task release_keys {
+fn announce(event: Event) {
+  if event is :fitted(_) | :cracked(_) { saves.keep(@job) }
+  if event is :cracked(pane) {
+    notice = "Pane {pane + 1} cracked, and is back on the workshop list."
+    toasts.show(notice, kind: :warning, duration: 3s)
+  }
+}
+
+// Pausing also lets go of the keys, since one that's released in another window is never reported.
+task pause_when_left {
   loop {
     await Window.wait_for(["blur"])
-    input.release_all()
+    pause()
   }
 }

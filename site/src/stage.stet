@@ -39,13 +39,13 @@ view Sheet(layer: Layer) {
 
 fn keep_painted(canvas: HTMLCanvasElement, layer: Layer) {
   pen = canvas.get_context("2d") else return
-  var painted: (Int, Int, Int)? = none
+  var painted: (Int, Int, Int, Int)? = none
   loop {
     _ = await Window.next_frame()
     sharpness = min(window.device_pixel_ratio, 2.0)
     width = (F64(canvas.client_width) * sharpness).round().to_int_clamped(0, 8192)
     height = (F64(canvas.client_height) * sharpness).round().to_int_clamped(0, 8192)
-    wanted = (width, height, version_of(layer))
+    wanted = (width, height, session.jobs_shown, version_of(layer))
     if painted == wanted or width == 0 or height == 0 { continue }
     if canvas.width != width { canvas.width = width }
     if canvas.height != height { canvas.height = height }
@@ -54,12 +54,12 @@ fn keep_painted(canvas: HTMLCanvasElement, layer: Layer) {
   }
 }
 
-// A number that changes whenever the layer has to be painted again.
+// A number that changes whenever the layer of one job has to be painted again.
 fn version_of(layer: Layer) -> Int {
   match layer {
-    :stone | :nave => session.job.wall.seed
+    :stone | :nave => 0
     :glass | :floor | :light => session.job.workshop.fitted_count()
-    :worker | :shadow => session.job.tally.ticks
+    :worker | :shadow => session.ticks_shown
   }
 }
 

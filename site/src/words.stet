@@ -1,6 +1,9 @@
 // What the page says about a game.
 import ./rules/climber { ticks_per_second }
-import ./rules/job { Job }
+import ./rules/job { Job, Tally }
+import ./rules/rose { Church }
+import ./rules/wall { Wall }
+import ./rules/workshop { Workshop }
 
 pub fn clock(ticks: Int) -> Text {
   seconds = ticks / ticks_per_second
@@ -15,6 +18,17 @@ pub fn advice(job: Job) -> Text {
 
   pane = job.workshop.in_hand else return "The next pane comes down once she's on her feet."
   if job.is_beside(pane) { return "Hold still, and she'll fit it." }
+
+  // The first moves of a game teach the kick and the ring.
+  is_flying = job.climber.stance is :flying(_)
+  if job.tally.kicks == 0 and pane == 0 {
+    return "Kick off and pay out rope, to bound down to opening 1."
+  }
+
+  if job.tally.kicks <= 3 and is_flying {
+    return "She'll come down at the ring. Steer it onto stone."
+  }
+
   way = job.wall.rose.openings[pane].center - job.climber.position
   parts = [distance(way.x, "left", "right"), distance(way.y, "up", "down")].filter_map(it => it)
   if parts.is_empty() { return "Land on the stone beside opening {pane + 1}." }
@@ -25,4 +39,24 @@ fn distance(meters: F64, backward: Str, forward: Str) -> Text? {
   whole = meters.abs().round().to_int_clamped()
   if whole == 0 { return none }
   "{whole} m {if meters < 0.0 { backward } else { forward }}"
+}
+
+pub fn summary(wall: Wall, tally: Tally) -> Text {
+  cracks = if tally.cracks == 0 {
+    "not one crack"
+  } else {
+    tally.cracks.with_noun("crack", "cracks")
+  }
+
+  "{wall.church.label} window no. {wall.seed} took {clock(tally.ticks)}, "
+    + "with {tally.kicks.with_noun("kick", "kicks")} and {cracks}."
+}
+
+pub fn against_best(church: Church, ticks: Int, best: Int) -> Text {
+  if ticks <= best { return "That's your quickest {church.name} yet." }
+  "Your quickest {church.name} took {clock(best)}."
+}
+
+pub fn progress(church: Church, workshop: Workshop) -> Text {
+  "{church.label}, {workshop.fitted_count()} of {church.panes} fitted"
 }

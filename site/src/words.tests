@@ -1,18 +1,25 @@
 import ./rules/climber { Controls }
 import ./rules/helpers { play }
 import ./rules/pilot { Pilot }
-import ./rules/wall { Wall }
 
 expect clock(0) == "0:00"
 expect clock(120 * 60 - 1) == "0:59"
 expect clock(120 * 3725) == "62:05"
 
+expect summary(Wall(:abbey, 7), Tally { ticks: 120 * 61, kicks: 30, cracks: 1 })
+  == "Abbey window no. 7 took 1:01, with 30 kicks and 1 crack."
+
 expect distance(-2.6, "left", "right") == "3 m left"
 expect distance(0.4, "left", "right") is none
 
 test "the advice leads to the opening, and then says to hold still" {
-  // She starts at (-2.59, -4.92), and the opening is at (-3.10, -1.79).
   var job = Job(Wall(:chapel, 1))
+  expect advice(job) == "Kick off and pay out rope, to bound down to opening 1."
+  _ = play(edit job, Controls { kick: true }, 0.1)
+  expect advice(job) == "She'll come down at the ring. Steer it onto stone."
+  _ = play(edit job, Controls {}, 1.0)
+
+  // She's back at (-2.59, -4.92), and the opening is at (-3.10, -1.79).
   expect advice(job) == "Opening 1 is 1 m left and 3 m down."
   var pilot = Pilot()
   while not job.is_beside(0) { _ = job.step(pilot.controls(job)) }

@@ -1,8 +1,9 @@
 // The light that comes in through the window, and her shadow in it.
 import browser
+import math { tau }
 import ../rules/job { Job }
 import ../rules/opening { Opening }
-import ../rules/vector { Vector }
+import ../rules/vector { Vector, toward }
 import ./color { Color, hsl }
 import ./drawing { Pen, add_shape, fill, glow, line, shape, stroke }
 import ./effects { Flash }
@@ -46,7 +47,7 @@ pub fn paint_beams_and_window(pen: Pen, job: Job, panes: [Pane]) {
 fn paint_colored_patch(pen: Pen, pane: Pane, radius: F64) {
   for piece in pane.pieces {
     shape(pen, piece.outline.map(corner => on_floor(corner, radius)))
-    fill(pen, piece.color.lighter(2.0).css(0.72))
+    fill(pen, piece.color.lighter(2.0).css(0.88))
   }
 }
 
@@ -110,8 +111,14 @@ pub fn paint_shadow(pen: Pen, job: Job, motion: Motion) {
   paint_rope(pen, on_window(motion.rope_top, radius), on_window(figure.harness, radius))
   cast(pen, figure, point => on_window(point, radius))
   pen.restore()
+
+  // She casts a shadow only where there's light around her.
+  pen.save()
+  shape(pen, List.filled_by(48, i => on_floor(toward(tau * F64(i) / 48.0) * 1.12, 1.0)))
+  pen.clip()
   paint_rope(pen, on_floor(motion.rope_top, radius), on_floor(figure.harness, radius))
   cast(pen, figure, point => on_floor(figure.harness.mixed(point, shadow_scale), radius))
+  pen.restore()
 }
 
 fn paint_rope(pen: Pen, from: Vector, to: Vector) {

@@ -1,4 +1,5 @@
 // One whole game: a wall, a climber and her panes, and what happens when they meet.
+import json { Json }
 import ./climber { Climber, Controls, ticks_per_second }
 import ./vector { Vector }
 import ./wall { Wall }
@@ -22,7 +23,8 @@ pub type Event =
   | fitted(pane: Int)
   | cracked(pane: Int)
 
-pub data Tally { ticks: Int = 0, kicks: Int = 0, cracks: Int = 0 }
+pub data Tally { ticks: Size = 0, kicks: Size = 0, cracks: Size = 0 }
+pub Tally is Json
 
 pub type Job {
   pub readonly wall: Wall,

@@ -1,7 +1,9 @@
 // Plays the game with the player's own controls. It swings behind the title, and the tests use it
 // to show that a window can be finished.
 import ./climber { Controls, Way }
-import ./job { Job, arms_reach }
+import ./job { Job, Tally, arms_reach }
+import ./wall { Wall }
+import ./workshop { Workshop }
 
 // One kick or a few steps. Each control is held for its own number of ticks, and then let go.
 data Move {
@@ -83,4 +85,15 @@ fn all_moves() -> List<Move> {
   }
 
   found
+}
+
+// A job for the pilot to show off, with enough glass in it to be worth looking at.
+pub fn half_done(take wall: Wall) -> Job {
+  var workshop = Workshop(wall.rose.openings.size)
+  for pane in 0..workshop.fitted.size / 2 {
+    workshop.send_next()
+    _ = workshop.fit(pane)
+  }
+
+  Job.resume(wall, workshop, Tally {}) else panic("the sizes match")
 }

@@ -1,6 +1,5 @@
 import ./climber { ticks_per_second }
 import ./rose { Church }
-import ./wall { Wall }
 
 test "every window that's tried can be finished without a crack" {
   set_time_limit(2m)

@@ -1,4 +1,5 @@
 // A rose window, which is designed from a seed, and where its stone is.
+import json { Json }
 import random { Rng }
 import ./opening { Opening }
 import ./tracery { Arch, Ring, Shape }
@@ -11,6 +12,8 @@ pub table Church | label: Str  | panes: Int | radius: F64 {
   abbey          | "Abbey"     | 25         | 5.5
   cathedral      | "Cathedral" | 37         | 6.4
 }
+
+pub Church is Json
 
 // A boot needs this much stone all round it.
 pub const boot = 0.07

@@ -1,4 +1,5 @@
 // Keeps track of where each pane is. Panes are counted from 0 here, and shown from 1.
+import json { Json }
 
 pub type Workshop {
   // The panes that are waiting, in the order in which they'll be sent out.
@@ -13,6 +14,8 @@ pub type Workshop {
   }
   claim every pane in @list { 0 <= pane < @fitted.size }
   claim if @in_hand is some(pane) { 0 <= pane < @fitted.size }
+
+pub Workshop is Json
 
 fn one_if(is_so: Bool) -> Int {
   if is_so { 1 } else { 0 }

@@ -1,0 +1,56 @@
+import test_tabs { BrowserTab, becomes_true, css, open_blank_tab, open_tab, wait }
+
+// This window is a wheel of twelve petals. Opening 1 is at ten o'clock, just below where she
+// starts.
+pub const wheel = "/?church=chapel&window=1"
+
+pub fn start_game() -> BrowserTab {
+  tab = open_tab(wheel)
+  tab.set_frame_rate(20)
+  tab.click("Take the rope")
+  wait(100ms)
+  tab
+}
+
+pub fn hold(tab: BrowserTab, keys: [Str], time: Duration) {
+  for key in keys { tab.key_down(key) }
+  wait(time)
+  for key in keys { tab.key_up(key) }
+}
+
+pub fn advice(tab: BrowserTab) -> Text { tab.texts(css(".advice")).join("") }
+pub fn tally(tab: BrowserTab) -> List<Text> { tab.texts(css(".tally dd")) }
+pub fn in_hand(tab: BrowserTab) -> Text { tab.texts(css(".in-hand .pane")).join("") }
+pub fn workshop_list(tab: BrowserTab) -> Text { tab.texts(css("li.pane")).join(" ") }
+
+// Walks down the wall until she's beside the opening, and waits for the next pane.
+pub fn fit_pane_below(tab: BrowserTab) {
+  tab.key_down("down")
+  expect becomes_true(6s, () => advice(tab) == "Hold still, and she'll fit it.")
+  wait(200ms)
+  tab.key_up("down")
+  wait(1600ms)
+}
+
+// The text of a save of the wheel, in which the listed panes are waiting and the others are fitted.
+pub fn save_of(waiting: [Int], bests: Str = "") -> Text {
+  fitted = List.filled_by(13, pane => "{not waiting.has(pane)}").join(",")
+  list = waiting.map(pane => "{pane}").join(",")
+  `{"unfinished":{"church":"chapel","seed":1,"workshop":{"list":[`
+    + list
+    + `],"in_hand":null,"fitted":[`
+    + fitted
+    + `]},"tally":{"ticks":7200,"kicks":20,"cracks":2}},"bests":[`
+    + bests
+    + `]}`
+}
+
+pub fn carry_on(waiting: [Int], bests: Str = "") -> BrowserTab {
+  tab = open_blank_tab()
+  tab.store(:local, "panes", save_of(waiting, bests: bests))
+  tab.visit("/")
+  tab.set_frame_rate(20)
+  tab.click("Carry on Chapel, {13 - waiting.size} of 13 fitted")
+  wait(100ms)
+  tab
+}

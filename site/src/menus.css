@@ -1,0 +1,24 @@
+.menu { display: grid; gap: 0.8rem; align-content: start; }
+
+h1 { margin: 0; outline: none; color: var(--gold); font: clamp(1.5rem, 2.4vw, 2.3rem)/1.1 var(--font-heading); }
+p { margin: 0; color: var(--parchment); font-size: 0.95rem; }
+
+.churches { display: grid; grid-template-columns: repeat(3, 1fr); gap: 0.4rem; }
+.churches button { display: grid; gap: 0; height: auto; padding: 0.45rem 0.3rem; }
+.churches small { color: var(--faded); font-weight: 400; }
+.churches [aria-pressed="true"] { box-shadow: inset 0 0 0 1.5px var(--gold); color: var(--gold); }
+
+.seed { display: flex; align-items: center; justify-content: space-between; color: var(--faded); }
+
+.actions { display: flex; flex-wrap: wrap; gap: 0.5rem; }
+.actions button { flex: 1 1 auto; min-height: 2.75rem; font-size: 1rem; }
+.actions button:has(small) { display: grid; gap: 0; height: auto; padding-block: 0.3rem; }
+.actions small { color: inherit; font-weight: 400; }
+.best { color: var(--faded); }
+
+.rings { display: grid; gap: 0.4rem; margin: 0; padding: 0; font-size: 0.95rem; }
+.rings li { display: flex; align-items: center; gap: 0.7rem; margin: 0; }
+.ring { display: grid; flex: none; place-items: center; width: 1.6rem; height: 1.6rem; border: 3px solid; border-radius: 50%; font-size: 0.8rem; line-height: 1; }
+.on-stone { color: hsl(140 90% 58%); }
+.in-gap { border-style: dashed; color: white; }
+.cracking { border-color: hsl(0 100% 60%); color: white; }

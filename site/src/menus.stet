@@ -1,0 +1,104 @@
+// What's shown before, between and after games.
+import icons { Icon }
+import widgets/dialog
+import ./panel
+import ./rules/job { Job }
+import ./rules/rose { Church }
+import ./saves
+import ./session
+import ./words
+
+action start() {
+  skip if running
+
+  if saves.unfinished is some(job) {
+    detail = "It will take the place of the one that you left ({words.progress(job.church, job.workshop)})."
+    if not await dialog.confirm("Start a new window?", detail: detail, accept: "Start") { return }
+  }
+
+  session.play(Job(session.job.wall))
+}
+
+pub view Title() {
+  live church = session.job.wall.church
+  live seed = session.job.wall.seed
+
+  <section class="panel menu">
+    <h1>"Swinging the Panes Home"</h1>
+    <p>
+      "The glass is back from the workshop. Swing each numbered pane to its opening, "
+      "and land only on stone."
+    </p>
+    <div class="churches" role="group" aria-label="Size of window">
+      for choice in Church.all {
+        <button aria-pressed={choice == @church} on.click={session.choose(choice, @seed)}>
+          {choice.label} " " <small>"{choice.panes} panes"</small>
+          if saves.best_ticks(choice) is some(ticks) {
+            " " <small>"Best {words.clock(ticks)}"</small>
+          }
+        </button>
+      }
+    </div>
+    <div class="seed">
+      <span>"Window no. {@seed}"</span>
+      <button class="ghost small" on.click={session.choose(@church, session.any_seed())}>
+        <Icon name={icons.dices}/>"Another"
+      </button>
+    </div>
+    <div class="actions">
+      if saves.unfinished is some(job) {
+        <button class="primary" autofocus on.click={session.play(job.job())}>
+          "Carry on " <small>{words.progress(job.church, job.workshop)}</small>
+        </button>
+        <button on.click={start()}>"Start this one"</button>
+      } else {
+        <button class="primary" autofocus on.click={start()}>"Take the rope"</button>
+      }
+    </div>
+  </section>
+}
+
+pub view Paused() {
+  live wall = session.job.wall
+
+  <dialog.Dialog class="dark" aria-label="Paused" on.close={session.resume()}>
+    <div class="menu">
+      <h1>"Paused"</h1>
+      <p>"Stand still on the stone beside the glowing opening, and she'll fit its pane."</p>
+      <panel.Keys/>
+      <p>"While she's in the air, a ring shows where she'll come down if you let go."</p>
+      <ul class="rings">
+        <li><span class="ring on-stone">"●"</span>"Stone. She'll land safely."</li>
+        <li><span class="ring in-gap"></span>"An empty opening. She'll hang there."</li>
+        <li>
+          <span class="ring cracking">"✕"</span>
+          "A fitted pane, or too hard a fall. Glass will crack."
+        </li>
+      </ul>
+      <div class="actions">
+        <button class="primary" autofocus on.click={session.resume()}>"Carry on"</button>
+        <button on.click={session.choose(@wall.church, @wall.seed)}>"Leave the rope"</button>
+      </div>
+    </div>
+  </dialog.Dialog>
+}
+
+pub view Finished() {
+  live wall = session.job.wall
+  live tally = session.job.tally
+
+  <section class="panel menu">
+    // The heading takes the focus, so that a stray kick doesn't press a button.
+    <h1 tabindex="-1" autofocus>"Every pane is home"</h1>
+    <p class="result">{words.summary(@wall, @tally)}</p>
+    if saves.best_ticks(@wall.church) is some(best) {
+      <p class="best">{words.against_best(@wall.church, @tally.ticks, best)}</p>
+    }
+    <div class="actions">
+      <button class="primary" on.click={session.choose(@wall.church, session.any_seed())}>
+        "Next window"
+      </button>
+      <button on.click={start()}>"This one again"</button>
+    </div>
+  </section>
+}

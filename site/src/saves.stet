@@ -1,0 +1,50 @@
+// What this browser remembers: the job that's under way, and the best time for each size of window.
+import json { Json }
+import storage
+import ./rules/job { Job, Tally }
+import ./rules/rose { Church, Seed }
+import ./rules/wall { Wall }
+import ./rules/workshop { Workshop }
+
+// A Workshop's claims are tested as it's read, so a save that has lost a pane is never used.
+pub data Unfinished { church: Church, seed: Seed, workshop: Workshop, tally: Tally }
+  where workshop.fitted.size == church.panes and not workshop.is_done()
+
+Unfinished is Json
+
+data Best { church: Church, ticks: Size }
+Best is Json
+
+data Saved { unfinished: Unfinished? = none, bests: List<Best> = [] }
+Saved is Json
+
+live saved = storage.slot("panes", Saved {})
+
+pub live unfinished = @saved.value.unfinished
+
+pub fn best_ticks(church: Church) -> Int? {
+  @saved.value.bests.first_where(best => best.church == church)?.ticks
+}
+
+pub fn Unfinished.job(self) -> Job {
+  Job.resume(Wall(@church, @seed), @workshop, @tally)
+    else panic("its type says that the sizes match")
+}
+
+// A job isn't worth keeping in place of another until something has happened to a pane.
+pub fn keep(job: Job) {
+  (church, seed, workshop, tally) = (job.wall.church, job.wall.seed, job.workshop, job.tally)
+  if job.is_done() {
+    @saved.change(it => it.finish(church, seed, tally.ticks))
+  } else if workshop.fitted_count() > 0 or tally.cracks > 0 {
+    @saved.change(it => it.unfinished = Unfinished { church, seed, workshop, tally })
+  }
+}
+
+fn Saved.finish(edit self, church: Church, seed: Seed, ticks: Size) {
+  // Another tab may have saved a different job since.
+  if @unfinished is some(job) and job.church == church and job.seed == seed { @unfinished = none }
+  if @bests.any(best => best.church == church and best.ticks <= ticks) { return }
+  @bests.retain(best => best.church != church)
+  @bests.push(Best { church, ticks })
+}

@@ -1,0 +1,54 @@
+import test_tabs { BrowserTab, TestColor, css, wait }
+import ./helpers { fit_pane_below, hold, start_game }
+
+with test_tabs
+
+fn outside(tab: BrowserTab, layer: Str, x: F64, y: F64) -> TestColor {
+  // The picture is 800 pixels high, and runs from 7.82 meters above the middle to 5.75 below it.
+  scale = 800.0 / 13.57
+  width = tab.bounding_box(css(".outside")).width
+  tab.color_at(css(".layer-{layer}"), width / 2.0 + x * scale, (y + 7.82) * scale)
+}
+
+fn inside(tab: BrowserTab, layer: Str, x: F64, y: F64) -> TestColor {
+  // This one runs from 1.4 radii above the middle of the window to 3.2 below it.
+  box = tab.bounding_box(css(".inside"))
+  scale = box.height / 4.6
+  tab.color_at(css(".layer-{layer}"), box.width / 2.0 + x * scale, (y + 1.4) * scale)
+}
+
+fn is_colorful(color: TestColor) -> Bool {
+  color.a > 100 and max(color.r, max(color.g, color.b)) - min(color.r, min(color.g, color.b)) > 70
+}
+
+test "the wall is pale stone, and its openings are dark" {
+  tab = start_game()
+  expect outside(tab, "stone", 0.0, 3.0).r < 60
+  expect outside(tab, "stone", 0.78, 2.9).r > 140
+}
+
+test "a fitted pane colors its own opening, its mirror image inside, and its patch of floor" {
+  tab = start_game()
+  expect outside(tab, "glass", -2.26, -1.05).a == 0
+  expect not is_colorful(inside(tab, "floor", 0.773, 2.237))
+  fit_pane_below(tab)
+  expect is_colorful(outside(tab, "glass", -2.26, -1.05))
+  expect outside(tab, "glass", 2.26, -1.05).a == 0
+  expect is_colorful(inside(tab, "light", 0.514, -0.239))
+  expect not is_colorful(inside(tab, "light", -0.514, -0.239))
+
+  // That light travels 0.335 of the way to the eye, so it appears 1.504 times as far out.
+  expect is_colorful(inside(tab, "floor", 0.773, 2.237))
+  expect not is_colorful(inside(tab, "floor", -0.773, 2.237))
+}
+
+test "she and her shadow move together" {
+  tab = start_game()
+  expect outside(tab, "worker", -2.59, -5.8).a == 255
+  expect inside(tab, "shadow", 0.92, 2.35).a == 0
+  hold(tab, ["down", "space"], 1100ms)
+  wait(1s)
+  expect outside(tab, "worker", -2.69, -1.75) == TestColor { r: 255, g: 106, b: 43, a: 255 }
+  expect inside(tab, "shadow", 0.59, -0.39).a > 200 and inside(tab, "shadow", 0.92, 2.35).a > 200
+  expect inside(tab, "shadow", -0.92, 2.35).a == 0
+}
