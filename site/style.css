@@ -62,3 +62,24 @@ dialog { background: #1a1426; }
 /* The panel, whichever is showing */
 
 .panel { grid-area: panel; padding: 1rem 1.4rem 1.2rem; border-top: 1px solid var(--rule); }
+
+/* A screen that's taller than it's wide has the pictures one above the other. */
+@media (orientation: portrait) {
+  .game { grid-template: "large" minmax(0, 1fr) "panel" auto "small" 27dvh / minmax(0, 1fr); }
+  .phase-title, .phase-finished { grid-template: "large" minmax(12rem, 1fr) "panel" auto / minmax(0, 1fr); }
+  .phase-title .inside, .phase-finished .outside { display: none; }
+  .tools { grid-area: large; flex-direction: column; margin: 0.3rem; }
+  .toasts { --toasts-inset: 0.3rem 3.4rem auto 0.3rem; }
+}
+
+/* A phone on its side has no room for the small picture beside a menu. */
+@media (orientation: landscape) and (max-height: 34rem) {
+  .phase-title, .phase-finished { grid-template: "large panel" minmax(0, 1fr) / minmax(0, 1fr) var(--side); }
+  .phase-title .inside, .phase-finished .outside { display: none; }
+  .panel { overflow-y: auto; }
+}
+
+@media (orientation: portrait), (max-height: 34rem) {
+  .panel { padding: 0.6rem 0.9rem; }
+  .advice { margin-bottom: 0.1rem; padding: 0.1rem 0.7rem; font-size: 0.8rem; }
+}

@@ -7,6 +7,7 @@ import ./menus
 import ./panel
 import ./session
 import ./stage
+import ./thumbs
 
 type Shortcut = pause
 
@@ -44,6 +45,7 @@ view Page() {
         <panel.Advice/>
         <panel.Progress/>
         <Tools/>
+        <thumbs.Pad/>
       }
       :finished => <menus.Finished/>
     }

@@ -50,3 +50,24 @@ ol { display: flex; flex-wrap: wrap; align-content: start; gap: 3px; margin: 0; 
 .keys div, .keys dt { display: flex; align-items: center; gap: 0.45rem; }
 .keys dt { gap: 0.15rem; }
 kbd { color: var(--parchment); }
+
+.touch-keys { display: none; }
+
+@media (pointer: coarse) {
+  .keys, .progress .touch-keys { display: none; }
+  .touch-keys { display: block; font-size: 0.95rem; }
+}
+
+/* On a phone, the panel is a strip, and the list is one row that scrolls. */
+@media (orientation: portrait), (max-height: 34rem) {
+  .progress { gap: 0.35rem; }
+  .tally div { display: flex; align-items: baseline; gap: 0.4rem; }
+  .tally { display: flex; flex-wrap: wrap; justify-content: space-between; column-gap: 0.6rem; }
+  .tally dd { font-size: 1.1rem; }
+  .panes { grid-template-columns: auto minmax(0, 1fr); gap: 0.8rem; height: 2.9rem; }
+  .panes > div { grid-template-columns: minmax(0, 1fr); gap: 0; }
+  .panes p { margin-top: 1.2rem; }
+  ol { flex-wrap: nowrap; overflow: auto hidden; scrollbar-width: none; }
+  .pane { flex: none; }
+  .in-hand .pane { padding: 0; font-size: 1.1rem; }
+}

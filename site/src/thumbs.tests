@@ -1,0 +1,48 @@
+import test_tabs { BrowserTab, css, open_blank_tab, wait }
+import ./helpers { advice, tally, wheel }
+
+with test_tabs
+
+fn start_on_phone(width: Int, height: Int) -> BrowserTab {
+  tab = open_blank_tab()
+  tab.add_touch_screen()
+  tab.resize(width, height)
+  tab.visit(wheel)
+  tab.set_frame_rate(20)
+  tab.tap("Take the rope")
+  wait(100ms)
+  tab
+}
+
+test "two thumbs at once bound her down to the first opening" {
+  tab = start_on_phone(390, 800)
+  tab.finger_down(css(".stick"), 66.0, 105.0)
+  tab.finger_down("Kick", 48.0, 48.0, finger: 2)
+  wait(1100ms)
+  tab.finger_up(finger: 2)
+  tab.finger_up()
+  wait(2s)
+  expect tally(tab)[0] == "1 of 13"
+}
+
+test "an interrupted touch lets go of the stick" {
+  tab = start_on_phone(390, 800)
+  tab.tap("Kick")
+  wait(1s)
+  tab.finger_down(css(".stick"), 60.0, 60.0)
+  tab.finger_move(css(".stick"), 60.0, 110.0)
+  wait(300ms)
+  tab.cancel_touch()
+  wait(2s)
+  expect advice(tab) == "Opening 1 is 1 m left and 2 m down."
+}
+
+test "everything fits on a small phone, whichever way it's held" {
+  (width, height) = each((340, 600), (740, 340))
+  tab = start_on_phone(width, height)
+  expect not tab.overflows_horizontally(css("html"))
+  for part in [".outside", ".inside", ".progress", ".stick", ".kick"] {
+    box = tab.bounding_box(css(part))
+    expect box.height > 60.0 and box.y + box.height <= F64(height) + 0.5
+  }
+}
