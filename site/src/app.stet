@@ -6,14 +6,16 @@ import ./input
 import ./menus
 import ./panel
 import ./session
+import ./sound
 import ./stage
 import ./thumbs
 
-type Shortcut = pause
+type Shortcut = pause | mute
 
 const commands = [
   Command { id: Shortcut.pause, label: "Pause", keys: "p" },
   Command { id: Shortcut.pause, label: "Pause", keys: "escape" },
+  Command { id: Shortcut.mute, label: "Sound", keys: "m" },
 ]
 
 var listener = shortcuts.Listener()
@@ -23,6 +25,7 @@ fn press(key: KeyEvent) {
   if input.press(key) { key.prevent_default() }
   match @listener.press(key, commands) else return {
     :pause => session.pause()
+    :mute => sound.toggle()
   }
 }
 
@@ -57,6 +60,9 @@ view Page() {
 
 view Tools() {
   <div class="tools">
+    <button class="icon" aria-label="Sound" aria-pressed={sound.is_on} on.click={sound.toggle()}>
+      <Icon name={if sound.is_on { icons.volume_2 } else { icons.volume_x }}/>
+    </button>
     <button class="icon" aria-label="Pause and help" on.click={session.pause()}>
       <Icon name={icons.pause}/>
     </button>

@@ -69,3 +69,16 @@ test "W, A, S and D work as the arrows do" {
   wait(300ms)
   expect advice(tab) == "Opening 1 is 1 m right and 3 m down."
 }
+
+test "the sound stays off after a reload, and Space then kicks and doesn't press its button" {
+  tab = start_game()
+  tab.click("Sound")
+  tab.press("space")
+  wait(200ms)
+  expect advice(tab) == "She'll come down at the ring. Steer it onto stone."
+  tab.reload()
+  tab.click("Take the rope")
+  expect tab.attribute("Sound", "aria-pressed") == "false"
+  tab.press("m")
+  expect tab.attribute("Sound", "aria-pressed") == "true"
+}

@@ -81,7 +81,10 @@ pub fn release_all() {
 pub fn read() -> Controls {
   kick = @has_fresh_kick or @is_kick_touched or is_held(:kick)
   @has_fresh_kick = false
-  if @stick.finger is not none { return Controls { run: @stick.run, pay_out: @stick.pay_out, kick } }
+  if @stick.finger is not none {
+    return Controls { run: @stick.run, pay_out: @stick.pay_out, kick }
+  }
+
   Controls { run: way(:left, :right), pay_out: way(:up, :down), kick }
 }
 

@@ -43,7 +43,9 @@ pub view Keys() {
     <div><dt><kbd>"↑"</kbd><kbd>"↓"</kbd></dt><dd>"Haul in, pay out"</dd></div>
     <div><dt><kbd>"Space"</kbd></dt><dd>"Kick off. Hold it to swing farther"</dd></div>
   </dl>
-  <p class="touch-keys">"Push the stick sideways to run, and up or down to work the rope. Hold Kick to swing farther."</p>
+  <p class="touch-keys">
+    "Push the stick sideways to run, and up or down to work the rope. Hold Kick to swing farther."
+  </p>
 }
 
 pub view Advice() {

@@ -12,6 +12,7 @@ import ./rules/pilot { Pilot, half_done }
 import ./rules/rose { Church, Seed }
 import ./rules/wall { Wall }
 import ./saves
+import ./sound
 
 // Time runs at this rate while she's about to crack something, to give the player a last chance.
 const slow_motion = 0.4
@@ -50,6 +51,7 @@ pub fn choose(church: Church, seed: Seed) {
 pub fn play(take next: Job) {
   address.show(next.wall.church, next.wall.seed)
   show(next, :playing)
+  sound.prepare()
 }
 
 pub fn pause() {
@@ -115,6 +117,7 @@ fn step(controls: Controls) {
 }
 
 fn announce(event: Event) {
+  sound.play(event, @job)
   if event is :fitted(_) | :cracked(_) { saves.keep(@job) }
   if event is :cracked(pane) {
     notice = "Pane {pane + 1} cracked, and is back on the workshop list."
