@@ -1,5 +1,7 @@
-import test_tabs { css, open_tab, role, wait }
-import ./helpers { advice, fit_pane_below, hold, in_hand, start_game, tally, wheel, workshop_list }
+import test_tabs { becomes_true, css, open_tab, role, wait }
+import ./helpers {
+  advice, carry_on, fit_pane_below, hold, in_hand, start_game, tally, wheel, workshop_list,
+}
 
 with test_tabs
 
@@ -81,4 +83,23 @@ test "the sound stays off after a reload, and Space then kicks and doesn't press
   expect tab.attribute("Sound", "aria-pressed") == "false"
   tab.press("m")
   expect tab.attribute("Sound", "aria-pressed") == "true"
+}
+
+test "landing on a fitted pane sends it to the end of the list, and the page says so" {
+  tab = carry_on([4, 7])
+  hold(tab, ["down", "space"], 1s)
+  expect becomes_true(3s, () => tally(tab)[1] == "3")
+  expect tally(tab)[0] == "10 of 13" and in_hand(tab) == "5" and workshop_list(tab) == "8 1"
+  expect tab.is_visible("Pane 1 cracked, and is back on the workshop list.")
+  expect advice(tab) == "No footing here. Haul in or pay out to reach stone."
+  tab.reload()
+  tab.click("Carry on Chapel, 10 of 13 fitted")
+  expect in_hand(tab) == "5" and workshop_list(tab) == "8 1"
+}
+
+test "random clicks and keys never break the page" {
+  set_time_limit(2m)
+  tab = open_tab(wheel)
+  tab.set_frame_rate(5)
+  tab.run_random_steps(30)
 }

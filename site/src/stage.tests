@@ -1,5 +1,5 @@
 import test_tabs { BrowserTab, TestColor, css, wait }
-import ./helpers { fit_pane_below, hold, start_game }
+import ./helpers { carry_on, fit_pane_below, hold, start_game }
 
 with test_tabs
 
@@ -51,4 +51,26 @@ test "she and her shadow move together" {
   expect outside(tab, "worker", -2.69, -1.75) == TestColor { r: 255, g: 106, b: 43, a: 255 }
   expect inside(tab, "shadow", 0.59, -0.39).a > 200 and inside(tab, "shadow", 0.92, 2.35).a > 200
   expect inside(tab, "shadow", -0.92, 2.35).a == 0
+}
+
+// The ring is 0.3 meters in radius, and is drawn where she'll come down.
+test "the ring is green over stone, and red over a fitted pane" {
+  (held, y, color) = each(
+    (1100ms, -0.85, TestColor { r: 52, g: 244, b: 116, a: 255 }),
+    (1000ms, -1.52, TestColor { r: 255, g: 51, b: 51, a: 255 }),
+  )
+
+  tab = carry_on([4, 7])
+  hold(tab, ["down", "space"], held)
+  wait(400ms)
+  expect outside(tab, "worker", -2.59 - 0.3, y) == color
+}
+
+test "a cracked pane's color goes from the window and from the floor" {
+  tab = carry_on([4, 7])
+  expect is_colorful(inside(tab, "floor", 0.773, 2.237))
+  hold(tab, ["down", "space"], 1s)
+  wait(2s)
+  expect outside(tab, "glass", -2.26, -1.05).a == 0
+  expect not is_colorful(inside(tab, "floor", 0.773, 2.237))
 }
