@@ -38,6 +38,8 @@ dialog { background: #1a1426; }
 .phase-finished .inside { grid-area: large; animation: fade-in 1.6s; }
 .phase-finished .outside { grid-area: small; animation: fade-in 1.6s; }
 
+.phase-finished .layer-shadow { opacity: 0; transition: opacity 3s 1s; }
+
 @keyframes fade-in { from { opacity: 0; } }
 
 /* Light that has crossed a church has soft edges. */

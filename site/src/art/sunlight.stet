@@ -1,9 +1,8 @@
 // The light that comes in through the window, and her shadow in it.
 import browser
-import math { tau }
 import ../rules/job { Job }
 import ../rules/opening { Opening }
-import ../rules/vector { Vector, toward }
+import ../rules/vector { Vector }
 import ./color { Color, hsl }
 import ./drawing { Pen, add_shape, fill, glow, line, shape, stroke }
 import ./effects { Flash }
@@ -17,11 +16,13 @@ const daylight = hsl(220.0, 30.0, 88.0)
 const sky = hsl(208.0, 55.0, 86.0)
 const shadow = hsl(255.0, 43.0, 6.0)
 
-// Her shadow is larger than life, so that it reads in a small picture.
-const shadow_scale = 1.7
-
 pub fn paint_floor(pen: Pen, job: Job, panes: [Pane]) {
   radius = job.wall.rose.radius
+  for index, opening in job.wall.rose.openings {
+    color = light_through(index, job, panes)
+    glow(pen, on_floor(opening.center, radius), 2.6 * opening.radius / radius, color, 0.25)
+  }
+
   for index, opening in job.wall.rose.openings {
     if job.workshop.is_fitted(index) {
       paint_colored_patch(pen, panes[index], radius)
@@ -32,12 +33,15 @@ pub fn paint_floor(pen: Pen, job: Job, panes: [Pane]) {
   }
 }
 
+fn light_through(opening: Int, job: Job, panes: [Pane]) -> Color {
+  if job.workshop.is_fitted(opening) { panes[opening].color } else { daylight.lighter(-50.0) }
+}
+
 pub fn paint_beams_and_window(pen: Pen, job: Job, panes: [Pane]) {
   radius = job.wall.rose.radius
   pen.global_composite_operation = :lighter
   for index, opening in job.wall.rose.openings {
-    color = if job.workshop.is_fitted(index) { panes[index].color } else { daylight.lighter(-50.0) }
-    paint_beam(pen, opening, color, radius)
+    paint_beam(pen, opening, light_through(index, job, panes), radius)
   }
 
   pen.global_composite_operation = :source_over
@@ -47,11 +51,11 @@ pub fn paint_beams_and_window(pen: Pen, job: Job, panes: [Pane]) {
 fn paint_colored_patch(pen: Pen, pane: Pane, radius: F64) {
   for piece in pane.pieces {
     shape(pen, piece.outline.map(corner => on_floor(corner, radius)))
-    fill(pen, piece.color.lighter(2.0).css(0.88))
+    fill(pen, piece.color.lighter(7.0).css(0.92))
   }
 }
 
-// A faint shaft from an opening to the floor, with a halo at each end.
+// A faint shaft from an opening to the floor, with a halo where it begins.
 fn paint_beam(pen: Pen, opening: Opening, color: Color, radius: F64) {
   half = Vector { x: opening.radius * 0.6 }
   (left, right) = (opening.center - half, opening.center + half)
@@ -70,7 +74,6 @@ fn paint_beam(pen: Pen, opening: Opening, color: Color, radius: F64) {
   ])
   pen.fill()
   glow(pen, start, 2.0 * opening.radius / radius, color, 0.16)
-  glow(pen, end, 2.4 * opening.radius / radius, color, 0.16)
 }
 
 fn paint_window(pen: Pen, job: Job, panes: [Pane]) {
@@ -108,29 +111,25 @@ pub fn paint_shadow(pen: Pen, job: Job, motion: Motion) {
   }
 
   pen.clip()
-  paint_rope(pen, on_window(motion.rope_top, radius), on_window(figure.harness, radius))
-  cast(pen, figure, point => on_window(point, radius))
+  cast(pen, figure, motion.rope_top, point => on_window(point, radius))
   pen.restore()
 
-  // She casts a shadow only where there's light around her.
-  pen.save()
-  shape(pen, List.filled_by(48, i => on_floor(toward(tau * F64(i) / 48.0) * 1.12, 1.0)))
-  pen.clip()
-  paint_rope(pen, on_floor(motion.rope_top, radius), on_floor(figure.harness, radius))
-  cast(pen, figure, point => on_floor(figure.harness.mixed(point, shadow_scale), radius))
-  pen.restore()
+  // On the floor she's larger than life, so as to read in a small picture. Her shadow fades as she
+  // leaves the window for the solid wall.
+  scale = 0.29 * radius
+  pen.global_alpha = ((1.1 - figure.harness.length() / radius) * 4.0).clamp(0.0, 1.0)
+  rope_top = figure.harness.mixed(motion.rope_top, 1.0 / scale)
+  cast(pen, figure, rope_top, point => on_floor(figure.harness.mixed(point, scale), radius))
+  pen.global_alpha = 1
 }
 
-fn paint_rope(pen: Pen, from: Vector, to: Vector) {
-  line(pen, from, to)
-  stroke(pen, shadow.css(0.55), 0.014)
-}
-
-fn cast(pen: Pen, figure: Figure, project: fn(Vector) -> Vector) {
+fn cast(pen: Pen, figure: Figure, rope_top: Vector, project: fn(Vector) -> Vector) {
+  line(pen, project(figure.harness), project(rope_top))
+  stroke(pen, shadow.css(0.45), 0.014)
   pen.begin_path()
   for limb in figure.limbs {
     add_shape(pen, limb.outline().map(corner => project(corner)))
   }
 
-  fill(pen, shadow.css(0.88))
+  fill(pen, shadow.css(0.82))
 }

@@ -9,6 +9,7 @@ pub type Workshop {
   pub readonly fitted: List<Bool>,
 }
   // No pane is ever lost or doubled: each is on the list, in her hands or in the window.
+  // allow(slow-guard): A window has at most 37 panes, and only this page writes the save.
   claim every pane in 0..@fitted.size {
     @list.count(it => it == pane) + one_if(@in_hand == pane) + one_if(@fitted[pane]) == 1
   }
