@@ -62,6 +62,7 @@ pub fn Climber.is_sound(self, wall: Wall) -> Bool {
 // Moves her on by one tick.
 pub fn Climber.step(edit self, wall: Wall, controls: Controls) {
   claim if (old self).is_sound(wall) { @is_sound(wall) }
+  claim @anchor == old @anchor
 
   match @stance {
     :standing if controls.kick and not @was_kick_held => @kick_off(controls)

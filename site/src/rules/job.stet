@@ -41,6 +41,8 @@ pub type Job {
   // Her feet touch only stone. When they aren't on it, she's in the air or in an empty opening.
   claim if @climber.stance is :standing { @wall.rose.is_stone(@climber.position) }
   claim if @climber.stance is :hanging(opening) { not @workshop.is_fitted(opening) }
+  // While she carries a pane, her rope is on the anchor whose swing takes in its opening.
+  claim if @workshop.in_hand is some(pane) { @climber.anchor == @wall.rig.serving[pane] }
 
 pub fn Job.new(take wall: Wall) -> Job {
   Job.resume(wall, Workshop(wall.rose.openings.size), Tally {}) else panic("the sizes match")
@@ -76,6 +78,13 @@ pub fn Job.step(edit self, controls: Controls) -> Event? {
         and @climber.stance is :standing
         and @climber.speed() <= nearly_still
         and @wall.rose.openings[pane].distance_to(@climber.position) <= arms_reach
+    }
+  }
+
+  // And it does go in, since each such tick counts toward a limit that's never reached without it.
+  claim if result is none and @workshop.in_hand is some(pane) {
+    if @is_beside(pane) and @climber.speed() <= nearly_still {
+      old @steady_ticks < @steady_ticks < ticks_to_fit
     }
   }
 

@@ -1,6 +1,5 @@
 import ./climber { Flight }
 import ./helpers { play, workshop_after }
-import ./rig { Anchor }
 
 // This window is a wheel of twelve petals, around pane 12.
 fn wheel(fitted: Int) -> Job {
@@ -12,14 +11,14 @@ fn stand_beyond(edit job: Job, pane: Int, gap: F64) {
   center = job.wall.rose.openings[pane].center
   tip = job.wall.rose.openings[pane].outline[0]
   position = tip + center * (gap / center.length())
-  job.climber = Climber { position, anchor: job.wall.rig.serving[pane] }
+  job.climber = Climber { position, anchor: job.climber.anchor }
 }
 
 // Puts her in the air, one tick from the middle of an opening.
 fn drop_into(edit job: Job, opening: Int, swing: F64) {
   position = job.wall.rose.openings[opening].center
   stance = climber.Stance.flying(Flight { out: 0.001, speed: -2.0 })
-  job.climber = Climber { position, anchor: Anchor { x: 0, y: -650 }, stance, swing }
+  job.climber = Climber { position, anchor: job.climber.anchor, stance, swing }
 }
 
 test "a pane goes in after she has been still beside its opening, and then the next one comes" {

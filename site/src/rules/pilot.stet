@@ -30,6 +30,7 @@ pub fn Pilot.new() -> Pilot { Pilot {} }
 
 // What to hold for the next tick.
 pub fn Pilot.controls(edit self, job: Job) -> Controls {
+  if job.climber.stance is :hanging(_) { return Controls { pay_out: 1 } }
   is_at_rest = job.climber.stance is :standing and job.climber.speed() == 0.0
   if @ticks > @move.length() and is_at_rest and job.workshop.in_hand is some(pane) {
     if not job.is_beside(pane) { self = Pilot { move: best_move(job, pane) } }

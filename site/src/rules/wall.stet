@@ -1,13 +1,23 @@
 // All that stays put while she works: the window, the anchors, and the edges of the wall.
 import math { tau }
-import ./rig { Rig }
+import ./rig { Rig, Spot }
 import ./rose { Church, Rose, Seed }
 import ./vector { Vector, toward }
 
 // As she comes down, she can stretch a foot this far to find stone.
 const stretch = 0.36
 
-pub data Wall { church: Church, seed: Seed, rose: Rose, rig: Rig }
+pub type Wall {
+  pub readonly church: Church,
+  pub readonly seed: Seed,
+  pub readonly rose: Rose,
+  pub readonly rig: Rig,
+}
+  claim @rig.serving.size == @rose.openings.size
+  // Every opening lies within the swing of the rope from its anchor.
+  claim every index, opening in @rose.openings {
+    every corner in opening.outline { @rig.serving[index].reaches(Spot.of(corner)) }
+  }
 
 pub fn Wall.new(church: Church, seed: Seed) -> Wall {
   rose = Rose(church, seed)
