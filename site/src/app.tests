@@ -103,3 +103,14 @@ test "random clicks and keys never break the page" {
   tab.set_frame_rate(5)
   tab.run_random_steps(30)
 }
+
+test "going to another tab pauses the game, and Escape carries on" {
+  tab = start_game()
+  tab.hide()
+  wait(3s)
+  tab.show()
+  expect tab.is_visible(role(:dialog))
+  tab.press("escape")
+  wait(1s)
+  expect not tab.is_visible(role(:dialog)) and tally(tab)[2] == "0:01"
+}

@@ -1,5 +1,5 @@
-import test_tabs { BrowserTab, TestColor, css, wait }
-import ./helpers { carry_on, fit_pane_below, hold, start_game }
+import test_tabs { BrowserTab, TestColor, css, open_blank_tab, wait }
+import ./helpers { carry_on, fit_pane_below, hold, start_game, wheel }
 
 with test_tabs
 
@@ -73,4 +73,16 @@ test "a cracked pane's color goes from the window and from the floor" {
   wait(2s)
   expect outside(tab, "glass", -2.26, -1.05).a == 0
   expect not is_colorful(inside(tab, "floor", 0.773, 2.237))
+}
+
+test "the pilot plays behind the title, unless the device asks for less motion" {
+  wants_stillness = each(false, true)
+  tab = open_blank_tab()
+  tab.set_reduced_motion(wants_stillness)
+  tab.visit(wheel)
+  tab.set_frame_rate(10)
+  wait(5s)
+
+  // The title begins with six panes in, and the seventh goes at five o'clock.
+  expect (outside(tab, "glass", 1.25, 2.17).a == 0) == wants_stillness
 }
