@@ -45,18 +45,18 @@ test "a fitted pane colors its own opening, its mirror image inside, and its pat
 test "she and her shadow move together" {
   tab = start_game()
   expect outside(tab, "worker", -2.59, -5.8).a == 255
-  expect inside(tab, "shadow", 0.92, 2.35).a == 0
-  hold(tab, ["down", "space"], 1100ms)
+  expect inside(tab, "shadow", 0.9, 2.3).a == 0
+  hold(tab, ["down", "space"], 1250ms)
   wait(1s)
-  expect outside(tab, "worker", -2.69, -1.75) == TestColor { r: 255, g: 106, b: 43, a: 255 }
-  expect inside(tab, "shadow", 0.59, -0.39).a > 200 and inside(tab, "shadow", 0.92, 2.35).a > 200
-  expect inside(tab, "shadow", -0.92, 2.35).a == 0
+  expect outside(tab, "worker", -2.68, -1.55) == TestColor { r: 255, g: 106, b: 43, a: 255 }
+  expect inside(tab, "shadow", 0.59, -0.35).a > 200 and inside(tab, "shadow", 0.9, 2.3).a > 200
+  expect inside(tab, "shadow", -0.9, 2.3).a == 0
 }
 
 // The ring is 0.3 meters in radius, and is drawn where she'll come down.
 test "the ring is green over stone, and red over a fitted pane" {
   (held, y, color) = each(
-    (1100ms, -0.85, TestColor { r: 52, g: 244, b: 116, a: 255 }),
+    (1250ms, -0.67, TestColor { r: 52, g: 244, b: 116, a: 255 }),
     (1000ms, -1.52, TestColor { r: 255, g: 51, b: 51, a: 255 }),
   )
 

@@ -18,7 +18,7 @@ test "two thumbs at once bound her down to the first opening" {
   tab = start_on_phone(390, 800)
   tab.finger_down(css(".stick"), 66.0, 105.0)
   tab.finger_down("Kick", 48.0, 48.0, finger: 2)
-  wait(1100ms)
+  wait(1250ms)
   tab.finger_up(finger: 2)
   tab.finger_up()
   wait(2s)

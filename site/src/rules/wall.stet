@@ -5,7 +5,7 @@ import ./rose { Church, Rose, Seed }
 import ./vector { Vector, toward }
 
 // As she comes down, she can stretch a foot this far to find stone.
-const stretch = 0.36
+const stretch = 0.28
 
 pub type Wall {
   pub readonly church: Church,
