@@ -114,3 +114,14 @@ test "going to another tab pauses the game, and Escape carries on" {
   wait(1s)
   expect not tab.is_visible(role(:dialog)) and tally(tab)[2] == "0:01"
 }
+
+test "time slows down just before a crack" {
+  tab = carry_on([4, 7])
+
+  // At full speed, this kick would come down after about 1.55 seconds.
+  hold(tab, ["down", "space"], 1s)
+  wait(850ms)
+  expect tally(tab)[1] == "2"
+  wait(500ms)
+  expect tally(tab)[1] == "3"
+}

@@ -52,6 +52,7 @@ test "the last pane ends the game, and sets a best time only if it's quicker" {
   expect tab.texts(css(".best")) == [verdict]
   tab.click("Next window")
   expect tab.is_visible("Chapel 13 panes Best {shown}") and tab.is_visible("Take the rope")
+  expect tab.is_visible("Abbey 25 panes")
 }
 
 test "finishing in one tab leaves alone a job that another has saved since" {

@@ -86,3 +86,12 @@ test "the pilot plays behind the title, unless the device asks for less motion" 
   // The title begins with six panes in, and the seventh goes at five o'clock.
   expect (outside(tab, "glass", 1.25, 2.17).a == 0) == wants_stillness
 }
+
+test "empty openings show their numbers, and the one for the pane in hand has a gold badge" {
+  tab = carry_on([4, 0])
+
+  // The stem of a 1 runs through the middle of opening 1, where a 0 would be hollow.
+  expect outside(tab, "glass", -3.1, -1.79).a == 255
+  expect outside(tab, "worker", -3.85, 0.0) == TestColor { r: 255, g: 224, b: 133, a: 255 }
+  expect outside(tab, "worker", -3.37, -1.79).a < 100
+}

@@ -46,3 +46,14 @@ test "everything fits on a small phone, whichever way it's held" {
     expect box.height > 60.0 and box.y + box.height <= F64(height) + 0.5
   }
 }
+
+test "pushing the stick to the left runs her to the left" {
+  tab = start_on_phone(390, 800)
+  tab.tap("Kick")
+  wait(1s)
+  tab.finger_down(css(".stick"), 15.0, 66.0)
+  wait(400ms)
+  tab.finger_up()
+  wait(300ms)
+  expect advice(tab) == "Opening 1 is 1 m right and 3 m down."
+}

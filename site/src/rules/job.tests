@@ -76,3 +76,13 @@ test "walking never cracks anything" (moves: List<(climber.Way, climber.Way, u8)
 test "a workshop from another size of window is refused" {
   expect Job.resume(Wall(:abbey, 1), Workshop(13), Tally {}) is none
 }
+
+test "the tally counts each kick once, and every tick" {
+  var job = wheel(0)
+  for _ in 0..2 {
+    expect play(edit job, Controls { kick: true }, 0.25) == [:kicked]
+    expect play(edit job, Controls {}, 1.0) == [:landed]
+  }
+
+  expect job.tally == Tally { ticks: 300, kicks: 2, cracks: 0 }
+}
