@@ -2,6 +2,7 @@ import icons { Icon }
 import widgets/dialog
 import widgets/shortcuts { Command }
 import widgets/toasts
+import widgets/tooltips
 import ./input
 import ./menus
 import ./panel
@@ -55,15 +56,29 @@ view Page() {
     if session.phase == :paused { <menus.Paused/> }
     <dialog.ConfirmDialog/>
     <toasts.ToastList/>
+    <tooltips.Tooltips/>
   </main>
 }
 
 view Tools() {
   <div class="tools">
-    <button class="icon" aria-label="Sound" aria-pressed={sound.is_on} on.click={sound.toggle()}>
+    <button
+      class="icon"
+      aria-label="Sound"
+      data-tip="Sound"
+      data-tip-keys="M"
+      aria-pressed={sound.is_on}
+      on.click={sound.toggle()}
+    >
       <Icon name={if sound.is_on { icons.volume_2 } else { icons.volume_x }}/>
     </button>
-    <button class="icon" aria-label="Pause and help" on.click={session.pause()}>
+    <button
+      class="icon"
+      aria-label="Pause and help"
+      data-tip="Pause and help"
+      data-tip-keys="P"
+      on.click={session.pause()}
+    >
       <Icon name={icons.pause}/>
     </button>
   </div>

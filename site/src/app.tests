@@ -63,13 +63,25 @@ test "pausing stops the clock, and lets go of the keys" {
   expect tally(tab)[2] == "0:03" and advice(tab) == "Opening 1 is 1 m left and 3 m down."
 }
 
-test "W, A, S and D work as the arrows do" {
+test "each arrow key, and each of W, A, S and D, moves her its own way" {
+  (keys, way) = each(
+    ("left", "1 m right and 3 m down"),
+    ("a", "1 m right and 3 m down"),
+    ("right", "2 m left and 3 m down"),
+    ("d", "2 m left and 3 m down"),
+    ("down", "1 m left and 2 m down"),
+    ("s", "1 m left and 2 m down"),
+    ("down up up", "1 m left and 3 m down"),
+    ("s w w", "1 m left and 3 m down"),
+  )
+
+  set_time_limit(2m)
   tab = start_game()
   tab.press("space")
   wait(1s)
-  hold(tab, ["a"], 400ms)
+  for key in keys.split(' ') { hold(tab, [key], 400ms) }
   wait(300ms)
-  expect advice(tab) == "Opening 1 is 1 m right and 3 m down."
+  expect advice(tab) == "Opening 1 is {way}."
 }
 
 test "the sound stays off after a reload, and Space then kicks and doesn't press its button" {
