@@ -81,10 +81,10 @@ pub fn Job.step(edit self, controls: Controls) -> Event? {
     }
   }
 
-  // And it does go in, since each such tick counts toward a limit that's never reached without it.
-  claim if result is none and @workshop.in_hand is some(pane) {
+  // And it does go in, since each tick that she stays like that counts toward a limit.
+  claim if old @climber.stance is :standing and old @workshop.in_hand is some(pane) {
     if @is_beside(pane) and @climber.speed() <= nearly_still {
-      old @steady_ticks < @steady_ticks < ticks_to_fit
+      @workshop.is_fitted(pane) or old @steady_ticks < @steady_ticks < ticks_to_fit
     }
   }
 
