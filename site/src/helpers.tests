@@ -23,12 +23,17 @@ pub fn tally(tab: BrowserTab) -> List<Text> { tab.texts(css(".tally dd")) }
 pub fn in_hand(tab: BrowserTab) -> Text { tab.texts(css(".in-hand .pane")).join("") }
 pub fn workshop_list(tab: BrowserTab) -> Text { tab.texts(css("li.pane")).join(" ") }
 
-// Walks down the wall until she's beside the opening, and waits for the next pane.
-pub fn fit_pane_below(tab: BrowserTab) {
+// Walks down the wall until she's beside the opening.
+pub fn walk_down_to_opening(tab: BrowserTab) {
   tab.key_down("down")
   expect becomes_true(6s, () => advice(tab) == "Hold still, and she'll fit it.")
   wait(200ms)
   tab.key_up("down")
+}
+
+// Fits the pane in her hands, and waits for the next.
+pub fn fit_pane_below(tab: BrowserTab) {
+  walk_down_to_opening(tab)
   wait(1600ms)
 }
 

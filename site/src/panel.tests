@@ -1,0 +1,48 @@
+import test_tabs { BrowserTab, wait }
+import ./helpers { advice, carry_on, in_hand, start_game, tally, walk_down_to_opening }
+
+with test_tabs
+
+// Reads the advice at every frame until something happens, and returns each new sentence.
+fn advice_until(tab: BrowserTab, has_happened: fn() -> Bool) -> List<Text> {
+  var sentences = List<Text>()
+  for _ in 0..60 {
+    if has_happened() { return sentences }
+    sentence = advice(tab)
+    if sentences.last() != sentence { sentences.push(sentence) }
+    wait(50ms)
+  }
+
+  panic("it didn't happen in three seconds")
+}
+
+test "from the last pane until the ending, the advice says that the window is whole" {
+  set_time_limit(2m)
+  tab = carry_on([0])
+  walk_down_to_opening(tab)
+  expect advice_until(tab, () => tally(tab)[0] == "13 of 13") == ["Hold still, and she'll fit it."]
+  expect advice_until(tab, () => tab.is_visible("Every pane is home"))
+    == ["That was the last pane. The window is whole."]
+}
+
+test "while she stands and waits for a pane, the advice says that it's being lowered" {
+  set_time_limit(2m)
+  tab = start_game()
+  walk_down_to_opening(tab)
+  _ = advice_until(tab, () => tally(tab)[0] == "1 of 13")
+  expect advice_until(tab, () => in_hand(tab) == "2") == ["The crew is lowering the next pane."]
+
+  // She's at about (-2.6, -2.5), and the opening is at (1.79, -3.10).
+  expect advice(tab) == "Opening 2 is 4 m right and 1 m up."
+}
+
+test "if she kicks off with empty hands, the advice says that the pane waits for her to land" {
+  set_time_limit(2m)
+  tab = start_game()
+  walk_down_to_opening(tab)
+  _ = advice_until(tab, () => tally(tab)[0] == "1 of 13")
+  tab.press("space")
+  wait(50ms)
+  expect advice_until(tab, () => in_hand(tab) == "2")
+    == ["The next pane comes down once she's on her feet."]
+}
