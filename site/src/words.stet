@@ -12,6 +12,18 @@ pub fn clock(ticks: Int) -> Text {
 
 // What the player should do next.
 pub fn advice(job: Job) -> Text {
+  // It never promises a pane when none is waiting.
+  claim if result.contains("next pane") { not job.workshop.list.is_empty() }
+
+  // Each sentence for empty hands is said just when it's true.
+  spec is_between_panes = job.workshop.in_hand is none and not job.workshop.list.is_empty()
+  claim (result == "That was the last pane. The window is whole.")
+    == (every is_fitted in job.workshop.fitted { is_fitted })
+  claim (result == "The crew is lowering the next pane.")
+    == (is_between_panes and job.climber.stance is :standing)
+  claim (result == "The next pane comes down once she's on her feet.")
+    == (is_between_panes and job.climber.stance is :flying(_))
+
   if job.climber.stance is :hanging(_) {
     return "No footing here. Haul in or pay out to reach stone."
   }
