@@ -32,6 +32,10 @@ come down if you let go of everything:
 - **Red** is a crack, and time slows just before it. Landing on a fitted pane cracks that pane, and
   dropping fast into an empty opening cracks the one in her hands.
 
+A line of advice under the window says what to do next. While her hands are empty, it says that the
+crew is lowering the next pane if she's standing, and that the pane waits for her to land if she's in
+the air. Once every pane is in, it says that the window is whole.
+
 A window has 13, 25 or 37 panes, and its tracery, glass and numbering come from its seed. The address
 names both, so a link gives a friend the same window. The browser keeps one unfinished job, and your
 best time for each size. A job is saved when a pane goes in or cracks, and when you pause. When you
@@ -48,6 +52,7 @@ These are proved, for every window and whatever the player presses:
 | Whenever she stands, she stands on stone. Whenever she hangs in an opening, it has no pane in it. | climber.stet, job.stet |
 | A fitted pane comes out only when she comes down in its opening, and a finished window stays finished. | job.stet |
 | Each corner of every opening's outline, to the nearest centimeter, is within the swing of its anchor's rope, which is about 37° to either side. While she carries a pane, her rope is on that anchor. | rig.stet, wall.stet, job.stet |
+| The advice says "next pane" only when one is waiting. It says that the crew is lowering it just when she stands waiting for it, and that the window is whole just when every pane is in. | ../words.stet |
 
 Those proofs take the geometry on trust. What counts as stone, how far she is from an opening and
 which opening she's in are all worked out from the outlines, and that is only tested. A window whose

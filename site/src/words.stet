@@ -24,15 +24,20 @@ pub fn advice(job: Job) -> Text {
   claim (result == "The next pane comes down once she's on her feet.")
     == (is_between_panes and job.climber.stance is :flying(_))
 
+  if job.is_done() { return "That was the last pane. The window is whole." }
   if job.climber.stance is :hanging(_) {
     return "No footing here. Haul in or pay out to reach stone."
   }
 
-  pane = job.workshop.in_hand else return "The next pane comes down once she's on her feet."
+  is_flying = job.climber.stance is :flying(_)
+  pane = job.workshop.in_hand else {
+    if is_flying { return "The next pane comes down once she's on her feet." }
+    return "The crew is lowering the next pane."
+  }
+
   if job.is_beside(pane) { return "Hold still, and she'll fit it." }
 
   // The first moves of a game teach the kick and the ring.
-  is_flying = job.climber.stance is :flying(_)
   if job.tally.kicks == 0 and pane == 0 {
     return "Kick off and pay out rope, to bound down to opening 1."
   }

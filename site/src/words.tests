@@ -25,5 +25,14 @@ test "the advice leads to the opening, and then says to hold still" {
   while not job.is_beside(0) { _ = job.step(pilot.controls(job)) }
   expect advice(job) == "Hold still, and she'll fit it."
   _ = play(edit job, Controls {}, 0.8)
-  expect advice(job) == "The next pane comes down once she's on her feet."
+  expect advice(job) == "The crew is lowering the next pane."
+}
+
+test "if she hangs in an opening with empty hands, the advice is to find stone" {
+  var job = Job(Wall(:chapel, 1))
+  _ = play(edit job, Controls { pay_out: 1 }, 1.2)
+  expect play(edit job, Controls {}, 0.8) == [:fitted(0)]
+  _ = play(edit job, Controls { kick: true, pay_out: 1 }, 0.2)
+  expect play(edit job, Controls {}, 0.8) == [:cracked(0)] and job.workshop.in_hand is none
+  expect advice(job) == "No footing here. Haul in or pay out to reach stone."
 }
