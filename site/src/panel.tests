@@ -1,5 +1,5 @@
 import test_tabs { BrowserTab, wait }
-import ./helpers { advice, carry_on, in_hand, start_game, tally, walk_down_to_opening }
+import ./helpers { advice, carry_on, hold, in_hand, start_game, tally, walk_down_to_opening }
 
 with test_tabs
 
@@ -45,4 +45,19 @@ test "if she kicks off with empty hands, the advice says that the pane waits for
   wait(50ms)
   expect advice_until(tab, () => in_hand(tab) == "2")
     == ["The next pane comes down once she's on her feet."]
+}
+
+test "the first lesson shows at the start, and stays only while opening 1 is below her" {
+  (descent, expected) = each(
+    (500ms, "Kick off and pay out rope, to bound down to opening 1."),
+    (6s, "Opening 1 is 2 m right and 7 m up."),
+  )
+
+  set_time_limit(2m)
+  tab = start_game()
+  expect advice(tab) == "Kick off and pay out rope, to bound down to opening 1."
+  hold(tab, ["left"], 1s)
+  hold(tab, ["down"], descent)
+  wait(1s)
+  expect advice(tab) == expected
 }
