@@ -24,6 +24,12 @@ pub fn advice(job: Job) -> Text {
   claim (result == "The next pane comes down once she's on her feet.")
     == (is_between_panes and job.climber.stance is :flying(_))
 
+  // It never sends her down to an opening that isn't below her.
+  claim if result.contains("down to opening") {
+    job.workshop.in_hand is some(pane)
+      and job.wall.rose.openings[pane].center.y > job.climber.position.y
+  }
+
   if job.is_done() { return "That was the last pane. The window is whole." }
   if job.climber.stance is :hanging(_) {
     return "No footing here. Haul in or pay out to reach stone."

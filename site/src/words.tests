@@ -1,6 +1,7 @@
 import ./rules/climber { Controls }
-import ./rules/helpers { play }
+import ./rules/helpers { play, workshop_after }
 import ./rules/pilot { Pilot }
+import ./rules/rose { Seed }
 
 expect clock(0) == "0:00"
 expect clock(120 * 60 - 1) == "0:59"
@@ -35,4 +36,37 @@ test "if she hangs in an opening with empty hands, the advice is to find stone" 
   _ = play(edit job, Controls { kick: true, pay_out: 1 }, 0.2)
   expect play(edit job, Controls {}, 0.8) == [:cracked(0)] and job.workshop.in_hand is none
   expect advice(job) == "No footing here. Haul in or pay out to reach stone."
+}
+
+// Reads the advice as a player would, and checks each direction in it, whatever the sentence.
+fn expect_true_directions(job: Job) {
+  sentence = advice(job).lower_ascii().replace(".", "").replace(",", "")
+  words = sentence.split(' ').list()
+  at = words.find_where(word => word == "opening") else return
+  number = words[at + 1].to_int() else panic("the opening has no number")
+  (from, to) = (job.climber.position, job.wall.rose.openings[number - 1].center)
+  expect job.workshop.in_hand == number - 1
+  if words.has("left") { expect to.x < from.x }
+  if words.has("right") { expect to.x > from.x }
+  if words.has("up") { expect to.y < from.y }
+  if words.has("down") { expect to.y > from.y }
+}
+
+test "however she's played, an opening lies the way that the advice says" (
+  church: Church,
+  seed: Seed,
+  moves: List<(Controls, u8)>,
+) {
+  set_time_limit(2m)
+
+  // The advice is different for the first pane, and before the first kick.
+  (fitted, may_kick) = (each(0, 5), each(false, true))
+  var job = Job.resume(Wall(church, seed), workshop_after(fitted, church.panes), Tally {})
+    else panic("the sizes match")
+  for (controls, ticks) in moves {
+    for _ in 0..ticks {
+      _ = job.step(Controls { ..controls, kick: controls.kick and may_kick })
+      expect_true_directions(job)
+    }
+  }
 }
