@@ -36,6 +36,11 @@ A line of advice under the window says what to do next. While her hands are empt
 crew is lowering the next pane if she's standing, and that the pane waits for her to land if she's in
 the air. Once every pane is in, it says that the window is whole.
 
+Its directions lead to the middle of the opening, to the nearest meter. Until her first kick, a lesson
+on kicking takes the place of the directions to opening 1, but only while they would include "down".
+In a few windows, such as chapel no. 30, she starts within reach of opening 1, and is told to hold
+still instead.
+
 A window has 13, 25 or 37 panes, and its tracery, glass and numbering come from its seed. The address
 names both, so a link gives a friend the same window. The browser keeps one unfinished job, and your
 best time for each size. A job is saved when a pane goes in or cracks, and when you pause. When you
@@ -53,6 +58,7 @@ These are proved, for every window and whatever the player presses:
 | A fitted pane comes out only when she comes down in its opening, and a finished window stays finished. | job.stet |
 | Each corner of every opening's outline, to the nearest centimeter, is within the swing of its anchor's rope, which is about 37° to either side. While she carries a pane, her rope is on that anchor. | rig.stet, wall.stet, job.stet |
 | The advice says "next pane" only when one is waiting. It says that the crew is lowering it just when she stands waiting for it, and that the window is whole just when every pane is in. | ../words.stet |
+| The lesson on kicking sends her down to an opening only when its middle is below her. | ../words.stet |
 
 Those proofs take the geometry on trust. What counts as stone, how far she is from an opening and
 which opening she's in are all worked out from the outlines, and that is only tested. A window whose
@@ -64,6 +70,8 @@ These are only tested:
 - The physics really lets her get everywhere. A pilot that has only the player's controls finishes 90
   windows without a crack, and finishes one after random play. It also plays behind the title.
 - The ring's forecast comes true.
+- An opening lies the way that the ordinary directions say, in random play. The lesson on kicking
+  shows whenever it should.
 - The keys, the touch controls, pausing, saving, the panel's figures, and chosen pixels of both
   pictures.
 

@@ -43,8 +43,12 @@ pub fn advice(job: Job) -> Text {
 
   if job.is_beside(pane) { return "Hold still, and she'll fit it." }
 
+  way = job.wall.rose.openings[pane].center - job.climber.position
+  (sideways, vertical) = (distance(way.x, "left", "right"), distance(way.y, "up", "down"))
+  leads_down = vertical is not none and way.y > 0.0
+
   // The first moves of a game teach the kick and the ring.
-  if job.tally.kicks == 0 and pane == 0 {
+  if job.tally.kicks == 0 and pane == 0 and leads_down {
     return "Kick off and pay out rope, to bound down to opening 1."
   }
 
@@ -52,8 +56,7 @@ pub fn advice(job: Job) -> Text {
     return "She'll come down at the ring. Steer it onto stone."
   }
 
-  way = job.wall.rose.openings[pane].center - job.climber.position
-  parts = [distance(way.x, "left", "right"), distance(way.y, "up", "down")].filter_map(it => it)
+  parts = [sideways, vertical].filter_map(it => it)
   if parts.is_empty() { return "Land on the stone beside opening {pane + 1}." }
   "Opening {pane + 1} is {parts.join(" and ")}."
 }

@@ -70,3 +70,43 @@ test "however she's played, an opening lies the way that the advice says" (
     }
   }
 }
+
+test "the first lesson comes and goes with the word \"down\" in the ordinary directions" {
+  lesson = "Kick off and pay out rope, to bound down to opening 1."
+
+  // These two take the same steps, but the veteran has kicked before.
+  var novice = Job(Wall(:chapel, 1))
+  var veteran =
+    Job.resume(novice.wall, Workshop(13), Tally { kicks: 9 }) else panic("it has 13 panes")
+  legs = [
+    (Controls { run: -1 }, 1, lesson),
+    (Controls { pay_out: 1 }, 6, "Opening 1 is 2 m right and 7 m up."),
+    (Controls { run: -1, pay_out: -1 }, 6, lesson),
+  ]
+
+  for (controls, seconds, at_the_end) in legs {
+    for _ in 0..(seconds * ticks_per_second) {
+      _ = novice.step(controls)
+      _ = veteran.step(controls)
+      ordinary = advice(veteran)
+      expect advice(novice) == if ordinary.ends_with(" down.") { lesson } else { ordinary }
+    }
+
+    expect advice(novice) == at_the_end
+  }
+}
+
+test "a window starts with the first lesson, unless she can already reach opening 1" (
+  church: Church,
+  seed: Seed,
+) {
+  set_time_limit(2m)
+  job = Job(Wall(church, seed))
+  expect job.is_beside(0) or advice(job) == "Kick off and pay out rope, to bound down to opening 1."
+}
+
+test "if she starts within reach of opening 1, she's rightly told to hold still" {
+  var job = Job(Wall(:chapel, 30))
+  expect advice(job) == "Hold still, and she'll fit it."
+  expect play(edit job, Controls {}, 0.6) == [:fitted(0)]
+}
