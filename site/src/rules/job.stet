@@ -43,6 +43,7 @@ pub type Job {
   claim if @climber.stance is :hanging(opening) { not @workshop.is_fitted(opening) }
   // While she carries a pane, her rope is on the anchor whose swing takes in its opening.
   claim if @workshop.in_hand is some(pane) { @climber.anchor == @wall.rig.serving[pane] }
+  claim 0 <= @steady_ticks < ticks_to_fit
 
 pub fn Job.new(take wall: Wall) -> Job {
   Job.resume(wall, Workshop(wall.rose.openings.size), Tally {}) else panic("the sizes match")
@@ -71,21 +72,27 @@ pub fn Job.is_beside(self, opening: Int) -> Bool {
 pub fn Job.step(edit self, controls: Controls) -> Event? {
   claim identical(@wall, old @wall)
 
+  // These claims give README.md's figures and not the constants, so that they check those too.
   // A pane goes in only from her hands, while she stands nearly still beside its own opening.
   claim every pane in 0..@workshop.fitted.size {
     if @workshop.is_fitted(pane) and not old @workshop.is_fitted(pane) {
       old @workshop.in_hand == pane
         and @climber.stance is :standing
-        and @climber.speed() <= nearly_still
-        and @wall.rose.openings[pane].distance_to(@climber.position) <= arms_reach
+        and @climber.speed() <= 0.35
+        and @wall.rose.openings[pane].distance_to(@climber.position) <= 0.6
     }
   }
 
-  // And it does go in, since each tick that she stays like that counts toward a limit.
-  claim if old @climber.stance is :standing and old @workshop.in_hand is some(pane) {
-    if @is_beside(pane) and @climber.speed() <= nearly_still {
-      @workshop.is_fitted(pane) or old @steady_ticks < @steady_ticks < ticks_to_fit
-    }
+  // And it does go in, on the 72nd tick in a row that she stays like that, which takes 0.6 s.
+  claim if old @workshop.in_hand is some(pane) {
+    is_steady = old @climber.stance is :standing
+      and @climber.stance is :standing
+      and @climber.speed() <= 0.35
+      and @wall.rose.openings[pane].distance_to(@climber.position) <= 0.6
+    @workshop.is_fitted(pane) == (is_steady and old @steady_ticks == 71)
+      and @steady_ticks == (if is_steady { (old @steady_ticks + 1) % 72 } else { 0 })
+  } else {
+    @steady_ticks <= old @steady_ticks
   }
 
   // A pane comes out only if she has come down on it.
@@ -143,6 +150,8 @@ pub fn cracked_by(before: Climber, after: Climber, workshop: Workshop) -> Int? {
 }
 
 fn Job.work_on(edit self, pane: Int) -> Event? {
+  proved require @workshop.in_hand == pane
+
   if not (@is_beside(pane) and @climber.speed() <= nearly_still) {
     @steady_ticks = 0
     return none

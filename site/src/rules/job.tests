@@ -38,6 +38,22 @@ test "a pane doesn't go in from too far off, or into a twin of its opening" {
   expect play(edit job, Controls {}, 2.0) == []
 }
 
+// This goes by how far her feet really move, and not by what `speed` says.
+test "nearly still is 0.35 m/s, whether she's running, reeling or both" {
+  (speed, is_still) = each((0.34, true), (0.36, false))
+  heading = vector.toward(F64(each(0..8)) * 45.0.to_radians())
+  var job = wheel(0)
+  stand_beyond(edit job, 0, 0.3)
+  expect play(edit job, Controls {}, 71.0 / 120.0) == []
+
+  // In one tick, her boots take 16/120 m/s off each part of her speed.
+  before_braking = [heading.x, heading.y].map(part => part * speed + part.round() * 16.0 / 120.0)
+  job.climber = Climber { ..job.climber, swing: before_braking[0], reel: before_braking[1] }
+  from = job.climber.position
+  expect (job.step(Controls {}) == :fitted(0)) == is_still
+  expect (from.distance_to(job.climber.position) * 120.0).is_near(speed, 0.001)
+}
+
 test "moving starts the fitting over" {
   var job = wheel(0)
   stand_beyond(edit job, 0, 0.3)
