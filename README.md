@@ -54,6 +54,9 @@ These are proved, for every window and whatever the player presses:
 |-|-|
 | Every pane is in exactly one place: on the workshop list, in her hands or in the window. A pane that cracks goes to the end of the list. | workshop.stet, job.stet |
 | A pane goes only into the opening with its number, and only while she stands within 0.6 m of it, moving at no more than 0.35 m/s. Once she has stayed like that for 72 ticks in a row, which is 0.6 s, it does go in, and no sooner. | workshop.stet, job.stet |
+| The pane in her hands stays there until it's fitted or cracked. It cracks just when she drops into an empty opening at more than 4 m/s. | job.stet |
+| With empty hands, she gets the first pane on the list after standing for at most 0.7 s, and only while she's standing. | job.stet |
+| Only a kick takes her off her feet, and nothing cracks while she's on them. | climber.stet, job.stet |
 | Whenever she stands, she stands on stone. Whenever she hangs in an opening, it has no pane in it. | climber.stet, job.stet |
 | A fitted pane comes out only when she comes down in its opening, and a finished window stays finished. | job.stet |
 | Each corner of every opening's outline, to the nearest centimeter, is within the swing of its anchor's rope, which is about 37° to either side. While she carries a pane, her rope is on that anchor. | rig.stet, wall.stet, job.stet |

@@ -63,6 +63,13 @@ pub fn Climber.is_sound(self, wall: Wall) -> Bool {
 pub fn Climber.step(edit self, wall: Wall, controls: Controls) {
   claim if (old self).is_sound(wall) { @is_sound(wall) }
   claim @anchor == old @anchor
+  claim if old @stance is :standing {
+    if controls.kick and not old @was_kick_held {
+      @stance is :flying(_)
+    } else {
+      @stance is :standing
+    }
+  }
 
   match @stance {
     :standing if controls.kick and not @was_kick_held => @kick_off(controls)

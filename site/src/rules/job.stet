@@ -44,6 +44,8 @@ pub type Job {
   // While she carries a pane, her rope is on the anchor whose swing takes in its opening.
   claim if @workshop.in_hand is some(pane) { @climber.anchor == @wall.rig.serving[pane] }
   claim 0 <= @steady_ticks < ticks_to_fit
+  // The wait for a pane starts from nothing each time that her hands are emptied.
+  claim @idle_ticks >= 0 and (@workshop.in_hand is none or @idle_ticks == 0)
 
 pub fn Job.new(take wall: Wall) -> Job {
   Job.resume(wall, Workshop(wall.rose.openings.size), Tally {}) else panic("the sizes match")
@@ -102,8 +104,52 @@ pub fn Job.step(edit self, controls: Controls) -> Event? {
     }
   }
 
-  // A cracked pane is back on the list.
-  claim if result is some(:cracked(pane)) { @workshop.list == old @workshop.list + [pane] }
+  // The pane in her hands stays there until it's fitted or cracked.
+  claim if old @workshop.in_hand is some(pane) {
+    @workshop.in_hand
+      == (if @workshop.is_fitted(pane) or result == :cracked(pane) { none } else { some(pane) })
+  }
+
+  // It cracks just when she drops into an empty opening at more than 4 m/s.
+  claim if old @workshop.in_hand is some(pane) {
+    (result == :cracked(pane))
+      == (old @climber.stance is :flying(_)
+        and @climber.stance is :hanging(opening)
+        and not (old @workshop).is_fitted(opening)
+        and @climber.speed() > 4.0)
+  }
+
+  // Only a kick takes her off her feet, and nothing cracks while she's on them.
+  claim if old @climber.stance is :standing and not controls.kick { @climber.stance is :standing }
+  claim if old @climber.stance is :standing { result is not some(:cracked(_)) }
+
+  // The next pane does come, by the 84th tick that she stands with empty hands, which is 0.7 s.
+  // It's the first on the list, and it comes only while she's standing.
+  claim if old @workshop.in_hand is none and (old @workshop.list).first() is some(next) {
+    is_waiting = old @climber.stance is :standing and @climber.stance is :standing
+    if is_waiting and old @idle_ticks >= 83 {
+      @workshop.in_hand == next and result == :handed(next)
+    } else {
+      @workshop.in_hand is none
+        and old @idle_ticks <= @idle_ticks <= old @idle_ticks + 1
+        and (not is_waiting or @idle_ticks == old @idle_ticks + 1)
+    }
+  }
+
+  // A cracked pane goes to the end of the list, and the list's order is otherwise kept.
+  claim match result {
+    some(:cracked(pane)) => @workshop.list == old @workshop.list + [pane]
+    some(:handed(pane)) => [pane] + @workshop.list == old @workshop.list
+    else => @workshop.list == old @workshop.list
+  }
+
+  // The page saves when it hears of a pane going in, so none may go in unreported.
+  claim every pane in 0..@workshop.fitted.size {
+    (result == :fitted(pane)) == (@workshop.is_fitted(pane) and not old @workshop.is_fitted(pane))
+  }
+
+  // The tally counts each crack once.
+  claim @tally.cracks == old @tally.cracks + (if result is some(:cracked(_)) { 1 } else { 0 })
 
   // Nothing can spoil a finished window.
   claim if old @is_done() { identical(self, old self) }
@@ -165,6 +211,8 @@ fn Job.work_on(edit self, pane: Int) -> Event? {
 
 // Once she's on her feet, the crew lowers the next pane and moves her rope to the anchor for it.
 fn Job.wait_for_pane(edit self) -> Event? {
+  proved require @workshop.in_hand is none
+
   @idle_ticks += 1
   if @idle_ticks < ticks_to_lower_a_pane or @climber.stance is not :standing { return none }
   @idle_ticks = 0

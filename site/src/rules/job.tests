@@ -30,6 +30,22 @@ test "a pane goes in after she has been still beside its opening, and then the n
   expect job.climber.anchor == job.wall.rig.serving[1]
 }
 
+test "the crew gets the next pane ready while she's in the air, and hands it over as she lands" {
+  var job = wheel(0)
+  stand_beyond(edit job, 0, 0.5)
+  expect play(edit job, Controls {}, 0.6) == [:fitted(0)]
+  expect play(edit job, Controls { kick: true }, 1.7) == [:kicked]
+  expect play(edit job, Controls {}, 0.1) == [:landed, :handed(1)]
+}
+
+test "a pane that cracks in her hands comes back, even if it was the last" {
+  var job = wheel(12)
+  drop_into(edit job, 12, 4.1)
+  expect job.step(Controls {}) == :cracked(12) and not job.is_done()
+  stand_beyond(edit job, 0, 0.5)
+  expect play(edit job, Controls {}, 0.7) == [:handed(12)]
+}
+
 test "a pane doesn't go in from too far off, or into a twin of its opening" {
   var job = wheel(0)
   stand_beyond(edit job, 0, 0.65)
