@@ -27,7 +27,7 @@ next one and moves her rope to the anchor for it, so a kick often swings her mos
 Picking her way along the tracery is safe but slow. While she's in the air, a ring shows where she'll
 come down if you let go of everything:
 
-- **Green** is stone. She can stretch a foot a little way to find some.
+- **Green** is stone. She can stretch a foot up to 0.28 m to find some.
 - **White** is an empty opening. She hangs there until the rope brings her to stone.
 - **Red** is a crack, and time slows just before it. Landing on a fitted pane cracks that pane, and
   dropping fast into an empty opening cracks the one in her hands.
@@ -57,7 +57,7 @@ These are proved, for every window and whatever the player presses:
 | The pane in her hands stays there until it's fitted or cracked. It cracks just when she drops into an empty opening at more than 4 m/s. | job.stet |
 | With empty hands, she gets the first pane on the list after standing for at most 0.7 s, and only while she's standing. | job.stet |
 | Only a kick takes her off her feet, and nothing cracks while she's on them. | climber.stet, job.stet |
-| Whenever she stands, she stands on stone. Whenever she hangs in an opening, it has no pane in it. | climber.stet, job.stet |
+| Whenever she stands, she stands on stone, at least 0.07 m from every opening. Whenever she hangs in an opening, it has no pane in it. | climber.stet, job.stet |
 | A fitted pane comes out only when she comes down in its opening, and a finished window stays finished. | job.stet |
 | Each corner of every opening's outline, to the nearest centimeter, is within the swing of its anchor's rope, which is about 37° to either side. While she carries a pane, her rope is on that anchor. | rig.stet, wall.stet, job.stet |
 | The advice says "next pane" only when one is waiting. It says that the crew is lowering it just when she stands waiting for it, and that the window is whole just when every pane is in. | ../words.stet |
@@ -70,6 +70,10 @@ outlines were more than 9 m from its middle would panic rather than be rigged.
 These are only tested:
 
 - Openings have a bar of stone between them, in 120 windows.
+- What counts as stone, and the distances to openings, agree with a plain model in random windows.
+- A link or a save gives the window that it always has. The tracery, numbering, anchors and glass of
+  192 windows are pinned to the millimeter.
+- Her stretch for a foothold is 0.28 m.
 - The physics really lets her get everywhere. A pilot that has only the player's controls finishes 90
   windows without a crack, and finishes one after random play. It also plays behind the title.
 - The ring's forecast comes true.

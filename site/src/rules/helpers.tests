@@ -1,5 +1,6 @@
 import ./climber { Controls, tick }
 import ./job { Event, Job }
+import ./rose { Seed }
 import ./workshop { Workshop }
 
 // Holds the controls for a while, and returns what happened.
@@ -21,4 +22,22 @@ pub fn workshop_after(fitted: Int, panes: Size) -> Workshop {
   }
 
   workshop
+}
+
+// The windows whose designs are pinned. They have every plan of rings, and every shape of opening.
+pub fn pinned_seeds() -> List<Seed> {
+  var seeds: List<Seed> = [9999, 10_000, 65_536, 999_999]
+  for seed in 1..=60 { seeds.push(seed) }
+  seeds
+}
+
+// A hash of some numbers, in order and to three decimal places, so that the last bit of a sine
+// doesn't count. The odd offset keeps round numbers clear of the boundaries.
+pub fn fingerprint(numbers: [F64]) -> u32 {
+  var hash: u32 = 2_166_136_261
+  for number in numbers {
+    hash = (hash ^ u32.wrap((number * 1000.0 + 0.4137).floor().to_int_clamped())) *% 16_777_619
+  }
+
+  hash
 }

@@ -36,6 +36,9 @@ pub fn Rose.new(church: Church, seed: Seed) -> Rose {
 
 // Whether a boot here would be wholly on stone. The wall around the window counts.
 pub fn Rose.is_stone(self, point: Vector) -> Bool {
+  // This gives README.md's figure and not `boot`, so that it checks that too.
+  claim result == (every opening in @openings { opening.is_clear_of(point, 0.07) })
+
   @openings.all(opening => opening.is_clear_of(point, boot))
 }
 
