@@ -43,8 +43,8 @@ still instead.
 
 A window has 13, 25 or 37 panes, and its tracery, glass and numbering come from its seed. The address
 names both, so a link gives a friend the same window. The browser keeps one unfinished job, and your
-best time for each size. A job is saved when a pane goes in or cracks, and when you pause. When you
-carry on, she starts again from above the window.
+best time for each size. A job is saved when a pane goes in or cracks, and from then on when you
+pause. When you carry on, she starts again from above the window.
 
 ## The rules, and how they're checked
 

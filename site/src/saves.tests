@@ -1,5 +1,7 @@
-import test_tabs { css, open_blank_tab, open_tab, wait }
-import ./helpers { carry_on, fit_pane_below, in_hand, save_of, start_game, tally, workshop_list }
+import test_tabs { becomes_true, css, open_blank_tab, open_tab, wait }
+import ./helpers {
+  carry_on, fit_pane_below, hold, in_hand, save_of, start_game, tally, wheel, workshop_list,
+}
 
 with test_tabs
 
@@ -12,6 +14,65 @@ test "a job goes on after a reload, with no pane lost" {
   expect tally(tab)[..2] == ["1 of 13", "0"] and in_hand(tab) == "2"
   expect workshop_list(tab) == "3 4 5 6 7 8 9 10 11 12 13"
   expect tab.address() == "/?church=chapel&window=1"
+}
+
+test "pausing saves the time so far, however the game is paused" {
+  set_time_limit(2m)
+  way = each("key", "button", "another tab")
+  tab = carry_on([4, 7])
+  wait(3s)
+  match way {
+    "key" => tab.press("p")
+    "button" => tab.click("Pause and help")
+    else => {
+      tab.hide()
+      tab.show()
+    }
+  }
+
+  tab.reload()
+  tab.click("Carry on Chapel, 11 of 13 fitted")
+  expect tally(tab) == ["11 of 13", "2", "1:03"]
+    and in_hand(tab) == "5"
+    and workshop_list(tab) == "8"
+}
+
+test "a crack is saved, even before anything has been fitted" {
+  set_time_limit(2m)
+  tab = start_game()
+
+  // She drops into an empty opening, fast enough to crack the pane in her hands.
+  hold(tab, ["right", "down", "space"], 1250ms)
+  expect becomes_true(3s, () => tally(tab)[1] == "1")
+  tab.reload()
+  tab.click("Carry on Chapel, 0 of 13 fitted")
+  expect tally(tab)[..2] == ["0 of 13", "1"] and in_hand(tab) == "2"
+  expect workshop_list(tab) == "3 4 5 6 7 8 9 10 11 12 13 1"
+}
+
+test "a job is saved with its own size and seed" {
+  set_time_limit(2m)
+
+  // In this window, she starts within reach of opening 1.
+  tab = open_tab("/?church=abbey&window=999018")
+  tab.set_frame_rate(10)
+  tab.click("Take the rope")
+  expect becomes_true(2s, () => in_hand(tab) == "2")
+  tab.visit(wheel)
+  tab.click("Carry on Abbey, 1 of 25 fitted")
+  expect tab.address() == "/?church=abbey&window=999018"
+}
+
+test "the pilot behind the title saves nothing" {
+  set_time_limit(2m)
+  tab = open_tab(wheel)
+  tab.set_frame_rate(10)
+
+  // It fits a pane in this time, as stage.tests shows.
+  wait(5s)
+  tab.hide()
+  tab.show()
+  expect tab.stored(:local, "panes") is none and tab.is_visible("Take the rope")
 }
 
 test "starting another window asks first, and leaving it untouched keeps the old one" {
@@ -53,6 +114,19 @@ test "the last pane ends the game, and sets a best time only if it's quicker" {
   tab.click("Next window")
   expect tab.is_visible("Chapel 13 panes Best {shown}") and tab.is_visible("Take the rope")
   expect tab.is_visible("Abbey 25 panes")
+}
+
+test "a new best time leaves those of the other sizes alone" {
+  set_time_limit(2m)
+
+  // One of the others is quicker than hers, and one is slower.
+  others = `{"church":"abbey","ticks":1200},{"church":"cathedral","ticks":36000}`
+  tab = carry_on([0], bests: others + each("", `,{"church":"chapel","ticks":9000}`))
+  fit_pane_below(tab)
+  wait(2s)
+  tab.reload()
+  expect tab.texts(css(".churches button"))
+    == ["Chapel 13 panes Best 1:01", "Abbey 25 panes Best 0:10", "Cathedral 37 panes Best 5:00"]
 }
 
 test "finishing in one tab leaves alone a job that another has saved since" {
