@@ -60,6 +60,8 @@ These are proved, for every window and whatever the player presses:
 | Whenever she stands, she stands on stone, at least 0.07 m from every opening. Whenever she hangs in an opening, it has no pane in it. | climber.stet, job.stet |
 | A fitted pane comes out only when she comes down in its opening, and a finished window stays finished. | job.stet |
 | Each corner of every opening's outline, to the nearest centimeter, is within the swing of its anchor's rope, which is about 37° to either side. While she carries a pane, her rope is on that anchor. | rig.stet, wall.stet, job.stet |
+| Finishing a window sets that size's best time to the quicker of the two, and leaves alone the other sizes' times and a saved job for another window. | ../saves.stet |
+| Carrying on gives the saved size, seed, tally and fitted panes, and keeps the order of the list. | ../saves.stet, job.stet |
 | The advice says "next pane" only when one is waiting. It says that the crew is lowering it just when she stands waiting for it, and that the window is whole just when every pane is in. | ../words.stet |
 | The lesson on kicking sends her down to an opening only when its middle is below her. | ../words.stet |
 

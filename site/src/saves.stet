@@ -22,11 +22,13 @@ live saved = storage.slot("panes", Saved {})
 
 pub live unfinished = @saved.value.unfinished
 
-pub fn best_ticks(church: Church) -> Int? {
-  @saved.value.bests.first_where(best => best.church == church)?.ticks
-}
+pub fn best_ticks(church: Church) -> Int? { @saved.value.best_ticks(church) }
 
 pub fn Unfinished.job(self) -> Job {
+  // She carries on in the same window, with the same panes in it and the same tally.
+  claim result.wall.church == @church and result.wall.seed == @seed
+  claim result.workshop.fitted == @workshop.fitted and result.tally == @tally
+
   Job.resume(Wall(@church, @seed), @workshop, @tally)
     else panic("its type says that the sizes match")
 }
@@ -41,10 +43,34 @@ pub fn keep(job: Job) {
   }
 }
 
+fn Saved.best_ticks(self, church: Church) -> Int? {
+  claim if result is some(ticks) {
+    @bests.has(Best { church, ticks })
+  } else {
+    every best in @bests { best.church != church }
+  }
+
+  @bests.first_where(best => best.church == church)?.ticks
+}
+
 fn Saved.finish(edit self, church: Church, seed: Seed, ticks: Size) {
+  // This size's best time becomes the quicker of the two.
+  claim @best_ticks(church) == min((old self).best_ticks(church) else ticks, ticks)
+
+  // The other sizes' times are left alone.
+  claim @bests.filter(best => best.church != church)
+    == (old @bests).filter(best => best.church != church)
+
+  // The saved job goes just when it's for the window that has been finished.
+  claim if old @unfinished is some(job) and (job.church != church or job.seed != seed) {
+    identical(@unfinished, old @unfinished)
+  } else {
+    @unfinished is none
+  }
+
   // Another tab may have saved a different job since.
   if @unfinished is some(job) and job.church == church and job.seed == seed { @unfinished = none }
-  if @bests.any(best => best.church == church and best.ticks <= ticks) { return }
+  if @best_ticks(church) is some(best) and best <= ticks { return }
   @bests.retain(best => best.church != church)
   @bests.push(Best { church, ticks })
 }

@@ -55,6 +55,8 @@ pub fn play(take next: Job) {
 }
 
 pub fn pause() {
+  claim if old @phase == :playing { saves.keep called }
+
   input.release_all()
   if @phase != :playing { return }
   @phase = :paused
@@ -117,6 +119,8 @@ fn step(controls: Controls) {
 }
 
 fn announce(event: Event) {
+  claim if event is :fitted(_) | :cracked(_) { saves.keep called }
+
   sound.play(event, @job)
   if event is :fitted(_) | :cracked(_) { saves.keep(@job) }
   if event is :cracked(pane) {

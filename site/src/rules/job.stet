@@ -53,6 +53,21 @@ pub fn Job.new(take wall: Wall) -> Job {
 
 // She begins above the window. It's none if this is the workshop of a different size of window.
 pub fn Job.resume(take wall: Wall, take workshop: Workshop, tally: Tally) -> Job? {
+  claim (result is none) == (old workshop.fitted.size != old wall.rose.openings.size)
+
+  // All that changes is that she's handed the first pane on the list, if her hands were empty.
+  claim if result is some(job) {
+    (before, after) = (old workshop, job.workshop)
+    identical(job.wall, old wall)
+      and job.tally == tally
+      and after.fitted == before.fitted
+      and if before.in_hand is none and before.list.first() is some(next) {
+        after.in_hand == next and after.list == before.list[1..]
+      } else {
+        identical(after, before)
+      }
+  }
+
   if workshop.fitted.size != wall.rose.openings.size { return none }
   var ready = workshop
   ready.send_next()
