@@ -63,6 +63,7 @@ These are proved, for every window and whatever the player presses:
 | Finishing a window sets that size's best time to the quicker of the two, and leaves alone the other sizes' times and a saved job for another window. | ../saves.stet |
 | Carrying on gives the saved size, seed, tally and fitted panes, and keeps the order of the list. | ../saves.stet, job.stet |
 | The advice says "next pane" only when one is waiting. It says that the crew is lowering it just when she stands waiting for it, and that the window is whole just when every pane is in. | ../words.stet |
+| When the advice says left, right, up or down with a distance, the middle of the opening for her pane lies that way. From her fourth kick on, if she has a pane and is neither hanging nor within reach, it gives that opening's number and each distance of half a meter or more, to the nearest meter. | ../words.stet |
 | The lesson on kicking sends her down to an opening only when its middle is below her. | ../words.stet |
 
 Those proofs take the geometry on trust. What counts as stone, how far she is from an opening and
@@ -79,8 +80,7 @@ These are only tested:
 - The physics really lets her get everywhere. A pilot that has only the player's controls finishes 90
   windows without a crack, and finishes one after random play. It also plays behind the title.
 - The ring's forecast comes true.
-- An opening lies the way that the ordinary directions say, in random play. The lesson on kicking
-  shows whenever it should.
+- The lessons on kicking and on the ring show whenever they should.
 - The keys, the touch controls, pausing, saving, the panel's figures, and chosen pixels of both
   pictures.
 

@@ -2,6 +2,7 @@
 import ./rules/climber { ticks_per_second }
 import ./rules/job { Job, Tally }
 import ./rules/rose { Church }
+import ./rules/vector { Vector }
 import ./rules/wall { Wall }
 import ./rules/workshop { Workshop }
 
@@ -30,6 +31,19 @@ pub fn advice(job: Job) -> Text {
       and job.wall.rose.openings[pane].center.y > job.climber.position.y
   }
 
+  // The opening for the pane in her hands lies the way that any sentence says.
+  claim if result.contains(" m left") { goal(job) is some(to) and to.x < job.climber.position.x }
+  claim if result.contains(" m right") { goal(job) is some(to) and to.x > job.climber.position.x }
+  claim if result.contains(" m up") { goal(job) is some(to) and to.y < job.climber.position.y }
+  claim if result.contains(" m down") { goal(job) is some(to) and to.y > job.climber.position.y }
+
+  // Once the lessons are over, she does get directions, unless she's within reach or hanging.
+  claim if job.workshop.in_hand is some(pane) and goal(job) is some(to) and job.tally.kicks > 3 {
+    job.is_beside(pane)
+      or job.climber.stance is :hanging(_)
+      or result.bytes == directions(pane + 1, to - job.climber.position)
+  }
+
   if job.is_done() { return "That was the last pane. The window is whole." }
   if job.climber.stance is :hanging(_) {
     return "No footing here. Haul in or pay out to reach stone."
@@ -56,15 +70,34 @@ pub fn advice(job: Job) -> Text {
     return "She'll come down at the ring. Steer it onto stone."
   }
 
-  parts = [sideways, vertical].filter_map(it => it)
-  if parts.is_empty() { return "Land on the stone beside opening {pane + 1}." }
-  "Opening {pane + 1} is {parts.join(" and ")}."
+  match (sideways, vertical) {
+    (some(across), some(along)) => "Opening {pane + 1} is {across} and {along}."
+    (some(part), none) | (none, some(part)) => "Opening {pane + 1} is {part}."
+    (none, none) => "Land on the stone beside opening {pane + 1}."
+  }
+}
+
+// The middle of the opening for the pane in her hands.
+spec fn goal(job: Job) -> Vector? { job.wall.rose.openings[try job.workshop.in_hand].center }
+
+// The directions to an opening that's this far off, to the nearest meter.
+spec fn directions(number: Int, way: Vector) -> [u8] {
+  (x, y) = (way.x.abs().round().to_int_clamped(), way.y.abs().round().to_int_clamped())
+  across = if way.x < 0.0 { "left" } else { "right" }
+  along = if way.y < 0.0 { "up" } else { "down" }
+  match (way.x.abs() >= 0.5, way.y.abs() >= 0.5) {
+    (true, true) => "Opening {number} is {x} m {across} and {y} m {along}.".bytes
+    (true, false) => "Opening {number} is {x} m {across}.".bytes
+    (false, true) => "Opening {number} is {y} m {along}.".bytes
+    (false, false) => "Land on the stone beside opening {number}.".bytes
+  }
 }
 
 fn distance(meters: F64, backward: Str, forward: Str) -> Text? {
   whole = meters.abs().round().to_int_clamped()
-  if whole == 0 { return none }
-  "{whole} m {if meters < 0.0 { backward } else { forward }}"
+  if meters <= -0.5 { return "{whole} m {backward}" }
+  if meters >= 0.5 { return "{whole} m {forward}" }
+  none
 }
 
 pub fn summary(wall: Wall, tally: Tally) -> Text {

@@ -12,6 +12,11 @@ expect summary(Wall(:abbey, 7), Tally { ticks: 120 * 61, kicks: 30, cracks: 1 })
 
 expect distance(-2.6, "left", "right") == "3 m left"
 expect distance(0.4, "left", "right") is none
+expect distance(-0.499, "left", "right") is none
+expect distance(-0.5, "left", "right") == "1 m left"
+expect distance(0.5, "left", "right") == "1 m right"
+expect distance(1.499, "left", "right") == "1 m right"
+expect distance(F64.nan(), "left", "right") is none
 
 test "the advice leads to the opening, and then says to hold still" {
   var job = Job(Wall(:chapel, 1))
