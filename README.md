@@ -64,6 +64,7 @@ These are proved, for every window and whatever the player presses:
 | Carrying on gives the saved size, seed, tally and fitted panes, and keeps the order of the list. | ../saves.stet, job.stet |
 | The advice says "next pane" only when one is waiting. It says that the crew is lowering it just when she stands waiting for it, and that the window is whole just when every pane is in. | ../words.stet |
 | When the advice says left, right, up or down with a distance, the middle of the opening for her pane lies that way. From her fourth kick on, if she has a pane and is neither hanging nor within reach, it gives that opening's number and each distance of half a meter or more, to the nearest meter. | ../words.stet |
+| The advice says to hold still just when she stands within 0.6 m of the opening for her pane. | ../words.stet |
 | The lesson on kicking sends her down to an opening only when its middle is below her. | ../words.stet |
 
 Those proofs take the geometry on trust. What counts as stone, how far she is from an opening and

@@ -37,6 +37,12 @@ pub fn advice(job: Job) -> Text {
   claim if result.contains(" m up") { goal(job) is some(to) and to.y < job.climber.position.y }
   claim if result.contains(" m down") { goal(job) is some(to) and to.y > job.climber.position.y }
 
+  // It says to hold still just when that would fit the pane.
+  claim (result == "Hold still, and she'll fit it.")
+    == (job.workshop.in_hand is some(pane)
+      and job.climber.stance is :standing
+      and job.wall.rose.openings[pane].distance_to(job.climber.position) <= 0.6)
+
   // Once the lessons are over, she does get directions, unless she's within reach or hanging.
   claim if job.workshop.in_hand is some(pane) and goal(job) is some(to) and job.tally.kicks > 3 {
     job.is_beside(pane)

@@ -34,6 +34,21 @@ test "the advice leads to the opening, and then says to hold still" {
   expect advice(job) == "The crew is lowering the next pane."
 }
 
+test "the lesson on the ring shows during her first three kicks" {
+  var job = Job(Wall(:chapel, 1))
+  for kick in 1..=4 {
+    _ = play(edit job, Controls { kick: true }, 0.1)
+    expect advice(job)
+      == if kick <= 3 {
+        "She'll come down at the ring. Steer it onto stone."
+      } else {
+        "Opening 1 is 1 m left and 3 m down."
+      }
+
+    _ = play(edit job, Controls {}, 1.0)
+  }
+}
+
 test "if she hangs in an opening with empty hands, the advice is to find stone" {
   var job = Job(Wall(:chapel, 1))
   _ = play(edit job, Controls { pay_out: 1 }, 1.2)

@@ -81,6 +81,33 @@ test "over the middle of an opening she hangs, can't kick, and hauls herself out
   expect climber.stance == :standing and wall.rose.is_stone(climber.position)
 }
 
+test "she stretches for stone as she lands, but not once she's hanging" {
+  wall = chapel()
+
+  // This is 0.1 m inside the edge of the middle opening.
+  corner = wall.rose.openings[12].outline[0]
+  place = corner * (1.0 - 0.1 / corner.length())
+  var climber = standing_at(place, 0)
+  climber.stance = :flying(Flight { out: 0.001, speed: -2.0 })
+  climber.step(wall, Controls {})
+  expect climber.stance == :standing and 0.1 < climber.position.distance_to(place) < 0.281
+
+  climber = Climber { ..standing_at(place, 0), stance: :hanging(12) }
+  climber.step(wall, Controls {})
+  expect climber.stance == :hanging(12)
+}
+
+test "she steers in the air" {
+  wall = chapel()
+  run: Way = each(-1, 0, 1)
+  var climber = standing_at(Vector {}, 0)
+  hold(edit climber, wall, Controls { kick: true }, tick)
+  hold(edit climber, wall, Controls { run }, 0.5)
+
+  // Half a second's push of 5 m/s² would take her 0.625 m, but for drag and gravity.
+  expect climber.stance is :flying(_) and climber.position.x.is_near(0.6 * F64(run), 0.02)
+}
+
 test "whatever is pressed, she stays on the wall at a sane speed" (moves: List<(Controls, u8)>) {
   wall = chapel()
   var climber = standing_at(Vector { x: 5.0, y: -4.5 }, -200)

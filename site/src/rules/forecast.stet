@@ -11,6 +11,8 @@ pub data Forecast { path: List<Vector>, landing: Vector, outcome: Outcome }
 
 // It's none unless she's in the air.
 pub fn Forecast.of(job: Job) -> Forecast? {
+  claim (result is none) == (job.climber.stance is not :flying(_))
+
   if job.climber.stance is not :flying(_) { return none }
   var climber = job.climber, path = List<Vector>()
   loop {

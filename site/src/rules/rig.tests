@@ -8,6 +8,9 @@ test "the swing is a wedge below the anchor" {
   expect not anchor.reaches(Spot { x: 100, y: -701 })
 }
 
+// The climber goes by the slope and the anchors by `reaches`, so both have to be README.md's 37°.
+expect swing_slope.atan().to_degrees().round() == 37.0
+
 expect Spot.of(Vector { x: 1.234, y: -0.456 }) == Spot { x: 123, y: -46 }
 expect Anchor { x: 150, y: -800 }.position() == Vector { x: 1.5, y: -8.0 }
 
