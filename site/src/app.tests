@@ -84,6 +84,29 @@ test "each arrow key, and each of W, A, S and D, moves her its own way" {
   expect advice(tab) == "Opening 1 is {way}."
 }
 
+test "a key that repeats lets go with one release, and one that's pressed with Ctrl does nothing" {
+  set_time_limit(2m)
+  tab = start_game()
+  tab.press("space")
+  wait(1s)
+  hold(tab, ["ctrl", "down"], 600ms)
+  expect advice(tab) == "Opening 1 is 1 m left and 3 m down."
+  tab.key_down("down")
+  wait(400ms)
+  tab.key_repeat("down")
+  tab.key_up("down")
+  wait(1s)
+  expect advice(tab) == "Opening 1 is 1 m left and 2 m down."
+}
+
+test "a long gap between frames counts as a tenth of a second" {
+  set_time_limit(2m)
+  tab = start_game()
+  tab.set_frame_rate(1)
+  wait(15s)
+  expect tally(tab)[2] == "0:01"
+}
+
 test "the sound stays off after a reload, and Space then kicks and doesn't press its button" {
   tab = start_game()
   tab.click("Sound")

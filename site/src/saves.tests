@@ -99,6 +99,22 @@ test "a save that has lost a pane, doubled one or is for another size of window 
   expect tab.is_visible("Take the rope")
 }
 
+test "a save with a pane in two places, or with nothing left to do, isn't used" {
+  set_time_limit(2m)
+  sound = save_of([0, 5])
+  (text, button) = each(
+    (sound, "Carry on Chapel, 11 of 13 fitted"),
+    (sound.replace("null", "5"), "Take the rope"),
+    (sound.replace("[0,5]", "[0,5,1]"), "Take the rope"),
+    (save_of([]), "Take the rope"),
+  )
+
+  tab = open_blank_tab()
+  tab.store(:local, "panes", text)
+  tab.visit("/")
+  expect tab.is_visible(button)
+}
+
 test "the last pane ends the game, and sets a best time only if it's quicker" {
   (best, verdict, shown) = each(
     (9000, "That's your quickest chapel yet.", "1:01"),

@@ -66,6 +66,17 @@ test "the ring is green over stone, and red over a fitted pane" {
   expect outside(tab, "worker", -2.59 - 0.3, y) == color
 }
 
+test "the ring is white over an empty opening" {
+  set_time_limit(2m)
+  tab = start_game()
+  hold(tab, ["down", "space"], 1s)
+  wait(400ms)
+
+  // This ring is dashed, and its first dash runs clockwise from the right.
+  expect outside(tab, "worker", -2.59 + 0.3, -1.52 + 0.04)
+    == TestColor { r: 245, g: 245, b: 245, a: 255 }
+}
+
 test "a cracked pane's color goes from the window and from the floor" {
   tab = carry_on([4, 7])
   expect is_colorful(inside(tab, "floor", 0.773, 2.237))

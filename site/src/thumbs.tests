@@ -37,6 +37,21 @@ test "an interrupted touch lets go of the stick" {
   expect advice(tab) == "Opening 1 is 1 m left and 2 m down."
 }
 
+test "when two fingers are on the stick, only the later one moves it or lets it go" {
+  set_time_limit(2m)
+  tab = start_on_phone(390, 800)
+  tab.tap("Kick")
+  wait(1s)
+  tab.finger_down(css(".stick"), 66.0, 40.0)
+  tab.finger_down(css(".stick"), 66.0, 110.0, finger: 2)
+  tab.finger_move(css(".stick"), 15.0, 66.0)
+  tab.finger_up()
+  wait(300ms)
+  tab.finger_up(finger: 2)
+  wait(500ms)
+  expect advice(tab) == "Opening 1 is 1 m left and 2 m down."
+}
+
 test "everything fits on a small phone, whichever way it's held" {
   (width, height) = each((340, 600), (740, 340))
   tab = start_on_phone(width, height)
