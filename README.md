@@ -58,8 +58,10 @@ These are proved, for every window and whatever the player presses:
 | With empty hands, she gets the first pane on the list after standing for at most 0.7 s, and only while she's standing. | job.stet |
 | Only a kick takes her off her feet, and nothing cracks while she's on them. | climber.stet, job.stet |
 | Whenever she stands, she stands on stone, at least 0.07 m from every opening. Whenever she hangs in an opening, it has no pane in it. | climber.stet, job.stet |
-| A fitted pane comes out only when she comes down in its opening, and a finished window stays finished. | job.stet |
+| A fitted pane comes out only when she's left hanging in its opening, and a finished window stays finished. | job.stet |
 | Each corner of every opening's outline, to the nearest centimeter, is within the swing of its anchor's rope, which is about 37° to either side. While she carries a pane, her rope is on that anchor. | rig.stet, wall.stet, job.stet |
+| There's a forecast for the ring just when she's in the air. | forecast.stet |
+| Pausing a game asks for a save, and so does the news of a pane going in or cracking. No pane goes in or cracks without that news. | ../session.stet, job.stet |
 | Finishing a window sets that size's best time to the quicker of the two, and leaves alone the other sizes' times and a saved job for another window. | ../saves.stet |
 | Carrying on gives the saved size, seed, tally and fitted panes, and keeps the order of the list. | ../saves.stet, job.stet |
 | The advice says "next pane" only when one is waiting. It says that the crew is lowering it just when she stands waiting for it, and that the window is whole just when every pane is in. | ../words.stet |
@@ -67,26 +69,36 @@ These are proved, for every window and whatever the player presses:
 | The advice says to hold still just when she stands within 0.6 m of the opening for her pane. | ../words.stet |
 | The lesson on kicking sends her down to an opening only when its middle is below her. | ../words.stet |
 
-Those proofs take the geometry on trust. What counts as stone, how far she is from an opening and
-which opening she's in are all worked out from the outlines, and that is only tested. A window whose
-outlines were more than 9 m from its middle would panic rather than be rigged.
+The claims give the distances, speeds and times above as numbers, so changing a constant breaks its
+proof. The proofs stop at these places:
+
+- **Geometry.** How far she is from an opening, and which one she's in, are worked out from the
+  outlines. That's only tested, and so are her speed and the 37° of the swing.
+- **The page.** The rules are proved a tick at a time. That the loop runs 120 ticks a second, passes
+  on their news and shows their results is only tested. The two claims in session.stet rest on Stet's
+  experimental model of a page.
+- **Saving.** It's only tested that a save which is asked for reaches the browser with the right job
+  in it, and that a job in which nothing has happened to a pane is left out.
+- **Panics.** A claim says nothing of a call that panics. A window whose outlines were more than 9 m
+  from its middle would panic rather than be rigged.
 
 These are only tested:
 
 - Openings have a bar of stone between them, in 120 windows.
 - What counts as stone, and the distances to openings, agree with a plain model in random windows.
 - A link or a save gives the window that it always has. The tracery, numbering, anchors and glass of
-  192 windows are pinned to the millimeter.
-- Her stretch for a foothold is 0.28 m.
+  192 windows are pinned to the millimeter, and they have every plan of rings and every shape.
+- She stretches up to 0.28 m for a foothold as she lands, and not while she hangs.
 - The physics really lets her get everywhere. A pilot that has only the player's controls finishes 90
-  windows without a crack, and finishes one after random play. It also plays behind the title.
-- The ring's forecast comes true.
+  windows without a crack, and finishes one after random play. It also plays behind the title, where
+  it saves nothing.
+- The ring's forecast comes true, for stone, an empty opening and both kinds of crack.
 - The lessons on kicking and on the ring show whenever they should.
-- The keys, the touch controls, pausing, saving, the panel's figures, and chosen pixels of both
-  pictures.
+- The keys, the touch controls, pausing, the panel's figures, and chosen pixels of both pictures.
 
-A save is checked as it's read, and one that has lost or doubled a pane is ignored. The sounds play
-in the tests, but nothing checks how they sound.
+A save is checked at run time, as it's read. One that has lost or doubled a pane is ignored, along with
+the best times in it. The sounds play in the tests, but nothing checks how they sound, or that
+turning them off silences them.
 
 ## The code
 

@@ -29,6 +29,13 @@ pub fn Unfinished.job(self) -> Job {
   claim result.wall.church == @church and result.wall.seed == @seed
   claim result.workshop.fitted == @workshop.fitted and result.tally == @tally
 
+  // The other panes come in the order that they would have.
+  claim if @workshop.in_hand is some(pane) {
+    result.workshop.in_hand == pane and result.workshop.list == @workshop.list
+  } else {
+    result.workshop.in_hand == @workshop.list[0] and result.workshop.list == @workshop.list[1..]
+  }
+
   Job.resume(Wall(@church, @seed), @workshop, @tally)
     else panic("its type says that the sizes match")
 }

@@ -54,6 +54,7 @@ pub fn Job.new(take wall: Wall) -> Job {
 // She begins above the window. It's none if this is the workshop of a different size of window.
 pub fn Job.resume(take wall: Wall, take workshop: Workshop, tally: Tally) -> Job? {
   claim (result is none) == (old workshop.fitted.size != old wall.rose.openings.size)
+  claim if result is some(job) { job.steady_ticks == 0 }
 
   // All that changes is that she's handed the first pane on the list, if her hands were empty.
   claim if result is some(job) {
