@@ -1,4 +1,4 @@
-import test_tabs { becomes_true, css, open_blank_tab, open_tab, wait }
+import test_tabs { BrowserTab, becomes_true, css, open_blank_tab, open_tab, wait }
 import ./helpers {
   carry_on, fit_pane_below, hold, in_hand, save_of, start_game, tally, wheel, workshop_list,
 }
@@ -153,5 +153,28 @@ test "finishing in one tab leaves alone a job that another has saved since" {
   fit_pane_below(tab)
   wait(2s)
   tab.click("Next window")
+  expect tab.is_visible("Carry on Chapel, 11 of 13 fitted")
+}
+
+// Pauses a job with 10 panes in, and then fits the 11th in another tab.
+fn overtaken_tab() -> BrowserTab {
+  tab = carry_on([0, 1, 5])
+  tab.press("p")
+  other = open_tab("/")
+  other.set_frame_rate(20)
+  other.click("Carry on Chapel, 10 of 13 fitted")
+  fit_pane_below(other)
+  other.close()
+  tab
+}
+
+test "going back to an old tab doesn't undo the panes that were fitted in another" {
+  set_time_limit(2m)
+  tab = overtaken_tab()
+  tab.click("Carry on")
+  wait(100ms)
+  tab.hide()
+  tab.show()
+  tab.reload()
   expect tab.is_visible("Carry on Chapel, 11 of 13 fitted")
 }
