@@ -22,6 +22,10 @@ live saved = storage.slot("panes", Saved {})
 
 pub live unfinished = @saved.value.unfinished
 
+// The saved job that this tab may replace: the one that it last saved or carried on from, or that
+// the player agreed to give up. Any other is another tab's work.
+var own: Unfinished? = none
+
 pub fn best_ticks(church: Church) -> Int? { @saved.value.best_ticks(church) }
 
 pub fn Unfinished.job(self) -> Job {
@@ -43,11 +47,26 @@ pub fn Unfinished.job(self) -> Job {
 // A job isn't worth keeping in place of another until something has happened to a pane.
 pub fn keep(job: Job) {
   (church, seed, workshop, tally) = (job.wall.church, job.wall.seed, job.workshop, job.tally)
+  replaceable = @own
   if job.is_done() {
-    @saved.change(it => it.finish(church, seed, tally.ticks))
+    @saved.change(it => it.finish(church, seed, tally.ticks, replaceable))
   } else if workshop.fitted_count() > 0 or tally.cracks > 0 {
-    @saved.change(it => it.unfinished = Unfinished { church, seed, workshop, tally })
+    latest = Unfinished { church, seed, workshop, tally }
+    @saved.change(it => it.store(latest, replaceable))
   }
+}
+
+fn Saved.store(edit self, job: Unfinished, replaceable: Unfinished?) {
+  // Another tab's work is never lost, and any other time the job is saved.
+  claim if old @unfinished is none or old @unfinished == replaceable {
+    @unfinished == job
+  } else {
+    identical(@unfinished, old @unfinished)
+  }
+
+  claim identical(@bests, old @bests)
+
+  @unfinished = job
 }
 
 fn Saved.best_ticks(self, church: Church) -> Int? {
@@ -60,7 +79,7 @@ fn Saved.best_ticks(self, church: Church) -> Int? {
   @bests.first_where(best => best.church == church)?.ticks
 }
 
-fn Saved.finish(edit self, church: Church, seed: Seed, ticks: Size) {
+fn Saved.finish(edit self, church: Church, seed: Seed, ticks: Size, replaceable: Unfinished?) {
   // This size's best time becomes the quicker of the two.
   claim @best_ticks(church) == min((old self).best_ticks(church) else ticks, ticks)
 
@@ -68,8 +87,9 @@ fn Saved.finish(edit self, church: Church, seed: Seed, ticks: Size) {
   claim @bests.filter(best => best.church != church)
     == (old @bests).filter(best => best.church != church)
 
-  // The saved job goes just when it's for the window that has been finished.
-  claim if old @unfinished is some(job) and (job.church != church or job.seed != seed) {
+  // The saved job goes just when it's for the finished window, and isn't another tab's work.
+  claim if old @unfinished is some(job)
+      and (job != replaceable or job.church != church or job.seed != seed) {
     identical(@unfinished, old @unfinished)
   } else {
     @unfinished is none
