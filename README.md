@@ -44,7 +44,8 @@ still instead.
 A window has 13, 25 or 37 panes, and its tracery, glass and numbering come from its seed. The address
 names both, so a link gives a friend the same window. The browser keeps one unfinished job, and your
 best time for each size. A job is saved when a pane goes in or cracks, and from then on when you
-pause. When you carry on, she starts again from above the window.
+pause. When you carry on, she starts again from above the window. If another tab has saved a job in
+the meantime, a paused game asks before it goes on and takes that one's place.
 
 ## The rules, and how they're checked
 
@@ -63,6 +64,7 @@ These are proved, for every window and whatever the player presses:
 | There's a forecast for the ring just when she's in the air. | forecast.stet |
 | Pausing a game asks for a save, and so does the news of a pane going in or cracking. No pane goes in or cracks without that news. | ../session.stet, job.stet |
 | Finishing a window sets that size's best time to the quicker of the two, and leaves alone the other sizes' times and a saved job for another window. | ../saves.stet |
+| A save never replaces or removes a job but the one that this tab has a right to, and is otherwise made. A saved job is given up only after the player has said yes. | ../saves.stet, ../app.stet |
 | Carrying on gives the saved size, seed, tally and fitted panes, and keeps the order of the list. | ../saves.stet, job.stet |
 | The advice says "next pane" only when one is waiting. It says that the crew is lowering it just when she stands waiting for it, and that the window is whole just when every pane is in. | ../words.stet |
 | When the advice says left, right, up or down with a distance, the middle of the opening for her pane lies that way. From her fourth kick on, if she has a pane and is neither hanging nor within reach, it gives that opening's number and each distance of half a meter or more, to the nearest meter. | ../words.stet |
@@ -75,10 +77,11 @@ proof. The proofs stop at these places:
 - **Geometry.** How far she is from an opening, and which one she's in, are worked out from the
   outlines. That's only tested, and so are her speed and the 37° of the swing.
 - **The page.** The rules are proved a tick at a time. That the loop runs 120 ticks a second, passes
-  on their news and shows their results is only tested. The two claims in session.stet rest on Stet's
-  experimental model of a page.
+  on their news and shows their results is only tested. The claims in session.stet and app.stet rest
+  on Stet's experimental model of a page.
 - **Saving.** It's only tested that a save which is asked for reaches the browser with the right job
-  in it, and that a job in which nothing has happened to a pane is left out.
+  in it, and that a job in which nothing has happened to a pane is left out. So is it that a tab has a
+  right to just the job that it last saved or carried on from, or that the player gave up.
 - **Panics.** A claim says nothing of a call that panics. A window whose outlines were more than 9 m
   from its middle would panic rather than be rigged.
 

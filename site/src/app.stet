@@ -6,10 +6,14 @@ import widgets/tooltips
 import ./input
 import ./menus
 import ./panel
+import ./saves
 import ./session
 import ./sound
 import ./stage
 import ./thumbs
+
+// Only the player can give up a saved job.
+claim before saves.give_up(_) { dialog.confirm returned true }
 
 type Shortcut = pause | mute
 

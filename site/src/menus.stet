@@ -14,9 +14,27 @@ action start() {
   if saves.unfinished is some(job) {
     detail = "It will take the place of the one that you left ({words.progress(job.church, job.workshop)})."
     if not await dialog.confirm("Start a new window?", detail: detail, accept: "Start") { return }
+    saves.give_up(job)
   }
 
   session.play(Job(session.job.wall))
+}
+
+action resume() {
+  skip if running
+
+  if saves.from_another_tab is some(job) and not session.job.is_done() {
+    detail = "It will take the place of the job that another tab has saved "
+      + "({words.progress(job.church, job.workshop)}). To keep that one, cancel and leave the rope."
+    is_agreed = await dialog.confirm("Carry on with this window?", detail: detail, accept: "Replace it", is_destructive: true)
+    if not is_agreed { return }
+    saves.give_up(job)
+
+    // A pane may have gone in that couldn't be saved until now.
+    _ = saves.keep(session.job)
+  }
+
+  session.resume()
 }
 
 pub view Title() {
@@ -47,7 +65,7 @@ pub view Title() {
     </div>
     <div class="actions">
       if saves.unfinished is some(job) {
-        <button class="primary" autofocus on.click={session.play(job.job())}>
+        <button class="primary" autofocus on.click={session.play(saves.take_up(job))}>
           "Carry on " <small>{words.progress(job.church, job.workshop)}</small>
         </button>
         <button on.click={start()}>"Start this one"</button>
@@ -61,7 +79,7 @@ pub view Title() {
 pub view Paused() {
   live wall = session.job.wall
 
-  <dialog.Dialog class="dark" aria-label="Paused" on.close={session.resume()}>
+  <dialog.Dialog class="dark" aria-label="Paused" on.close={resume()}>
     <div class="menu">
       <h1>"Paused"</h1>
       <p>"Stand still on the stone beside the glowing opening, and she'll fit its pane."</p>
@@ -76,7 +94,7 @@ pub view Paused() {
         </li>
       </ul>
       <div class="actions">
-        <button class="primary" autofocus on.click={session.resume()}>"Carry on"</button>
+        <button class="primary" autofocus on.click={resume()}>"Carry on"</button>
         <button on.click={session.choose(@wall.church, @wall.seed)}>"Leave the rope"</button>
       </div>
     </div>

@@ -26,9 +26,18 @@ pub live unfinished = @saved.value.unfinished
 // the player agreed to give up. Any other is another tab's work.
 var own: Unfinished? = none
 
+pub live from_another_tab = if @unfinished == @own { none } else { @unfinished }
+
+pub fn give_up(job: Unfinished) { @own = job }
+
+pub fn take_up(saved_job: Unfinished) -> Job {
+  @own = saved_job
+  saved_job.job()
+}
+
 pub fn best_ticks(church: Church) -> Int? { @saved.value.best_ticks(church) }
 
-pub fn Unfinished.job(self) -> Job {
+fn Unfinished.job(self) -> Job {
   // She carries on in the same window, with the same panes in it and the same tally.
   claim result.wall.church == @church and result.wall.seed == @seed
   claim result.workshop.fitted == @workshop.fitted and result.tally == @tally
@@ -44,29 +53,35 @@ pub fn Unfinished.job(self) -> Job {
     else panic("its type says that the sizes match")
 }
 
-// A job isn't worth keeping in place of another until something has happened to a pane.
-pub fn keep(job: Job) {
+// Returns false if another tab's job is in the way. A job isn't worth keeping in place of another
+// until something has happened to a pane.
+pub fn keep(job: Job) -> Bool {
   (church, seed, workshop, tally) = (job.wall.church, job.wall.seed, job.workshop, job.tally)
   replaceable = @own
   if job.is_done() {
     @saved.change(it => it.finish(church, seed, tally.ticks, replaceable))
   } else if workshop.fitted_count() > 0 or tally.cracks > 0 {
     latest = Unfinished { church, seed, workshop, tally }
-    @saved.change(it => it.store(latest, replaceable))
+    if not @saved.change(it => it.store(latest, replaceable)) { return false }
+    @own = latest
   }
+
+  true
 }
 
-fn Saved.store(edit self, job: Unfinished, replaceable: Unfinished?) {
+fn Saved.store(edit self, job: Unfinished, replaceable: Unfinished?) -> Bool {
   // Another tab's work is never lost, and any other time the job is saved.
   claim if old @unfinished is none or old @unfinished == replaceable {
-    @unfinished == job
+    result and @unfinished == job
   } else {
-    identical(@unfinished, old @unfinished)
+    not result and identical(@unfinished, old @unfinished)
   }
 
   claim identical(@bests, old @bests)
 
+  if @unfinished is some(saved_job) and saved_job != replaceable { return false }
   @unfinished = job
+  true
 }
 
 fn Saved.best_ticks(self, church: Church) -> Int? {
@@ -95,8 +110,10 @@ fn Saved.finish(edit self, church: Church, seed: Seed, ticks: Size, replaceable:
     @unfinished is none
   }
 
-  // Another tab may have saved a different job since.
-  if @unfinished is some(job) and job.church == church and job.seed == seed { @unfinished = none }
+  if @unfinished is some(job) and job == replaceable and job.church == church and job.seed == seed {
+    @unfinished = none
+  }
+
   if @best_ticks(church) is some(best) and best <= ticks { return }
   @bests.retain(best => best.church != church)
   @bests.push(Best { church, ticks })

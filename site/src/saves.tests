@@ -1,4 +1,4 @@
-import test_tabs { BrowserTab, becomes_true, css, open_blank_tab, open_tab, wait }
+import test_tabs { BrowserTab, becomes_true, css, open_blank_tab, open_tab, role, wait }
 import ./helpers {
   carry_on, fit_pane_below, hold, in_hand, save_of, start_game, tally, wheel, workshop_list,
 }
@@ -175,6 +175,66 @@ test "going back to an old tab doesn't undo the panes that were fitted in anothe
   wait(100ms)
   tab.hide()
   tab.show()
+  tab.reload()
+  expect tab.is_visible("Carry on Chapel, 11 of 13 fitted")
+}
+
+test "an old tab asks before it carries on, and does as it's told" {
+  set_time_limit(2m)
+  tab = overtaken_tab()
+  if each(false, true) { tab.press("escape") } else { tab.click("Carry on") }
+  expect tab.is_visible(
+    "It will take the place of the job that another tab has saved (Chapel, 11 of 13 fitted). "
+      + "To keep that one, cancel and leave the rope."
+  )
+
+  tab.click("Cancel")
+  expect tab.is_visible("Leave the rope")
+  tab.click("Carry on")
+  tab.click("Replace it")
+  expect not tab.is_visible(role(:dialog))
+  tab.reload()
+  expect tab.is_visible("Carry on Chapel, 10 of 13 fitted")
+}
+
+test "if two tabs play at once, the one that saves second stops to ask" {
+  set_time_limit(2m)
+  first = start_game()
+  second = start_game()
+  fit_pane_below(first)
+  first.close()
+  before = second.stored(:local, "panes")
+  fit_pane_below(second)
+  expect second.is_visible("Leave the rope") and second.stored(:local, "panes") == before
+  second.click("Carry on")
+  second.click("Replace it")
+  expect second.stored(:local, "panes") != before
+}
+
+test "a new window takes the old job's place once a pane is in, with no more questions" {
+  set_time_limit(2m)
+  tab = carry_on([0, 5])
+  tab.reload()
+  tab.click("Start this one")
+  tab.click("Start")
+  fit_pane_below(tab)
+  tab.press("p")
+  tab.click("Carry on")
+  expect tally(tab)[0] == "1 of 13" and not tab.is_visible("Replace it")
+  tab.reload()
+  expect tab.is_visible("Carry on Chapel, 1 of 13 fitted")
+}
+
+test "a save that finds the storage full isn't taken for another tab's" {
+  set_time_limit(2m)
+  tab = carry_on([0, 1, 5])
+  tab.set_storage_full(true)
+  tab.press("p")
+  tab.click("Carry on")
+  fit_pane_below(tab)
+  expect tally(tab)[0] == "11 of 13" and not tab.is_visible("Leave the rope")
+  tab.set_storage_full(false)
+  tab.press("p")
   tab.reload()
   expect tab.is_visible("Carry on Chapel, 11 of 13 fitted")
 }

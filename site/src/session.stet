@@ -60,7 +60,7 @@ pub fn pause() {
   input.release_all()
   if @phase != :playing { return }
   @phase = :paused
-  saves.keep(@job)
+  _ = saves.keep(@job)
 }
 
 pub fn resume() {
@@ -122,7 +122,9 @@ fn announce(event: Event) {
   claim if event is :fitted(_) | :cracked(_) { saves.keep called }
 
   sound.play(event, @job)
-  if event is :fitted(_) | :cracked(_) { saves.keep(@job) }
+
+  // If another tab's job is in the way, the player is asked about it as they carry on.
+  if event is :fitted(_) | :cracked(_) and not saves.keep(@job) { pause() }
   if event is :cracked(pane) {
     notice = "Pane {pane + 1} cracked, and is back on the workshop list."
     toasts.show(notice, kind: :warning, duration: 3s)
