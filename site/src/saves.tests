@@ -238,3 +238,19 @@ test "a save that finds the storage full isn't taken for another tab's" {
   tab.reload()
   expect tab.is_visible("Carry on Chapel, 11 of 13 fitted")
 }
+
+test "a best time outlasts a saved job that can't be read, and the next save too" {
+  set_time_limit(2m)
+  damaged = save_of([0, 5], bests: `{"church":"abbey","ticks":1200}`).replace("[0,5]", "[0]")
+  tab = open_blank_tab()
+  tab.store(:local, "panes", damaged)
+  tab.visit(wheel)
+  tab.set_frame_rate(20)
+  tab.click("Take the rope")
+  fit_pane_below(tab)
+  tab.reload()
+  expect tab.is_visible("Abbey 25 panes Best 0:10")
+
+  // The text is set aside, in case it was written by a newer version of the page.
+  expect tab.stored_keys(:local).any(key => tab.stored(:local, key) == damaged)
+}
