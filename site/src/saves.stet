@@ -18,7 +18,7 @@ Best is Json
 data Saved { unfinished: Unfinished? = none, bests: List<Best> = [] }
 Saved is Json
 
-live saved = storage.slot("panes", Saved {})
+live saved = storage.slot("panes", Saved {}, from_text: read_save)
 
 pub live unfinished = @saved.value.unfinished
 
@@ -118,3 +118,5 @@ fn Saved.finish(edit self, church: Church, seed: Seed, ticks: Size, replaceable:
   @bests.retain(best => best.church != church)
   @bests.push(Best { church, ticks })
 }
+
+fn read_save(text: Str) -> Saved? { json.try_decode<Saved>(text) }

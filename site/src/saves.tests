@@ -241,9 +241,9 @@ test "a save that finds the storage full isn't taken for another tab's" {
 
 test "a best time outlasts a saved job that can't be read, and the next save too" {
   set_time_limit(2m)
-  damaged = save_of([0, 5], bests: `{"church":"abbey","ticks":1200}`).replace("[0,5]", "[0]")
+  text = save_of([0, 5], bests: `{"church":"abbey","ticks":1200}`).replace("[0,5]", "[0]")
   tab = open_blank_tab()
-  tab.store(:local, "panes", damaged)
+  tab.store(:local, "panes", text)
   tab.visit(wheel)
   tab.set_frame_rate(20)
   tab.click("Take the rope")
@@ -252,5 +252,33 @@ test "a best time outlasts a saved job that can't be read, and the next save too
   expect tab.is_visible("Abbey 25 panes Best 0:10")
 
   // The text is set aside, in case it was written by a newer version of the page.
-  expect tab.stored_keys(:local).any(key => tab.stored(:local, key) == damaged)
+  expect tab.stored_keys(:local).any(key => tab.stored(:local, key) == text)
+}
+
+type Damage = nothing | unknown_church | negative_ticks | missing_name | wrong_type
+
+fn damaged(part: Str, damage: Damage) -> Text {
+  match damage {
+    :nothing => part
+    :unknown_church => part.replace(`"church":"`, `"church":"old `)
+    :negative_ticks => part.replace(`"ticks":`, `"ticks":-1`)
+    :missing_name => part.replace(`"church"`, `"temple"`)
+    :wrong_type => "[{part}]"
+  }
+}
+
+test "each sound part of a save is read, whatever is wrong with the others" (
+  harm_to_job: Damage,
+  bests: List<(Church, u16, Damage)>,
+) {
+  job = Unfinished { church: :abbey, seed: 7, workshop: Workshop(25), tally: Tally { ticks: 90 } }
+  var parts = List<Text>(), sound = List<Best>()
+  for (church, ticks, harm) in bests {
+    parts.push(damaged(json.encode(Best { church, ticks }), harm))
+    if harm == :nothing { sound.push(Best { church, ticks }) }
+  }
+
+  text = "\{\"unfinished\":{damaged(json.encode(job), harm_to_job)},\"bests\":[{parts.join(",")}]}"
+  expect read_save(text)
+    == Saved { unfinished: if harm_to_job == :nothing { job } else { none }, bests: sound }
 }
