@@ -119,4 +119,17 @@ fn Saved.finish(edit self, church: Church, seed: Seed, ticks: Size, replaceable:
   @bests.push(Best { church, ticks })
 }
 
-fn read_save(text: Str) -> Saved? { json.try_decode<Saved>(text) }
+fn read_save(text: Str) -> Saved? { json.try_decode<Saved>(text) else try sound_parts(text) }
+
+// A part that can't be read is no reason to lose the others.
+fn sound_parts(text: Str) -> Saved? {
+  document = json.parse(text) catch _ { return none }
+  var parts = Saved { unfinished: json.try_decode<Unfinished>(document.at("unfinished").json()) }
+  if document.at("bests").value() is :list(items) {
+    for item in items {
+      if json.try_decode<Best>(item.json()) is some(best) { parts.bests.push(best) }
+    }
+  }
+
+  parts
+}

@@ -282,3 +282,6 @@ test "each sound part of a save is read, whatever is wrong with the others" (
   expect read_save(text)
     == Saved { unfinished: if harm_to_job == :nothing { job } else { none }, bests: sound }
 }
+
+expect read_save("not a save") is none
+expect read_save(each("7", "[]", `{"bests":7}`)) == Saved {}
