@@ -285,3 +285,10 @@ test "each sound part of a save is read, whatever is wrong with the others" (
 
 expect read_save("not a save") is none
 expect read_save(each("7", "[]", `{"bests":7}`)) == Saved {}
+
+test "a saved job whose clock has no room to run isn't offered" {
+  tab = open_blank_tab()
+  tab.store(:local, "panes", save_of([0, 5]).replace("7200", "{2.pow(56)}"))
+  tab.visit("/")
+  expect tab.is_visible("Take the rope")
+}
