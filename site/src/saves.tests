@@ -292,3 +292,14 @@ test "a saved job whose clock has no room to run isn't offered" {
   tab.visit("/")
   expect tab.is_visible("Take the rope")
 }
+
+test "a job is read after any real amount of play, and one that's read has room for more" {
+  century = 100 * 365 * 24 * 3600 * 120
+  count: Size = each(0, century, 2.pow(56) - 1, 2.pow(56))
+  counts = each(Tally { ticks: count }, Tally { kicks: count }, Tally { cracks: count })
+  job = Unfinished { church: :chapel, seed: 1, workshop: Workshop(13), tally: counts }
+
+  // A damaged best time makes it read a part at a time.
+  text = "\{\"unfinished\":{json.encode(job)},\"bests\":[{each("", "7")}]}"
+  expect read_save(text) == Saved { unfinished: if count <= century { job } else { none } }
+}
