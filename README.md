@@ -99,8 +99,8 @@ These are only tested:
 - The lessons on kicking and on the ring show whenever they should.
 - The keys, the touch controls, pausing, the panel's figures, and chosen pixels of both pictures.
 
-A save is checked at run time, as it's read. A job that has lost or doubled a pane is ignored, and so
-is a best time that can't be read, but the rest of the save is kept.
+A save is checked at run time, as it's read. A job is ignored if it has lost or doubled a pane, or has
+a tally that no play could reach. So is a best time that can't be read, but the rest of the save is kept.
 
 The sounds play in the tests, but nothing checks how they sound, or that
 turning them off silences them.

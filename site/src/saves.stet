@@ -6,6 +6,9 @@ import ./rules/rose { Church, Seed }
 import ./rules/wall { Wall }
 import ./rules/workshop { Workshop }
 
+// This many ticks take a million years. Only damage gives a larger count, which might overflow.
+const largest_count = 1 << 52
+
 // A Workshop's claims are tested as it's read, so a save that has lost a pane is never used.
 pub data Unfinished { church: Church, seed: Seed, workshop: Workshop, tally: Tally }
   where workshop.fitted.size == church.panes and not workshop.is_done()
@@ -119,7 +122,15 @@ fn Saved.finish(edit self, church: Church, seed: Seed, ticks: Size, replaceable:
   @bests.push(Best { church, ticks })
 }
 
-fn read_save(text: Str) -> Saved? { json.try_decode<Saved>(text) else try sound_parts(text) }
+fn read_save(text: Str) -> Saved? {
+  var found = json.try_decode<Saved>(text) else try sound_parts(text)
+  if found.unfinished?.tally is some(tally)
+      and max(tally.ticks, max(tally.kicks, tally.cracks)) > largest_count {
+    found.unfinished = none
+  }
+
+  found
+}
 
 // A part that can't be read is no reason to lose the others.
 fn sound_parts(text: Str) -> Saved? {
