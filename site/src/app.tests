@@ -160,3 +160,10 @@ test "time slows down just before a crack" {
   wait(500ms)
   expect tally(tab)[1] == "3"
 }
+
+test "the window that a visitor first sees is in the address, for a friend to open" {
+  tab = open_tab("/")
+  friend = open_tab(tab.address(), browser: "friend's")
+  expect friend.texts(css(".seed span")) == tab.texts(css(".seed span"))
+  expect tab.address().starts_with("/?church=chapel&window=")
+}
