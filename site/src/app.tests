@@ -1,4 +1,4 @@
-import test_tabs { becomes_true, css, open_tab, role, wait }
+import test_tabs { BrowserTab, becomes_true, css, open_tab, role, wait }
 import ./helpers {
   advice, carry_on, fit_pane_below, hold, in_hand, start_game, tally, wheel, workshop_list,
 }
@@ -166,4 +166,20 @@ test "the window that a visitor first sees is in the address, for a friend to op
   friend = open_tab(tab.address(), browser: "friend's")
   expect friend.texts(css(".seed span")) == tab.texts(css(".seed span"))
   expect tab.address().starts_with("/?church=chapel&window=")
+}
+
+fn expect_window_in_address(tab: BrowserTab) {
+  church = tab.texts(css("[aria-pressed=true]"))[0].cut(' ').0.lower_ascii()
+  seed = tab.texts(css(".seed span"))[0].replace("Window no. ", "")
+  expect tab.address() == "/?church={church}&window={seed}"
+}
+
+test "however a window comes to be on the title screen, the address names it" {
+  set_time_limit(2m)
+  tab = open_tab(each("/?church=abbey", "/?window=77", "/?church=barn&window=-5", wheel))
+  expect_window_in_address(tab)
+  for button in ["Another", "Cathedral 37 panes"] {
+    tab.click(button)
+    expect_window_in_address(tab)
+  }
 }
