@@ -43,13 +43,9 @@ pub live forecast = Forecast.of(@job)
 pub fn any_seed() -> Seed { 1 + Random.below(9999) }
 
 // Goes to the title screen, with this window behind it.
-pub fn choose(church: Church, seed: Seed) {
-  show(half_done(Wall(church, seed)), :title)
-  address.show(church, seed)
-}
+pub fn choose(church: Church, seed: Seed) { show(half_done(Wall(church, seed)), :title) }
 
 pub fn play(take next: Job) {
-  address.show(next.wall.church, next.wall.seed)
   show(next, :playing)
   sound.prepare()
 }
@@ -77,6 +73,12 @@ fn show(take next: Job, next_phase: Phase) {
   @ticks_since_done = 0
   @jobs_shown += 1
   input.release_all()
+}
+
+task keep_window_in_address {
+  restart on @job.wall.church, @job.wall.seed
+
+  address.show(@job.wall.church, @job.wall.seed)
 }
 
 // The rules move in ticks of one length, whatever the screen's rate.
