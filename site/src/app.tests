@@ -183,3 +183,28 @@ test "however a window comes to be on the title screen, the address names it" {
     expect_window_in_address(tab)
   }
 }
+
+test "a long press of Escape leaves the game paused" {
+  tab = start_game()
+  tab.key_down("escape")
+  tab.key_repeat("escape")
+  tab.key_up("escape")
+  expect tab.is_visible("Leave the rope")
+}
+
+test "a long press of M leaves the sound off" {
+  tab = start_game()
+  tab.key_down("m")
+  tab.key_repeat("m")
+  tab.key_up("m")
+  expect tab.attribute("Sound", "aria-pressed") == "false"
+}
+
+test "a kick that's still held as the game pauses doesn't press Carry on" {
+  tab = start_game()
+  tab.key_down("space")
+  tab.click("Pause and help")
+  tab.key_repeat("space")
+  tab.key_up("space")
+  expect tab.is_visible("Leave the rope")
+}
