@@ -1,6 +1,6 @@
-import test_tabs { BrowserTab, becomes_true, css, open_tab, role, wait }
+import test_tabs { BrowserTab, becomes_true, css, open_blank_tab, open_tab, role, wait }
 import ./helpers {
-  advice, carry_on, fit_pane_below, hold, in_hand, start_game, tally, wheel, workshop_list,
+  advice, carry_on, fit_pane_below, hold, in_hand, save_of, start_game, tally, wheel, workshop_list,
 }
 
 with test_tabs
@@ -207,4 +207,33 @@ test "a kick that's still held as the game pauses doesn't press Carry on" {
   tab.key_repeat("space")
   tab.key_up("space")
   expect tab.is_visible("Leave the rope")
+}
+
+test "a key does no more when it's held than when it's pressed once" {
+  set_time_limit(2m)
+  playing = "Carry on Chapel, 11 of 13 fitted"
+  paused = "{playing}|Pause and help"
+  (clicks, focused, key) = each(
+    (playing[..], "Sound", "p"),
+    (playing[..], "Sound", "enter"),
+    (playing[..], "Pause and help", "enter"),
+    (paused[..], "Carry on", "enter"),
+    (paused[..], "Carry on", "escape"),
+    (paused[..], "Leave the rope", "enter"),
+    ("Another", "Another", "enter"),
+    ("Another", "Start this one", "enter"),
+  )
+
+  tab = open_blank_tab()
+  tab.store(:local, "panes", save_of([0, 5]))
+  tab.visit(wheel)
+  tab.set_frame_rate(1)
+  for button in clicks.split('|') { tab.click(button) }
+  tab.focus(focused)
+  tab.key_down(key)
+  after_one_press = tab.screen()
+  for _ in 0..3 {
+    tab.key_repeat(key)
+    expect tab.screen() == after_one_press
+  }
 }
