@@ -1,3 +1,4 @@
+import browser
 import icons { Icon }
 import widgets/dialog
 import widgets/shortcuts { Command }
@@ -28,10 +29,21 @@ var listener = shortcuts.Listener()
 fn press(key: KeyEvent) {
   if session.phase != :playing { return }
   if input.press(key) { key.prevent_default() }
+  if key.repeat { return }
   match @listener.press(key, commands) else return {
     :pause => session.pause()
     :mute => sound.toggle()
   }
+}
+
+// The browser takes each repeat of a held key for a new press, of whichever button or dialog the
+// first one has brought up.
+task ignore_repeats {
+  window.on_keydown(
+    key => if key.repeat and key.key is "Escape" | "Enter" | " " { key.prevent_default() },
+    capture: true,
+  )
+  await sleep(forever)
 }
 
 // Some browsers press a focused button when Space comes up, even if its going down was prevented.

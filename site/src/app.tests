@@ -237,3 +237,11 @@ test "a key does no more when it's held than when it's pressed once" {
     expect tab.screen() == after_one_press
   }
 }
+
+test "a long press of Space on a button still presses it" {
+  tab = open_tab(wheel)
+  tab.key_down("space")
+  tab.key_repeat("space")
+  tab.key_up("space")
+  expect in_hand(tab) == "1"
+}
