@@ -303,3 +303,15 @@ test "a job is read after any real amount of play, and one that's read has room 
   text = "\{\"unfinished\":{json.encode(job)},\"bests\":[{each("", "7")}]}"
   expect read_save(text) == Saved { unfinished: if count <= century { job } else { none } }
 }
+
+test "Escape declines the question about another tab's job, however often it's asked" {
+  tab = carry_on([0, 1, 5])
+  tab.press("p")
+  tab.store(:local, "panes", save_of([0, 5]))
+  for _ in 0..4 {
+    tab.press("escape")
+    expect tab.is_visible("Replace it")
+    tab.press("escape")
+    expect tab.is_visible("Leave the rope") and not tab.is_visible("Replace it")
+  }
+}
