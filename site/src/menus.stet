@@ -79,6 +79,8 @@ pub view Title() {
 pub view Paused() {
   live wall = session.job.wall
 
+  // It makes way for the question, since a browser may give one Escape to two stacked dialogs.
+  if resume.running { return }
   <dialog.Dialog class="dark" aria-label="Paused" on.close={resume()}>
     <div class="menu">
       <h1>"Paused"</h1>
