@@ -1,4 +1,4 @@
-import test_tabs { BrowserTab, wait }
+import test_tabs { BrowserTab, css, open_tab, wait }
 import ./helpers { advice, carry_on, hold, in_hand, start_game, tally, walk_down_to_opening }
 
 with test_tabs
@@ -60,4 +60,33 @@ test "the first lesson shows at the start, and stays only while opening 1 is bel
   hold(tab, ["down"], descent)
   wait(1s)
   expect advice(tab) == expected
+}
+
+fn start_cathedral(width: Int, height: Int) -> BrowserTab {
+  tab = open_tab("/?church=cathedral&window=3")
+  tab.resize(width, height)
+  tab.set_frame_rate(5)
+  tab.click("Take the rope")
+  tab
+}
+
+// The numbers of the panes whose middles aren't scrolled out of the list.
+fn panes_in_view(tab: BrowserTab) -> List<Int> {
+  list = tab.bounding_box(css("ol"))
+  var numbers = List<Int>()
+  for index, box in tab.bounding_boxes(css("li.pane")) {
+    (x, y) = (box.x + box.width / 2.0 - list.x, box.y + box.height / 2.0 - list.y)
+    if 0.0 < x < list.width and 0.0 < y < list.height { numbers.push(index + 2) }
+  }
+
+  numbers
+}
+
+test "in a narrow window, Page Down brings the end of the workshop list into view" {
+  tab = start_cathedral(600, 800)
+  expect not panes_in_view(tab).has(37)
+  tab.press("tab")
+  tab.press("pagedown")
+  wait(400ms)
+  expect panes_in_view(tab).has(37)
 }
