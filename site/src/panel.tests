@@ -90,3 +90,21 @@ test "in a narrow window, Page Down brings the end of the workshop list into vie
   wait(400ms)
   expect panes_in_view(tab).has(37)
 }
+
+test "in any shape of window, the keyboard can show each pane on the list, and come back" {
+  set_time_limit(2m)
+  (width, height) = each((340, 600), (740, 340), (900, 600))
+  tab = start_cathedral(width, height)
+  at_first = panes_in_view(tab)
+  var seen = Set.of(at_first)
+  tab.press("tab")
+  for key in ["pagedown", "pageup"] {
+    for _ in 0..5 {
+      tab.press(key)
+      wait(400ms)
+      for number in panes_in_view(tab) { seen.add(number) }
+    }
+  }
+
+  expect at_first.size < 36 and seen.size == 36 and panes_in_view(tab) == at_first
+}
