@@ -19,7 +19,8 @@ It's written in Stet, whose pages are experimental. It has been tried only in Ch
 | ↑ ↓ or W S | The stick, up and down | hauls in or pays out rope |
 | Space | Kick | kicks off. Hold it to stay out longer |
 
-P or Escape pauses, and M turns the sound on and off.
+While she works, P or Escape pauses, and M turns the sound on and off. If the workshop list doesn't
+fit, Tab goes to it, and Page Up and Page Down scroll it.
 
 Stand still on the stone beside the glowing opening, and she fits its pane. The crew then lowers the
 next one and moves her rope to the anchor for it, so a kick often swings her most of the way there.

@@ -1,4 +1,5 @@
 // The panel beside the window while she works: the pane in hand, the tally and the workshop list.
+import browser
 import ./session
 import ./words
 
@@ -24,7 +25,7 @@ pub view Progress() {
       <div>
         <h2>"Workshop list"</h2>
         if @workshop.list.is_empty() { <p class="muted">"No more panes are waiting."</p> }
-        <ol aria-label="Workshop list">
+        <ol id="workshop-list" aria-label="Workshop list" on.keydown={turn_page(event)}>
           for pane in @workshop.list {
             <li class="pane" style.--hue={hue_of(pane)}>{pane + 1}</li>
           }
@@ -33,6 +34,18 @@ pub view Progress() {
     </div>
     <Keys/>
   </section>
+}
+
+// When the list is one row, the browser scrolls it only by the arrow keys, and those move her.
+fn turn_page(key: KeyEvent) {
+  way = match key.key {
+    "PageUp" => -1.0
+    "PageDown" => 1.0
+    else => return
+  }
+
+  list = document.element("ol#workshop-list")
+  list.scroll_by(left: way * 0.85 * F64(list.client_width))
 }
 
 fn hue_of(pane: Int) -> F64 { session.panes[pane].color.hue }
