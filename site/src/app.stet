@@ -10,8 +10,11 @@ import ./panel
 import ./saves
 import ./session
 import ./sound
+import ./speaker { Speaker, WebAudio }
 import ./stage
 import ./thumbs
+
+with Speaker = WebAudio {}
 
 // Only the player can give up a saved job.
 claim before saves.give_up(_) { dialog.confirm returned true }

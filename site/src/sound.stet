@@ -1,7 +1,7 @@
 // Boots on stone, breaking glass, and a bell for each pane. All of it is made from plain tones.
-import browser
 import storage
 import ./rules/job { Event, Job }
+import ./speaker { Speaker, Tone }
 
 // Each pane rings the next note of a pentatonic scale, in semitones above the G below middle C.
 const scale = [0, 2, 4, 7, 9, 12, 14, 16, 19, 21, 24, 26, 28]
@@ -10,14 +10,9 @@ const lowest_note = 196.0
 live muted = storage.slot("is-muted", false)
 pub live is_on = not @muted.value
 
-// A browser allows sound only after a click or a key press, so this is made when a game starts.
-var audio: AudioContext? = none
-
 pub fn toggle() { @muted.set(@is_on) }
 
-pub fn prepare() {
-  if @audio is none and window.supports("AudioContext") { @audio = AudioContext() }
-}
+pub fn prepare() { Speaker.prepare() }
 
 pub fn play(event: Event, job: Job) {
   match event {
@@ -44,20 +39,8 @@ fn bell(semitones: Int, delay: F64) {
   }
 }
 
-// The pitch ends at `slide` times where it began.
 fn tone(frequency: F64, loudness: F64, seconds: F64, slide: F64 = 1.0, delay: F64 = 0.0) {
-  context = @audio else return
-  if not @is_on { return }
-  (start, end) = (context.current_time + delay, context.current_time + delay + seconds)
-  wave = OscillatorNode(context)
-  wave.frequency.set_value_at_time(frequency, start)
-  wave.frequency.exponential_ramp_to_value_at_time(frequency * slide, end)
-  volume = GainNode(context, gain: 0.0)
-  volume.gain.set_value_at_time(0.0, start)
-  volume.gain.linear_ramp_to_value_at_time(loudness, start + 0.005)
-  volume.gain.exponential_ramp_to_value_at_time(0.0005, end)
-  wave.connect(volume)
-  volume.connect(context.destination)
-  wave.start(start)
-  wave.stop(end)
+  if @is_on {
+    Speaker.play(Tone { frequency, loudness, seconds, slide, delay })
+  }
 }
