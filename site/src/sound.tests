@@ -1,18 +1,32 @@
-import test_tabs { wait }
-import ./helpers { start_game }
+import test_tabs { becomes_true, wait }
+import ./helpers { start_game, tally, walk_down_to_opening }
 
 type FakeSpeaker {}
 
 FakeSpeaker is Speaker {
   fn prepare(self) {}
   fn play(self, _tone: Tone) {}
+  fn hush(self) {}
 }
 
-test "a kick makes a sound only while the sound is on" with test_tabs, Speaker = FakeSpeaker {} {
+with test_tabs, Speaker = FakeSpeaker {}
+
+test "a kick makes a sound only while the sound is on" {
   is_muted = each(false, true)
   tab = start_game()
   if is_muted { tab.press("m") }
   tab.press("space")
   wait(1s)
   expect Speaker.play.calls.size == if is_muted { 0 } else { 2 }
+}
+
+test "M cuts off a bell that's still ringing" {
+  set_time_limit(2m)
+  tab = start_game()
+  walk_down_to_opening(tab)
+  expect becomes_true(2s, () => tally(tab)[0] == "1 of 13")
+  expect Speaker.play.calls.any(call => call.args.tone.seconds > 2.0)
+  expect Speaker.hush.calls.is_empty()
+  tab.press("m")
+  expect Speaker.hush.calls.size == 1
 }

@@ -8,9 +8,14 @@ pub port Speaker {
   // A browser allows sound only after a click or a key press, so this is called when a game starts.
   prepare()
   play(tone: Tone)
+  // Cuts off every tone that's ringing or waiting to start.
+  hush()
 }
 
 var audio: AudioContext? = none
+
+// The tones since the last hush all go through this.
+var output: GainNode? = none
 
 pub data WebAudio {}
 
@@ -31,8 +36,21 @@ pub WebAudio is Speaker {
     volume.gain.linear_ramp_to_value_at_time(tone.loudness, start + 0.005)
     volume.gain.exponential_ramp_to_value_at_time(0.0005, end)
     wave.connect(volume)
-    volume.connect(context.destination)
+    volume.connect(output_of(context))
     wave.start(start)
     wave.stop(end)
   }
+
+  fn hush(self) {
+    if speaker.output is some(node) { node.disconnect() }
+    speaker.output = none
+  }
+}
+
+fn output_of(context: AudioContext) -> GainNode {
+  if @output is some(node) { return node }
+  node = GainNode(context)
+  node.connect(context.destination)
+  @output = node
+  node
 }
