@@ -30,3 +30,23 @@ test "M cuts off a bell that's still ringing" {
   tab.press("m")
   expect Speaker.hush.calls.size == 1
 }
+
+test "however the sound is turned off, the speaker is hushed, and it plays once it's back on" {
+  set_time_limit(2m)
+  way = each("key", "button", "another tab")
+  tab = start_game()
+  for round in 1..=2 {
+    tab.press("space")
+    wait(100ms)
+    match way {
+      "key" => tab.press("m")
+      "button" => tab.click("Sound")
+      else => tab.store(:local, "is-muted", "true")
+    }
+
+    // She lands in this time, and that isn't heard.
+    wait(1s)
+    expect Speaker.hush.calls.size == round and Speaker.play.calls.size == round
+    tab.press("m")
+  }
+}
