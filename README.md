@@ -103,8 +103,8 @@ These are only tested:
 A save is checked at run time, as it's read. A job is ignored if it has lost or doubled a pane, or has
 a tally that no play could reach. So is a best time that can't be read, but the rest of the save is kept.
 
-The sounds play in the tests, but nothing checks how they sound, or that
-turning them off silences them.
+The tests check that turning the sound off asks the speaker to hush, and starts no new tones. Nothing
+checks what then comes out of the browser, or how the tones sound.
 
 ## The code
 

@@ -12,6 +12,13 @@ pub live is_on = not @muted.value
 
 pub fn toggle() { @muted.set(@is_on) }
 
+// A bell rings for seconds, and another tab can turn the sound off too.
+task hush_when_off {
+  run while not @is_on
+
+  Speaker.hush()
+}
+
 pub fn prepare() { Speaker.prepare() }
 
 pub fn play(event: Event, job: Job) {
