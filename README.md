@@ -61,7 +61,8 @@ These are proved, for every window and whatever the player presses:
 | Only a kick takes her off her feet, and nothing cracks while she's on them. | climber.stet, job.stet |
 | Whenever she stands, she stands on stone, at least 0.07 m from every opening. Whenever she hangs in an opening, it has no pane in it. | climber.stet, job.stet |
 | A fitted pane comes out only when she's left hanging in its opening, and a finished window stays finished. | job.stet |
-| Each corner of every opening's outline, to the nearest centimeter, is within the swing of its anchor's rope, which is about 37° to either side. While she carries a pane, her rope is on that anchor. | rig.stet, wall.stet, job.stet |
+| Each corner of every opening's outline, to the nearest centimeter, is within the swing of its anchor's rope, which is three across for every four down, or about 37° to either side. The rope is long enough for all of that swing. While she carries a pane, her rope is on that anchor. | rig.stet, wall.stet, job.stet |
+| The clock counts every tick until the last pane is in, and the tally counts each crack once. | job.stet |
 | There's a forecast for the ring just when she's in the air. | forecast.stet |
 | Pausing a game asks for a save, and so does the news of a pane going in or cracking. No pane goes in or cracks without that news. | ../session.stet, job.stet |
 | Finishing a window sets that size's best time to the quicker of the two, and leaves alone the other sizes' times and a saved job for another window. | ../saves.stet |
@@ -76,7 +77,7 @@ The claims give the distances, speeds and times above as numbers, so changing a 
 proof. The proofs stop at these places:
 
 - **Geometry.** How far she is from an opening, and which one she's in, are worked out from the
-  outlines. That's only tested, and so are her speed and the 37° of the swing.
+  outlines. That's only tested, and so are her speed and that she can really get about the swing.
 - **The page.** The rules are proved a tick at a time. That the loop runs 120 ticks a second, passes
   on their news and shows their results is only tested. The claims in session.stet and app.stet rest
   on Stet's experimental model of a page.

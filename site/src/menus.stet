@@ -26,7 +26,12 @@ action resume() {
   if saves.from_another_tab is some(job) and not session.job.is_done() {
     detail = "It will take the place of the job that another tab has saved "
       + "({words.progress(job.church, job.workshop)}). To keep that one, cancel and leave the rope."
-    is_agreed = await dialog.confirm("Carry on with this window?", detail: detail, accept: "Replace it", is_destructive: true)
+    is_agreed = await dialog.confirm(
+      "Carry on with this window?",
+      detail: detail,
+      accept: "Replace it",
+      is_destructive: true,
+    )
     if not is_agreed { return }
     saves.give_up(job)
 

@@ -8,6 +8,7 @@ pub port Speaker {
   // A browser allows sound only after a click or a key press, so this is called when a game starts.
   prepare()
   play(tone: Tone)
+
   // Cuts off every tone that's ringing or waiting to start.
   hush()
 }

@@ -167,6 +167,9 @@ pub fn Job.step(edit self, controls: Controls) -> Event? {
   // The tally counts each crack once.
   claim @tally.cracks == old @tally.cracks + (if result is some(:cracked(_)) { 1 } else { 0 })
 
+  // Best times go by this clock, so it counts every tick until the last pane is in.
+  claim @tally.ticks == old @tally.ticks + (if old @is_done() { 0 } else { 1 })
+
   // Nothing can spoil a finished window.
   claim if old @is_done() { identical(self, old self) }
 

@@ -27,6 +27,10 @@ pub const swing_slope = 0.75
 
 // Whether a spot lies within the swing of a rope from this anchor.
 pub fn Anchor.reaches(self, spot: Spot) -> Bool {
+  // The other claims rest on this, so it's given in figures: a wedge of 37° to either side, which
+  // begins 1 m below the anchor. The rope is long enough for all of it.
+  claim result == (spot.y - @y >= 100 and 4 * (spot.x - @x).abs() <= 3 * (spot.y - @y))
+
   (across, drop) = ((spot.x - @x).abs(), spot.y - @y)
   drop >= shortest_drop
     and 4 * across <= 3 * drop
