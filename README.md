@@ -11,6 +11,19 @@ It's written in Stet, whose pages are experimental. It has been tried only in Ch
     stet test           # the page tests need Chromium
     stet prove
 
+## Open questions for the owner
+
+- **Should leaving cost a best time?** Leaving the rope in mid-air and carrying on escapes a crack, and
+  puts her above the window for nothing. A reload also takes back the time since the last save. The
+  save could hold her place too, or a job that was left could set no best time.
+- **Should every window count toward a best time?** There's one for each size, and a few windows start
+  her within reach of the first opening. It could be kept for each window instead.
+- **Must a save outlast a killed browser?** One that's killed can lose up to its last minute of saves.
+  Stet's `:unsent` storage would keep them, but today's saves would have to be moved there, and an
+  older release wouldn't find them.
+- **May things cover the window on a small phone?** At 740 by 340 the stick lies over its left edge, and
+  at 340 by 600 two lines of advice hide the lowest opening. The picture could shrink to make room.
+
 ## How to play
 
 | Keys | On a touch screen | She |
@@ -66,7 +79,7 @@ These are proved, for every window and whatever the player presses:
 | There's a forecast for the ring just when she's in the air. | forecast.stet |
 | Pausing a game asks for a save, and so does the news of a pane going in or cracking. No pane goes in or cracks without that news. | ../session.stet, job.stet |
 | Finishing a window sets that size's best time to the quicker of the two, and leaves alone the other sizes' times and a saved job for another window. | ../saves.stet |
-| A save never replaces or removes a job but the one that this tab has a right to, and is otherwise made. A saved job is given up only after the player has said yes. | ../saves.stet, ../app.stet |
+| Saving and finishing leave alone any saved job that isn't this tab's own, and if there's none such, the job is saved. The page gives up a saved job only after a question that was answered yes. | ../saves.stet, ../app.stet |
 | Carrying on gives the saved size, seed, tally and fitted panes, and keeps the order of the list. | ../saves.stet, job.stet |
 | The advice says "next pane" only when one is waiting. It says that the crew is lowering it just when she stands waiting for it, and that the window is whole just when every pane is in. | ../words.stet |
 | When the advice says left, right, up or down with a distance, the middle of the opening for her pane lies that way. From her fourth kick on, if she has a pane and is neither hanging nor within reach, it gives that opening's number and each distance of half a meter or more, to the nearest meter. | ../words.stet |
@@ -82,8 +95,9 @@ proof. The proofs stop at these places:
   on their news and shows their results is only tested. The claims in session.stet and app.stet rest
   on Stet's experimental model of a page.
 - **Saving.** It's only tested that a save which is asked for reaches the browser with the right job
-  in it, and that a job in which nothing has happened to a pane is left out. So is it that a tab has a
-  right to just the job that it last saved or carried on from, or that the player gave up.
+  in it, and that a job in which nothing has happened to a pane is left out. Telling which job is a
+  tab's own is only tested too: it's the one that it last saved or carried on from, or that the player
+  gave up.
 - **Panics.** A claim says nothing of a call that panics. A window whose outlines were more than 9 m
   from its middle would panic rather than be rigged.
 
@@ -99,10 +113,12 @@ These are only tested:
   it saves nothing.
 - The ring's forecast comes true, for stone, an empty opening and both kinds of crack.
 - The lessons on kicking and on the ring show whenever they should.
-- The keys, the touch controls, pausing, the panel's figures, and chosen pixels of both pictures.
+- The keys, the touch controls, pausing, the address, the panel's figures, and chosen pixels of both
+  pictures. A key that's held pauses, mutes or presses a button just once.
 
 A save is checked at run time, as it's read. A job is ignored if it has lost or doubled a pane, or has
-a tally that no play could reach. So is a best time that can't be read, but the rest of the save is kept.
+a tally that no play could reach. So is a best time that can't be read, but the rest of the save is
+kept.
 
 The tests check that turning the sound off asks the speaker to hush, and starts no new tones. Nothing
 checks what then comes out of the browser, or how the tones sound.
