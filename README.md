@@ -114,7 +114,10 @@ These are only tested:
 - The ring's forecast comes true, for stone, an empty opening and both kinds of crack.
 - The lessons on kicking and on the ring show whenever they should.
 - The keys, the touch controls, pausing, the address, the panel's figures, and chosen pixels of both
-  pictures. A key that's held pauses, mutes or presses a button just once.
+  pictures. A held P, Escape, M or Space pauses, mutes or presses a button just once.
+
+A held Enter isn't checked. Stet's pages drop its repeats by themselves, so the test browser shows the
+same whether or not `ignore_repeats` in app.stet does too.
 
 A save is checked at run time, as it's read. A job is ignored if it has lost or doubled a pane, or has
 a tally that no play could reach. So is a best time that can't be read, but the rest of the save is

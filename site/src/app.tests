@@ -211,24 +211,13 @@ test "a kick that's still held as the game pauses doesn't press Carry on" {
 
 test "a key does no more when it's held than when it's pressed once" {
   set_time_limit(2m)
-  playing = "Carry on Chapel, 11 of 13 fitted"
-  paused = "{playing}|Pause and help"
-  (clicks, focused, key) = each(
-    (playing[..], "Sound", "p"),
-    (playing[..], "Sound", "enter"),
-    (playing[..], "Pause and help", "enter"),
-    (paused[..], "Carry on", "enter"),
-    (paused[..], "Carry on", "escape"),
-    (paused[..], "Leave the rope", "enter"),
-    ("Another", "Another", "enter"),
-    ("Another", "Start this one", "enter"),
-  )
-
+  (is_paused, focused, key) = each((false, "Sound", "p"), (true, "Carry on", "escape"))
   tab = open_blank_tab()
   tab.store(:local, "panes", save_of([0, 5]))
   tab.visit(wheel)
   tab.set_frame_rate(1)
-  for button in clicks.split('|') { tab.click(button) }
+  tab.click("Carry on Chapel, 11 of 13 fitted")
+  if is_paused { tab.click("Pause and help") }
   tab.focus(focused)
   tab.key_down(key)
   after_one_press = tab.screen()
