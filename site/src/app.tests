@@ -35,6 +35,17 @@ test "nothing that the pilot does behind the title counts for the player" {
   expect advice(tab) == "Kick off and pay out rope, to bound down to opening 1."
 }
 
+test "the first pane doesn't go in by itself" {
+  set_time_limit(2m)
+  (church, seed) = each(("chapel", 30), ("abbey", 8), ("cathedral", 47))
+  tab = open_tab("/?church={church}&window={seed}")
+  tab.set_frame_rate(10)
+  tab.click("Take the rope")
+  wait(5s)
+  expect tally(tab)[0].starts_with("0 of ") and in_hand(tab) == "1"
+  expect advice(tab) == "Kick off and pay out rope, to bound down to opening 1."
+}
+
 test "she fits a pane by standing still beside its opening, and is handed the next" {
   tab = start_game()
   fit_pane_below(tab)
