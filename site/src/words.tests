@@ -116,13 +116,28 @@ test "the first lesson comes and goes with the word \"down\" in the ordinary dir
   }
 }
 
-test "a window starts with the first lesson, unless she can already reach opening 1" (
+fn expect_a_fair_start(church: Church, seed: Seed) {
+  var job = Job(Wall(church, seed))
+  (feet, rope) = (job.climber.position, job.climber.rope())
+  expect advice(job) == "Kick off and pay out rope, to bound down to opening 1."
+  expect job.wall.rose.openings.all(opening => opening.outline.all(corner => corner.y > feet.y))
+  expect job.wall.confine(feet) == feet and rope.x.abs() <= 0.75 * rope.y
+  expect play(edit job, Controls {}, 1.0) == [] and job.climber.position == feet
+}
+
+test "any window starts with the first lesson, and nothing happens until she's moved" (
   church: Church,
   seed: Seed,
 ) {
   set_time_limit(2m)
-  job = Job(Wall(church, seed))
-  expect job.is_beside(0) or advice(job) == "Kick off and pay out rope, to bound down to opening 1."
+  expect_a_fair_start(church, seed)
+}
+
+// Few windows have opening 1 at the very top, so random ones might not include any.
+test "so does each of the first 400 windows of each size" {
+  set_time_limit(2m)
+  church = each(Church.all)
+  for seed in 1..=400 { expect_a_fair_start(church, seed) }
 }
 
 test "if she starts within reach of opening 1, she's rightly told to hold still" {

@@ -1,6 +1,7 @@
 // One whole game: a wall, a climber and her panes, and what happens when they meet.
 import json { Json }
 import ./climber { Climber, Controls, ticks_per_second }
+import ./rig { Spot }
 import ./vector { Vector }
 import ./wall { Wall }
 import ./workshop { Workshop }
@@ -48,6 +49,11 @@ pub type Job {
   claim @idle_ticks >= 0 and (@workshop.in_hand is none or @idle_ticks == 0)
 
 pub fn Job.new(take wall: Wall) -> Job {
+  // She stands at the top of the wall, within her rope's swing and out of reach of opening 1.
+  claim result.climber.stance is :standing and result.climber.position.y == result.wall.top()
+  claim result.climber.anchor.reaches(Spot.of(result.climber.position))
+  claim not result.is_beside(0)
+
   Job.resume(wall, Workshop(wall.rose.openings.size), Tally {}) else panic("the sizes match")
 }
 
