@@ -16,8 +16,6 @@ It's written in Stet, whose pages are experimental. It has been tried only in Ch
 - **Should leaving cost a best time?** Leaving the rope in mid-air and carrying on escapes a crack, and
   puts her above the window for nothing. A reload also takes back the time since the last save. The
   save could hold her place too, or a job that was left could set no best time.
-- **Should every window count toward a best time?** There's one for each size, and a few windows start
-  her within reach of the first opening. It could be kept for each window instead.
 - **Must a save outlast a killed browser?** One that's killed can lose up to its last minute of saves.
   Stet's `:unsent` storage would keep them, but today's saves would have to be moved there, and an
   older release wouldn't find them.
@@ -52,8 +50,8 @@ the air. Once every pane is in, it says that the window is whole.
 
 Its directions lead to the middle of the opening, to the nearest meter. Until her first kick, a lesson
 on kicking takes the place of the directions to opening 1, but only while they would include "down".
-In a few windows, such as chapel no. 30, she starts within reach of opening 1, and is told to hold
-still instead.
+A new job starts with that lesson. She stands under her anchor, or a meter to one side in the few
+windows, such as chapel no. 30, where she could reach opening 1 from there.
 
 A window has 13, 25 or 37 panes, and its tracery, glass and numbering come from its seed. The address
 names both, so a link gives a friend the same window. The browser keeps one unfinished job, and your
@@ -100,6 +98,9 @@ proof. The proofs stop at these places:
   gave up.
 - **Panics.** A claim says nothing of a call that panics. A window whose outlines were more than 9 m
   from its middle would panic rather than be rigged.
+
+That a new job starts her on stone, within her rope's swing and out of reach of opening 1 is checked
+on every call, and would panic if it weren't so. The tests try 1,200 windows and some random ones.
 
 These are only tested:
 

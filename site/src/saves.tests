@@ -53,10 +53,11 @@ test "a crack is saved, even before anything has been fitted" {
 test "a job is saved with its own size and seed" {
   set_time_limit(2m)
 
-  // In this window, she starts within reach of opening 1.
+  // In this window, opening 1 is a step from where she starts.
   tab = open_tab("/?church=abbey&window=999018")
   tab.set_frame_rate(10)
   tab.click("Take the rope")
+  hold(tab, ["down"], 200ms)
   expect becomes_true(2s, () => in_hand(tab) == "2")
   tab.visit(wheel)
   tab.click("Carry on Abbey, 1 of 25 fitted")

@@ -140,8 +140,21 @@ test "so does each of the first 400 windows of each size" {
   for seed in 1..=400 { expect_a_fair_start(church, seed) }
 }
 
-test "if she starts within reach of opening 1, she's rightly told to hold still" {
-  var job = Job(Wall(:chapel, 30))
+test "she starts under her anchor, unless opening 1 can be reached from there" {
+  set_time_limit(2m)
+  church = each(Church.all)
+  for seed in 1..=400 {
+    job = Job(Wall(church, seed))
+    under_anchor = job.wall.rig.serving[0].position() + Vector { y: 2.0 }
+    expect (job.climber.position == under_anchor)
+      == (job.wall.rose.openings[0].distance_to(under_anchor) > 0.6)
+  }
+}
+
+expect Job(Wall(:chapel, 1)).climber.position == Vector { x: -2.59, y: -4.92 }
+
+test "if a job with no place resumes within reach of opening 1, she's rightly told to hold still" {
+  var job = Job.resume(Wall(:chapel, 30), Workshop(13), Tally {}) else panic("it has 13 panes")
   expect advice(job) == "Hold still, and she'll fit it."
   expect play(edit job, Controls {}, 0.6) == [:fitted(0)]
 }

@@ -54,7 +54,19 @@ pub fn Job.new(take wall: Wall) -> Job {
   claim result.climber.anchor.reaches(Spot.of(result.climber.position))
   claim not result.is_beside(0)
 
-  Job.resume(wall, Workshop(wall.rose.openings.size), Tally {}) else panic("the sizes match")
+  var job = Job.resume(wall, Workshop(wall.rose.openings.size), Tally {})
+    else panic("the sizes match")
+
+  // If opening 1 is the highest, its tip may be just within reach. The window falls away to each
+  // side, so she starts a meter farther from its middle.
+  var feet = job.climber.position
+  if job.is_beside(0) { feet.x += if feet.x < 0.0 { -1.0 } else { 1.0 } }
+  is_fair = job.wall.rose.is_stone(feet)
+    and job.climber.anchor.reaches(Spot.of(feet))
+    and job.wall.rose.openings[0].distance_to(feet) > arms_reach
+  if not is_fair { panic("every window has room for her to start") }
+  job.climber.position = feet
+  job
 }
 
 // She begins above the window. It's none if this is the workshop of a different size of window.
