@@ -1,6 +1,6 @@
 import test_tabs { BrowserTab, becomes_true, css, open_blank_tab, open_tab, role, wait }
 import ./helpers {
-  carry_on, fit_pane_below, hold, in_hand, save_of, start_game, tally, wheel, workshop_list,
+  advice, carry_on, fit_pane_below, hold, in_hand, save_of, start_game, tally, wheel, workshop_list,
 }
 
 with test_tabs
@@ -315,4 +315,38 @@ test "Escape declines the question about another tab's job, however often it's a
     tab.press("escape")
     expect tab.is_visible("Leave the rope") and not tab.is_visible("Replace it")
   }
+}
+
+test "leaving the rope over a red ring doesn't escape the crack" {
+  set_time_limit(2m)
+  tab = carry_on([4, 7])
+  hold(tab, ["down", "space"], 1s)
+  wait(400ms)
+  tab.press("p")
+  tab.click("Leave the rope")
+  tab.click("Carry on Chapel, 11 of 13 fitted")
+  wait(1s)
+  expect tab.is_visible("Paused") and tally(tab) == ["11 of 13", "2", "1:01"]
+  tab.click("Carry on")
+  wait(2s)
+  expect tally(tab)[..2] == ["10 of 13", "3"] and workshop_list(tab) == "8 1"
+}
+
+// Fits the first pane, stands there until the clock reads 0:21, and reloads.
+fn reloaded_tab() -> BrowserTab {
+  tab = start_game()
+  fit_pane_below(tab)
+  tab.set_frame_rate(10)
+  wait(17s)
+  expect becomes_true(3s, () => tally(tab)[2] == "0:21")
+  tab.reload()
+  tab
+}
+
+test "a reload keeps her place and the time" {
+  set_time_limit(2m)
+  tab = reloaded_tab()
+  tab.click("Carry on Chapel, 1 of 13 fitted")
+  expect not tab.is_visible("Paused") and tally(tab) == ["1 of 13", "0", "0:21"]
+  expect advice(tab) == "Opening 2 is 4 m right and 1 m up."
 }
