@@ -40,6 +40,15 @@ pub fn take_up(saved_job: Unfinished) -> Job {
 
 pub fn best_ticks(church: Church) -> Int? { @saved.value.best_ticks(church) }
 
+fn Unfinished.of(job: Job) -> Unfinished {
+  Unfinished {
+    church: job.wall.church,
+    seed: job.wall.seed,
+    workshop: job.workshop,
+    tally: job.tally,
+  }
+}
+
 fn Unfinished.job(self) -> Job {
   // She carries on in the same window, with the same panes in it and the same tally.
   claim result.wall.church == @church and result.wall.seed == @seed
@@ -64,7 +73,7 @@ pub fn keep(job: Job) -> Bool {
   if job.is_done() {
     @saved.change(it => it.finish(church, seed, tally.ticks, replaceable))
   } else if workshop.fitted_count() > 0 or tally.cracks > 0 {
-    latest = Unfinished { church, seed, workshop, tally }
+    latest = Unfinished.of(job)
     if not @saved.change(it => it.store(latest, replaceable)) { return false }
     @own = latest
   }

@@ -2,6 +2,8 @@ import test_tabs { BrowserTab, becomes_true, css, open_blank_tab, open_tab, role
 import ./helpers {
   advice, carry_on, fit_pane_below, hold, in_hand, save_of, start_game, tally, wheel, workshop_list,
 }
+import ./rules/climber { Controls }
+import ./rules/pilot { half_done }
 
 with test_tabs
 
@@ -349,4 +351,77 @@ test "a reload keeps her place and the time" {
   tab.click("Carry on Chapel, 1 of 13 fitted")
   expect not tab.is_visible("Paused") and tally(tab) == ["1 of 13", "0", "0:21"]
   expect advice(tab) == "Opening 2 is 4 m right and 1 m up."
+}
+
+// A pause leaves the job as it is, so a save has to give back the very same one.
+fn expect_same_job_from_save(job: Job) {
+  text = json.encode(Saved { unfinished: Unfinished.of(job) })
+  found = read_save(text)?.unfinished else panic("the save wasn't read")
+  expect found.job() == job
+}
+
+test "whenever she leaves, and however she was played, she carries on with the same job" (
+  church: Church,
+  seed: Seed,
+  moves: List<(Controls, u8)>,
+) {
+  set_time_limit(2m)
+  var job = half_done(Wall(church, seed))
+  for (controls, ticks) in moves {
+    for _ in 0..ticks { _ = job.step(controls) }
+    if not job.is_done() { expect_same_job_from_save(job) }
+  }
+}
+
+// Random play seldom fits a pane.
+test "so she does at each tick of fitting a pane, cracking it and waiting for the next" {
+  set_time_limit(2m)
+  var job = Job(Wall(:chapel, 1))
+  moves = [
+    (Controls { pay_out: 1 }, 144),
+    (Controls {}, 96),
+    (Controls { kick: true, pay_out: 1 }, 24),
+    (Controls {}, 120),
+    (Controls { pay_out: -1 }, 60),
+  ]
+
+  for (controls, ticks) in moves {
+    for _ in 0..ticks {
+      _ = job.step(controls)
+      expect_same_job_from_save(job)
+    }
+  }
+
+  expect job.tally.cracks == 1 and job.workshop.list.last() == 0 and job.workshop.in_hand == 1
+}
+
+type Exit = reload | close | visit
+
+fn leave(tab: BrowserTab, exit: Exit) -> BrowserTab {
+  match exit {
+    :reload => tab.reload()
+    :visit => tab.visit("/?church=abbey&window=2")
+    :close => {
+      tab.close()
+      return open_tab("/")
+    }
+  }
+
+  tab
+}
+
+test "however the page is left, it saves just what a pause would have" {
+  set_time_limit(2m)
+  exit = each(Exit.all)
+  var saves = List<Text?>()
+  for pauses_first in [true, false] {
+    tab = carry_on([4, 7])
+    hold(tab, ["down", "space"], 500ms)
+    if pauses_first { tab.press("p") }
+    next = leave(tab, exit)
+    saves.push(next.stored(:local, "panes"))
+    next.close()
+  }
+
+  expect saves[0] != save_of([4, 7]) and saves[1] == saves[0]
 }
