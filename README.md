@@ -13,9 +13,6 @@ It's written in Stet, whose pages are experimental. It has been tried only in Ch
 
 ## Open questions for the owner
 
-- **Should leaving cost a best time?** Leaving the rope in mid-air and carrying on escapes a crack, and
-  puts her above the window for nothing. A reload also takes back the time since the last save. The
-  save could hold her place too, or a job that was left could set no best time.
 - **Must a save outlast a killed browser?** One that's killed can lose up to its last minute of saves.
   Stet's `:unsent` storage would keep them, but today's saves would have to be moved there, and an
   older release wouldn't find them.
@@ -56,8 +53,12 @@ windows, such as chapel no. 30, where she could reach opening 1 from there.
 A window has 13, 25 or 37 panes, and its tracery, glass and numbering come from its seed. The address
 names both, so a link gives a friend the same window. The browser keeps one unfinished job, and your
 best time for each size. A job is saved when a pane goes in or cracks, and from then on when you
-pause. When you carry on, she starts again from above the window. If another tab has saved a job in
-the meantime, a paused game asks before it goes on and takes that one's place.
+pause, reload, close the tab or go to another page. If another tab has saved a job in the meantime,
+that one stays, and a paused game asks before it goes on and takes its place.
+
+Carrying on from a save is the same as carrying on from a pause. If she was in the air or hanging, the
+job comes back paused. If the save has no place for her, or one that can't be read or can't be so, she
+starts above the window with the same panes and tally.
 
 ## The rules, and how they're checked
 
@@ -78,7 +79,8 @@ These are proved, for every window and whatever the player presses:
 | Pausing a game asks for a save, and so does the news of a pane going in or cracking. No pane goes in or cracks without that news. | ../session.stet, job.stet |
 | Finishing a window sets that size's best time to the quicker of the two, and leaves alone the other sizes' times and a saved job for another window. | ../saves.stet |
 | Saving and finishing leave alone any saved job that isn't this tab's own, and if there's none such, the job is saved. The page gives up a saved job only after a question that was answered yes. | ../saves.stet, ../app.stet |
-| Carrying on gives the saved size, seed, tally and fitted panes, and keeps the order of the list. | ../saves.stet, job.stet |
+| Carrying on gives the saved size, seed, tally and fitted panes, and keeps the order of the list. Whatever the save holds, she's either at its place or standing above the window, and the rules on stone and on panes hold. | ../saves.stet, job.stet |
+| A job that's restored from its own wall, panes, tally and place is that very job, as long as she's within bounds: on the wall, and no faster or farther out than the limits below. | job.stet |
 | The advice says "next pane" only when one is waiting. It says that the crew is lowering it just when she stands waiting for it, and that the window is whole just when every pane is in. | ../words.stet |
 | When the advice says left, right, up or down with a distance, the middle of the opening for her pane lies that way. From her fourth kick on, if she has a pane and is neither hanging nor within reach, it gives that opening's number and each distance of half a meter or more, to the nearest meter. | ../words.stet |
 | The advice says to hold still just when she stands within 0.6 m of the opening for her pane. | ../words.stet |
@@ -95,12 +97,14 @@ proof. The proofs stop at these places:
 - **Saving.** It's only tested that a save which is asked for reaches the browser with the right job
   in it, and that a job in which nothing has happened to a pane is left out. Telling which job is a
   tab's own is only tested too: it's the one that it last saved or carried on from, or that the player
-  gave up.
+  gave up. So is it that play keeps her within bounds, that her place reads back exactly from its
+  text, that leaving the page saves, and that a job comes back paused.
 - **Panics.** A claim says nothing of a call that panics. A window whose outlines were more than 9 m
   from its middle would panic rather than be rigged.
 
 That a new job starts her on stone, within her rope's swing and out of reach of opening 1 is checked
-on every call, and would panic if it weren't so. The tests try 1,200 windows and some random ones.
+on every call, and would panic if it weren't so. All 2,999,997 windows passed when they were tried
+once by hand. The tests try 1,200 and some random ones.
 
 These are only tested:
 
@@ -122,7 +126,15 @@ same whether or not `ignore_repeats` in app.stet does too.
 
 A save is checked at run time, as it's read. A job is ignored if it has lost or doubled a pane, or has
 a tally that no play could reach. So is a best time that can't be read, but the rest of the save is
-kept.
+kept. Her place alone is ignored if:
+
+- she's standing off the stone, or hanging anywhere but in the empty opening that it names;
+- she's off the wall, over 1.5 m out from it, crossing it at over 40 m/s, leaving it faster than a
+  kick, or coming back at over 4.5 m/s;
+- her rope isn't on one of the window's anchors, or isn't on the one for the pane in her hands;
+- she's partway through a fitting or a wait that she couldn't be.
+
+Saves aren't signed, so one that's edited to another possible place is believed.
 
 The tests check that turning the sound off asks the speaker to hush, and starts no new tones. Nothing
 checks what then comes out of the browser, or how the tones sound.

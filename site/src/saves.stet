@@ -1,7 +1,7 @@
 // What this browser remembers: the job that's under way, and the best time for each size of window.
 import json { Json }
 import storage
-import ./rules/job { Job, Tally }
+import ./rules/job { Job, Place, Tally }
 import ./rules/rose { Church, Seed }
 import ./rules/wall { Wall }
 import ./rules/workshop { Workshop }
@@ -10,8 +10,14 @@ import ./rules/workshop { Workshop }
 const largest_count = 1 << 52
 
 // A Workshop's claims are tested as it's read, so a save that has lost a pane is never used.
-pub data Unfinished { church: Church, seed: Seed, workshop: Workshop, tally: Tally }
-  where workshop.fitted.size == church.panes and not workshop.is_done()
+pub data Unfinished {
+  church: Church,
+  seed: Seed,
+  workshop: Workshop,
+  tally: Tally,
+  // The first releases saved no place.
+  place: Place? = none,
+} where workshop.fitted.size == church.panes and not workshop.is_done()
 
 Unfinished is Json
 
@@ -46,6 +52,7 @@ fn Unfinished.of(job: Job) -> Unfinished {
     seed: job.wall.seed,
     workshop: job.workshop,
     tally: job.tally,
+    place: job.place(),
   }
 }
 
@@ -54,15 +61,29 @@ fn Unfinished.job(self) -> Job {
   claim result.wall.church == @church and result.wall.seed == @seed
   claim result.workshop.fitted == @workshop.fitted and result.tally == @tally
 
-  // The other panes come in the order that they would have.
-  claim if @workshop.in_hand is some(pane) {
-    result.workshop.in_hand == pane and result.workshop.list == @workshop.list
-  } else {
-    result.workshop.in_hand == @workshop.list[0] and result.workshop.list == @workshop.list[1..]
+  // Either she's just where she was, with the same in her hands, or she stands above the window
+  // with a pane. The other panes come in the order that they would have.
+  claim (identical(some(result.place()), @place) and identical(result.workshop, @workshop))
+    or (result.climber.stance is :standing
+      and result.climber.position.y == result.wall.top()
+      and if @workshop.in_hand is some(pane) {
+        result.workshop.in_hand == pane and result.workshop.list == @workshop.list
+      } else {
+        result.workshop.in_hand == @workshop.list[0] and result.workshop.list == @workshop.list[1..]
+      })
+
+  // It's the first of those whenever she could be there.
+  claim if @place is some(place)
+      and Job.restore(result.wall, @workshop, @tally, place) is some(job) {
+    identical(result, job)
   }
 
-  Job.resume(Wall(@church, @seed), @workshop, @tally)
-    else panic("its type says that the sizes match")
+  wall = Wall(@church, @seed)
+  if @place is some(place) and Job.restore(wall, @workshop, @tally, place) is some(job) {
+    return job
+  }
+
+  Job.resume(wall, @workshop, @tally) else panic("its type says that the sizes match")
 }
 
 // Returns false if another tab's job is in the way. A job isn't worth keeping in place of another
@@ -84,7 +105,7 @@ pub fn keep(job: Job) -> Bool {
 fn Saved.store(edit self, job: Unfinished, replaceable: Unfinished?) -> Bool {
   // Another tab's work is never lost, and any other time the job is saved.
   claim if old @unfinished is none or old @unfinished == replaceable {
-    result and @unfinished == job
+    result and identical(@unfinished, some(job))
   } else {
     not result and identical(@unfinished, old @unfinished)
   }
@@ -132,7 +153,7 @@ fn Saved.finish(edit self, church: Church, seed: Seed, ticks: Size, replaceable:
 }
 
 fn read_save(text: Str) -> Saved? {
-  var found = json.try_decode<Saved>(text) else try sound_parts(text)
+  var found = decode<Saved>(text) else try sound_parts(text)
   if found.unfinished?.tally is some(tally)
       and max(tally.ticks, max(tally.kicks, tally.cracks)) > largest_count {
     found.unfinished = none
@@ -144,7 +165,7 @@ fn read_save(text: Str) -> Saved? {
 // A part that can't be read is no reason to lose the others.
 fn sound_parts(text: Str) -> Saved? {
   document = json.parse(text) catch _ { return none }
-  var parts = Saved { unfinished: json.try_decode<Unfinished>(document.at("unfinished").json()) }
+  var parts = Saved { unfinished: sound_job(document.at("unfinished")) }
   if document.at("bests").value() is :list(items) {
     for item in items {
       if json.try_decode<Best>(item.json()) is some(best) { parts.bests.push(best) }
@@ -152,4 +173,16 @@ fn sound_parts(text: Str) -> Saved? {
   }
 
   parts
+}
+
+fn sound_job(part: json.Node) -> Unfinished? {
+  if decode<Unfinished>(part.json()) is some(job) { return job }
+  var fields = part.tree() catch _ { return none }
+  _ = fields.remove("place")
+  decode<Unfinished>(fields.json())
+}
+
+// A job with a NaN in it wouldn't equal itself, so no tab could tell that it was its own.
+fn decode<T: Json + Owned>(text: Str) -> T? {
+  json.decode<T>(text, accepts_non_finite: false) catch _ { none }
 }

@@ -3,6 +3,7 @@ import ./helpers {
   advice, carry_on, fit_pane_below, hold, in_hand, save_of, start_game, tally, wheel, workshop_list,
 }
 import ./rules/climber { Controls }
+import ./rules/forecast { Forecast }
 import ./rules/pilot { half_done }
 
 with test_tabs
@@ -10,6 +11,9 @@ with test_tabs
 test "a job goes on after a reload, with no pane lost" {
   tab = start_game()
   fit_pane_below(tab)
+
+  // The pane was saved as it went in.
+  expect tab.stored(:local, "panes") is not none
   tab.reload()
   tab.click("Abbey 25 panes")
   tab.click("Carry on Chapel, 1 of 13 fitted")
@@ -46,10 +50,12 @@ test "a crack is saved, even before anything has been fitted" {
   // She drops into an empty opening, fast enough to crack the pane in her hands.
   hold(tab, ["right", "down", "space"], 1250ms)
   expect becomes_true(3s, () => tally(tab)[1] == "1")
-  tab.reload()
-  tab.click("Carry on Chapel, 0 of 13 fitted")
-  expect tally(tab)[..2] == ["0 of 13", "1"] and in_hand(tab) == "2"
-  expect workshop_list(tab) == "3 4 5 6 7 8 9 10 11 12 13 1"
+
+  // The first tab stays open, since leaving it would save too.
+  other = open_tab("/")
+  other.click("Carry on Chapel, 0 of 13 fitted")
+  expect tally(other)[..2] == ["0 of 13", "1"] and in_hand(other) == "Nothing"
+  expect workshop_list(other) == "2 3 4 5 6 7 8 9 10 11 12 13 1" and other.is_visible("Paused")
 }
 
 test "a job is saved with its own size and seed" {
@@ -353,11 +359,154 @@ test "a reload keeps her place and the time" {
   expect advice(tab) == "Opening 2 is 4 m right and 1 m up."
 }
 
+test "a save with no place opens with her above the window" {
+  tab = carry_on([4, 7])
+  expect in_hand(tab) == "5" and tally(tab) == ["11 of 13", "2", "1:00"]
+  expect advice(tab) == "Opening 5 is 1 m left and 5 m down." and not tab.is_visible("Paused")
+}
+
+// The save, with these fields of her place changed.
+fn with_place(save: Str, changes: Str) -> Text {
+  var tree = json.Tree.read_json(save) else panic("it's JSON")
+  fields = json.parse(changes) catch _ { panic("they're JSON") }
+  for field in fields.root().as_object() else panic("they're an object") {
+    value = json.Tree.read_json(field.value.json()) else panic("it's JSON")
+    expect tree.put_at(["unfinished", "place", field.name], value)
+  }
+
+  tree.json()
+}
+
+test "a save that has her standing in an opening keeps its panes and time, and is the tab's own" {
+  set_time_limit(2m)
+  tab = reloaded_tab()
+  save = tab.stored(:local, "panes") else panic("it was saved")
+  tab.store(:local, "panes", with_place(save, each(`{"x":0,"y":0}`, `{"x":"NaN"}`)))
+  tab.click("Carry on Chapel, 1 of 13 fitted")
+  expect not tab.is_visible("Paused") and tally(tab) == ["1 of 13", "0", "0:21"]
+  expect advice(tab) == "Opening 2 is 1 m left and 2 m down."
+  tab.press("p")
+  tab.click("Carry on")
+  expect not tab.is_visible(role(:dialog))
+}
+
+test "leaving and carrying on plays out just as pausing does, in the air or hanging" {
+  set_time_limit(2m)
+  until_pause = each(400ms, 1500ms)
+  var saves = List<Text?>()
+  for leaves in [false, true] {
+    tab = carry_on([4, 7])
+    hold(tab, ["down", "space"], 1s)
+    wait(until_pause)
+    tab.press("p")
+    if leaves {
+      tab.reload()
+      tab.click("Carry on Chapel, {if until_pause < 1s { 11 } else { 10 }} of 13 fitted")
+    }
+
+    tab.click("Carry on")
+    hold(tab, ["right"], 1s)
+    tab.press("p")
+    saves.push(tab.stored(:local, "panes"))
+    tab.close()
+  }
+
+  expect saves[0] == saves[1]
+}
+
+// The wheel has its first six panes in, and she's high on the wall with the seventh.
+fn wheel_job() -> Job {
+  var job = half_done(Wall(:chapel, 1))
+  for _ in 0..30 { _ = job.step(Controls { pay_out: 1 }) }
+  job
+}
+
+fn carried_on(text: Str) -> Job {
+  found = read_save(text)?.unfinished else panic("the save wasn't read")
+  found.job()
+}
+
+test "if her place can't be read or can't be so, she starts above the window with the same panes" {
+  job = wheel_job()
+  save = json.encode(Saved { unfinished: Unfinished.of(job) })
+
+  // Opening 13 in the middle is empty, with stone at (0, 1.35). Opening 1 at (-3.1, -1.8) is
+  // fitted.
+  text = each(
+    with_place(save, `{"x":-3.1,"y":-1.8}`),
+    with_place(save, `{"x":0,"y":0}`),
+    with_place(save, `{"x":-3.1,"y":-1.8,"stance":{"hanging":0}}`),
+    with_place(save, `{"x":0,"y":0,"stance":{"hanging":11}}`),
+    with_place(save, `{"x":0,"y":0,"stance":{"hanging":13}}`),
+    with_place(save, `{"x":0,"y":1.35,"stance":{"hanging":12}}`),
+    with_place(save, `{"x":5.3}`),
+    with_place(save, `{"y":-5}`),
+    with_place(save, `{"y":5.1}`),
+    with_place(save, `{"y":1e300,"stance":{"flying":{"out":1,"speed":1}}}`),
+    with_place(save, `{"stance":{"flying":{"out":1e300,"speed":1}}}`),
+    with_place(save, `{"stance":{"flying":{"out":-1,"speed":1}}}`),
+    with_place(save, `{"stance":{"flying":{"out":1,"speed":3}}}`),
+    with_place(save, `{"stance":{"flying":{"out":1,"speed":-5}}}`),
+    with_place(save, `{"swing":41}`),
+    with_place(save, `{"reel":"Infinity"}`),
+    with_place(save, `{"anchor":{"x":0,"y":0}}`),
+    with_place(save, `{"anchor":{"x":0,"y":-9999}}`),
+    with_place(save, `{"anchor":{"x":-259,"y":-692}}`),
+    with_place(save, `{"steady_ticks":71}`),
+    with_place(save, `{"steady_ticks":-1}`),
+    with_place(save, `{"idle_ticks":1}`),
+    with_place(save, `{"stance":"asleep"}`),
+    with_place(save, `{"x":null}`),
+    save.replace(`"swing"`, `"sway"`),
+    save.replace(`"swing":`, `"swing":1e999,"was":`),
+    save.replace(`"place":`, `"place":7,"was":`),
+  )
+
+  expect carried_on(text) == Job.resume(job.wall, job.workshop, job.tally)
+}
+
+test "a place that's been changed to another that could be so is used" {
+  save = json.encode(Saved { unfinished: Unfinished.of(wheel_job()) })
+  changes = each(
+    `{"x":0,"y":1.35}`,
+    `{"x":0,"y":0,"stance":{"hanging":12}}`,
+    `{"x":0,"y":0,"stance":{"flying":{"out":1,"speed":1}}}`,
+  )
+
+  expect carried_on(with_place(save, changes)).climber.position.x == 0.0
+}
+
+test "whatever place a save holds, she stands only on stone, keeps every pane and can play on" (
+  place: Place,
+  across: i8,
+  down: i8,
+  moves: List<(Controls, u8)>,
+) {
+  set_time_limit(2m)
+  before = wheel_job()
+
+  // Hardly any drawn place is possible, so this also tries its stance on the wall.
+  nearer = Place {
+    ..before.place(),
+    x: F64(across) / 20.0,
+    y: F64(down) / 20.0,
+    stance: place.stance,
+  }
+
+  saved_job = Unfinished { ..Unfinished.of(before), place: each(place, nearer) }
+  var job = carried_on(json.encode(Saved { unfinished: saved_job }))
+  expect job.workshop == before.workshop and job.tally == before.tally
+  for (controls, ticks) in [(Controls {}, u8(0))] + moves {
+    for _ in 0..ticks { _ = job.step(controls) }
+    if job.climber.stance is :standing { expect job.wall.rose.is_stone(job.climber.position) }
+    expect (Forecast.of(job)?.path.size else 0) < 240
+  }
+}
+
 // A pause leaves the job as it is, so a save has to give back the very same one.
 fn expect_same_job_from_save(job: Job) {
   text = json.encode(Saved { unfinished: Unfinished.of(job) })
-  found = read_save(text)?.unfinished else panic("the save wasn't read")
-  expect found.job() == job
+  expect carried_on(text) == job
 }
 
 test "whenever she leaves, and however she was played, she carries on with the same job" (
@@ -382,7 +531,8 @@ test "so she does at each tick of fitting a pane, cracking it and waiting for th
     (Controls {}, 96),
     (Controls { kick: true, pay_out: 1 }, 24),
     (Controls {}, 120),
-    (Controls { pay_out: -1 }, 60),
+    (Controls { pay_out: -1 }, 120),
+    (Controls { kick: true }, 240),
   ]
 
   for (controls, ticks) in moves {
@@ -424,4 +574,25 @@ test "however the page is left, it saves just what a pause would have" {
   }
 
   expect saves[0] != save_of([4, 7]) and saves[1] == saves[0]
+}
+
+test "reloading a paused tab leaves alone the job that another has saved since" {
+  set_time_limit(2m)
+  tab = overtaken_tab()
+  tab.reload()
+  expect tab.is_visible("Carry on Chapel, 11 of 13 fitted")
+}
+
+test "however a game is left, another tab's job stays, even one that it hasn't heard of" {
+  set_time_limit(2m)
+  tab = carry_on([0, 1, 5])
+  tab.store(:local, "panes", save_of([0, 5]), is_heard: each(true, false))
+  expect leave(tab, each(Exit.all)).stored(:local, "panes") == save_of([0, 5])
+}
+
+test "leaving doesn't save a job in which nothing has happened to a pane" {
+  set_time_limit(2m)
+  tab = start_game()
+  hold(tab, ["space"], 300ms)
+  expect leave(tab, each(Exit.all)).stored(:local, "panes") is none
 }

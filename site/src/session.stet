@@ -45,8 +45,9 @@ pub fn any_seed() -> Seed { 1 + Random.below(9999) }
 // Goes to the title screen, with this window behind it.
 pub fn choose(church: Church, seed: Seed) { show(half_done(Wall(church, seed)), :title) }
 
+// If she's off her feet, the player gets time to be ready.
 pub fn play(take next: Job) {
-  show(next, :playing)
+  show(next, if next.climber.stance is :standing { :playing } else { :paused })
   sound.prepare()
 }
 
@@ -134,9 +135,10 @@ fn announce(event: Event) {
 }
 
 // Pausing also lets go of the keys, since one that's released in another window is never reported.
+// A phone may close a tab that's out of sight without telling it, so being hidden counts too.
 task pause_when_left {
   loop {
-    await Window.wait_for(["blur"])
+    await Window.wait_for(["blur", "visibilitychange", "pagehide"])
     pause()
   }
 }

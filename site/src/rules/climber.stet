@@ -1,4 +1,5 @@
 // How she moves on the rope. She knows stone from openings, but nothing here knows about glass.
+import json { Json }
 import ./rig { Anchor, Spot, swing_slope }
 import ./vector { Vector }
 import ./wall { Wall }
@@ -20,6 +21,11 @@ const kick_speed = 2.5
 const pull_to_wall = 6.5
 const pull_while_stretched = 2.3
 
+// No play reaches these. The longest kick takes her 1.35 m out, and brings her back at 4.2 m/s.
+const farthest_out = 1.5
+const fastest_return = 4.5
+const top_speed = 40.0
+
 pub type Way = Int where -1 <= it <= 1
 
 // What the player is holding. `run` is positive to the right, and `pay_out` is positive downward.
@@ -27,9 +33,11 @@ pub data Controls { run: Way = 0, pay_out: Way = 0, kick: Bool = false }
 
 // `out` is how far she is from the wall, and `speed` is how fast that's growing.
 pub data Flight { out: F64, speed: F64 }
+pub Flight is Json
 
 // When she hangs in an opening, her feet touch nothing.
 pub type Stance = standing | flying(Flight) | hanging(opening: Int)
+pub Stance is Json
 
 pub data Climber {
   // This is where her feet are.
@@ -55,8 +63,20 @@ pub fn Climber.is_sound(self, wall: Wall) -> Bool {
   match @stance {
     :standing => wall.rose.is_stone(@position)
     :flying(_) => true
-    :hanging(opening) => opening == wall.rose.nearest_opening(@position)
+    :hanging(opening) =>
+      opening == wall.rose.nearest_opening(@position) and not wall.rose.is_stone(@position)
   }
+}
+
+// Whether she's on the wall, and no faster or farther from it than play could take her.
+pub fn Climber.is_in_bounds(self, wall: Wall) -> Bool {
+  if @stance is :flying(flight)
+      and not (0.0 <= flight.out <= farthest_out
+        and -fastest_return <= flight.speed <= kick_speed) {
+    return false
+  }
+
+  wall.confine(@position) == @position and @speed() <= top_speed
 }
 
 // Moves her on by one tick.

@@ -1,7 +1,7 @@
 // One whole game: a wall, a climber and her panes, and what happens when they meet.
 import json { Json }
-import ./climber { Climber, Controls, ticks_per_second }
-import ./rig { Spot }
+import ./climber { Climber, Controls, Stance, ticks_per_second }
+import ./rig { Anchor, Spot }
 import ./vector { Vector }
 import ./wall { Wall }
 import ./workshop { Workshop }
@@ -27,6 +27,22 @@ pub type Event =
 pub data Tally { ticks: Size = 0, kicks: Size = 0, cracks: Size = 0 }
 pub Tally is Json
 
+// Where she is, and what she's in the middle of. No field has a default, so that a save which has
+// lost one isn't read as some other place.
+pub data Place {
+  x: F64,
+  y: F64,
+  anchor: Anchor,
+  stance: Stance,
+  swing: F64,
+  reel: F64,
+  was_kick_held: Bool,
+  steady_ticks: Int,
+  idle_ticks: Int,
+}
+
+pub Place is Json
+
 pub type Job {
   pub readonly wall: Wall,
   pub readonly workshop: Workshop,
@@ -44,9 +60,11 @@ pub type Job {
   claim if @climber.stance is :hanging(opening) { not @workshop.is_fitted(opening) }
   // While she carries a pane, her rope is on the anchor whose swing takes in its opening.
   claim if @workshop.in_hand is some(pane) { @climber.anchor == @wall.rig.serving[pane] }
+  claim @wall.rig.serving.has(@climber.anchor)
   claim 0 <= @steady_ticks < ticks_to_fit
+  claim @steady_ticks == 0 or can_fit(@climber, @wall, @workshop)
   // The wait for a pane starts from nothing each time that her hands are emptied.
-  claim @idle_ticks >= 0 and (@workshop.in_hand is none or @idle_ticks == 0)
+  claim 0 <= @idle_ticks <= @tally.ticks and (@workshop.in_hand is none or @idle_ticks == 0)
 
 pub fn Job.new(take wall: Wall) -> Job {
   // She stands at the top of the wall, within her rope's swing and out of reach of opening 1.
@@ -54,13 +72,16 @@ pub fn Job.new(take wall: Wall) -> Job {
   claim result.climber.anchor.reaches(Spot.of(result.climber.position))
   claim not result.is_beside(0)
 
-  var job = Job.resume(wall, Workshop(wall.rose.openings.size), Tally {})
-    else panic("the sizes match")
+  var job =
+    Job.resume(wall, Workshop(wall.rose.openings.size), Tally {}) else panic("the sizes match")
 
   // If opening 1 is the highest, its tip may be just within reach. The window falls away to each
   // side, so she starts a meter farther from its middle.
   var feet = job.climber.position
-  if job.is_beside(0) { feet.x += if feet.x < 0.0 { -1.0 } else { 1.0 } }
+  if job.is_beside(0) {
+    feet.x += if feet.x < 0.0 { -1.0 } else { 1.0 }
+  }
+
   is_fair = job.wall.rose.is_stone(feet)
     and job.climber.anchor.reaches(Spot.of(feet))
     and job.wall.rose.openings[0].distance_to(feet) > arms_reach
@@ -72,7 +93,11 @@ pub fn Job.new(take wall: Wall) -> Job {
 // She begins above the window. It's none if this is the workshop of a different size of window.
 pub fn Job.resume(take wall: Wall, take workshop: Workshop, tally: Tally) -> Job? {
   claim (result is none) == (old workshop.fitted.size != old wall.rose.openings.size)
-  claim if result is some(job) { job.steady_ticks == 0 }
+  claim if result is some(job) {
+    job.steady_ticks == 0
+      and job.climber.stance is :standing
+      and job.climber.position.y == job.wall.top()
+  }
 
   // All that changes is that she's handed the first pane on the list, if her hands were empty.
   claim if result is some(job) {
@@ -97,11 +122,67 @@ pub fn Job.resume(take wall: Wall, take workshop: Workshop, tally: Tally) -> Job
   Job { wall, workshop: ready, climber, tally, steady_ticks: 0, idle_ticks: 0 }
 }
 
+pub fn Job.place(self) -> Place {
+  Climber { position, anchor, stance, swing, reel, was_kick_held } = @climber
+  Place {
+    x: position.x,
+    y: position.y,
+    anchor,
+    stance,
+    swing,
+    reel,
+    was_kick_held,
+    steady_ticks: @steady_ticks,
+    idle_ticks: @idle_ticks,
+  }
+}
+
+// She goes on from this place. It's none if she couldn't be there.
+pub fn Job.restore(wall: Wall, workshop: Workshop, tally: Tally, place: Place) -> Job? {
+  claim if result is some(job) {
+    identical(job.wall, wall)
+      and identical(job.workshop, workshop)
+      and job.tally == tally
+      and identical(job.place(), place)
+      and job.climber.is_in_bounds(wall)
+  }
+
+  // Given any job's own parts, it's that very job, as long as she's within bounds.
+  claim every job: Job {
+    if identical((job.wall, job.workshop, job.tally, job.place()), (wall, workshop, tally, place))
+        and job.climber.is_in_bounds(wall) {
+      identical(result, some(job))
+    }
+  }
+
+  Place { x, y, anchor, stance, swing, reel, was_kick_held, steady_ticks, idle_ticks } = place
+  climber = Climber { position: Vector { x, y }, anchor, stance, swing, reel, was_kick_held }
+  if workshop.fitted.size != wall.rose.openings.size { return none }
+  if not (climber.is_in_bounds(wall) and climber.is_sound(wall)) { return none }
+  if stance is :hanging(opening) and workshop.is_fitted(opening) { return none }
+  if not wall.rig.serving.has(anchor) { return none }
+  if workshop.in_hand is some(pane) and (anchor != wall.rig.serving[pane] or idle_ticks != 0) {
+    return none
+  }
+
+  if not (0 <= steady_ticks < ticks_to_fit and 0 <= idle_ticks <= tally.ticks) { return none }
+  if steady_ticks > 0 and not can_fit(climber, wall, workshop) { return none }
+  Job { wall, workshop, climber, tally, steady_ticks, idle_ticks }
+}
+
 pub fn Job.is_done(self) -> Bool { @workshop.is_done() }
 
 pub fn Job.is_beside(self, opening: Int) -> Bool {
   @climber.stance is :standing
     and @wall.rose.openings[opening].distance_to(@climber.position) <= arms_reach
+}
+
+// Whether she's standing nearly still beside the opening for the pane in her hands.
+fn can_fit(climber: Climber, wall: Wall, workshop: Workshop) -> Bool {
+  workshop.in_hand is some(pane)
+    and climber.stance is :standing
+    and climber.speed() <= nearly_still
+    and wall.rose.openings[pane].distance_to(climber.position) <= arms_reach
 }
 
 // Moves the game on by one tick.
@@ -193,15 +274,14 @@ pub fn Job.step(edit self, controls: Controls) -> Event? {
 
   if @is_done() { return none }
   @tally.ticks += 1
-  if @move(controls) is some(event) {
-    @steady_ticks = 0
-    return event
-  }
-
-  if @workshop.in_hand is some(pane) { @work_on(pane) } else { @wait_for_pane() }
+  steady_ticks = replace(edit @steady_ticks, 0)
+  if @move(controls) is some(event) { return event }
+  if @workshop.in_hand is some(pane) { @work_on(pane, steady_ticks + 1) } else { @wait_for_pane() }
 }
 
 fn Job.move(edit self, controls: Controls) -> Event? {
+  proved require @steady_ticks == 0
+
   before = @climber
   @climber.step(@wall, controls)
   if cracked_by(before, @climber, @workshop) is some(pane) {
@@ -232,23 +312,19 @@ pub fn cracked_by(before: Climber, after: Climber, workshop: Workshop) -> Int? {
   }
 }
 
-fn Job.work_on(edit self, pane: Int) -> Event? {
-  proved require @workshop.in_hand == pane
+// If she's steady now, that makes this many ticks in a row.
+fn Job.work_on(edit self, pane: Int, ticks: Int) -> Event? {
+  proved require @workshop.in_hand == pane and @steady_ticks == 0 and ticks > 0
 
-  if not (@is_beside(pane) and @climber.speed() <= nearly_still) {
-    @steady_ticks = 0
-    return none
-  }
-
-  @steady_ticks += 1
-  if @steady_ticks < ticks_to_fit or not @workshop.fit(pane) { return none }
-  @steady_ticks = 0
-  :fitted(pane)
+  if not can_fit(@climber, @wall, @workshop) { return none }
+  if ticks >= ticks_to_fit and @workshop.fit(pane) { return :fitted(pane) }
+  @steady_ticks = ticks
+  none
 }
 
 // Once she's on her feet, the crew lowers the next pane and moves her rope to the anchor for it.
 fn Job.wait_for_pane(edit self) -> Event? {
-  proved require @workshop.in_hand is none
+  proved require @workshop.in_hand is none and @idle_ticks < @tally.ticks
 
   @idle_ticks += 1
   if @idle_ticks < ticks_to_lower_a_pane or @climber.stance is not :standing { return none }

@@ -1,4 +1,5 @@
 // Places the rope's anchors. This works in whole centimeters, so that its geometry can be proved.
+import json { Json }
 import ./opening { Opening }
 import ./vector { Vector }
 
@@ -19,6 +20,7 @@ fn centimeters(meters: F64) -> Coordinate {
 }
 
 pub data Anchor { x: Coordinate, y: Int where -2100 <= it <= 900 }
+pub Anchor is Json
 
 pub fn Anchor.position(self) -> Vector { Vector { x: F64(@x), y: F64(@y) } / 100.0 }
 
