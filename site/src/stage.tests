@@ -1,5 +1,7 @@
-import test_tabs { BrowserTab, TestColor, css, open_blank_tab, wait }
-import ./helpers { carry_on, fit_pane_below, hold, start_game, wheel }
+import test_tabs { BoundingBox, BrowserTab, TestColor, becomes_true, css, open_blank_tab, wait }
+import ./helpers { advice, carry_on, fit_pane_below, hold, start_game, wheel }
+import ./rules/vector { Vector }
+import ./rules/wall { Wall }
 
 with test_tabs
 
@@ -105,4 +107,77 @@ test "empty openings show their numbers, and the one for the pane in hand has a 
   expect outside(tab, "glass", -3.1, -1.79).a == 255
   expect outside(tab, "worker", -3.85, 0.0) == TestColor { r: 255, g: 224, b: 133, a: 255 }
   expect outside(tab, "worker", -3.37, -1.79).a < 100
+}
+
+// The middle of the rose on the screen, and the pixels to a meter.
+data Fit { middle: Vector, scale: F64 }
+
+fn fit_in(picture: BoundingBox, wall: Wall) -> Fit {
+  frame = facade.subject(wall).grown_to(picture.width, picture.height)
+  scale = picture.width / frame.width()
+  Fit {
+    middle: Vector { x: picture.x - frame.left * scale, y: picture.y - frame.top * scale },
+    scale,
+  }
+}
+
+fn rose_on(tab: BrowserTab, wall: Wall) -> Fit {
+  fit_in(tab.bounding_box(css(".layer-stone")), wall)
+}
+
+// The numbers of the openings that have a corner under any of these elements.
+fn openings_under(tab: BrowserTab, wall: Wall, selector: Str) -> List<Int> {
+  (rose, boxes) = (rose_on(tab, wall), tab.bounding_boxes(css(selector)))
+  var numbers = List<Int>()
+  for index, opening in wall.rose.openings {
+    is_covered = opening.outline.any(corner => {
+      at = rose.middle + corner * rose.scale
+      boxes.any(box => 0.0 <= at.x - box.x <= box.width and 0.0 <= at.y - box.y <= box.height)
+    })
+
+    if is_covered { numbers.push(index + 1) }
+  }
+
+  numbers
+}
+
+fn start_cathedral_on_phone(width: Int, height: Int) -> BrowserTab {
+  tab = open_blank_tab()
+  tab.add_touch_screen()
+  tab.resize(width, height)
+  tab.visit("/?church=cathedral&window=3")
+  tab.set_frame_rate(10)
+  tab.tap("Take the rope")
+  wait(200ms)
+  tab
+}
+
+test "on a phone on its side, no opening is under the stick, Kick, the advice or a button" {
+  (width, height) = each((667, 320), (740, 340))
+  tab = start_cathedral_on_phone(width, height)
+  expect openings_under(tab, Wall(:cathedral, 3), ".stick, .kick, .advice, .tools button") == []
+}
+
+test "on an upright phone, the lesson hides no opening, and the rose stays put as the advice changes" {
+  set_time_limit(2m)
+  (tab, wall) = (start_cathedral_on_phone(340, 600), Wall(:cathedral, 3))
+  expect advice(tab) == "Kick off and pay out rope, to bound down to opening 1."
+  expect openings_under(tab, wall, ".advice") == []
+  at_first = rose_on(tab, wall)
+  tab.tap("Kick")
+  for _ in 0..10 {
+    wait(100ms)
+    expect rose_on(tab, wall) == at_first
+  }
+
+  expect advice(tab).starts_with("Opening 1 is ")
+}
+
+test "on an upright phone, the notice of a crack hides no opening" {
+  tab = carry_on([4, 7])
+  tab.resize(340, 600)
+  hold(tab, ["down", "space"], 1s)
+  expect becomes_true(3s, () => tab.is_visible("Pane 1 cracked, and is back on the workshop list."))
+  wait(500ms)
+  expect openings_under(tab, Wall(:chapel, 1), ".toast") == []
 }
