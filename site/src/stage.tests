@@ -1,5 +1,7 @@
+import random
 import test_tabs { BoundingBox, BrowserTab, TestColor, becomes_true, css, open_blank_tab, wait }
-import ./helpers { advice, carry_on, fit_pane_below, hold, start_game, wheel }
+import ./helpers { advice, carry_on, fit_pane_below, hold, save_of, start_game, tally, wheel }
+import ./rules/rose { Church }
 import ./rules/vector { Vector }
 import ./rules/wall { Wall }
 
@@ -180,4 +182,122 @@ test "on an upright phone, the notice of a crack hides no opening" {
   expect becomes_true(3s, () => tab.is_visible("Pane 1 cracked, and is back on the workshop list."))
   wait(500ms)
   expect openings_under(tab, Wall(:chapel, 1), ".toast") == []
+}
+
+// The smallest screens, both sides of each edge in the style sheets, and some at random.
+fn screen_sizes() -> List<(Int, Int)> {
+  var sizes = [
+    (320, 520), (320, 700), (320, 1400), (520, 520), (640, 640), (1100, 1100), (640, 300),
+    (640, 400), (640, 544), (640, 545), (640, 639), (880, 879), (1024, 545), (1025, 545),
+    (1025, 1024), (2400, 300), (2400, 545),
+  ].list()
+  var rng = random.new(1)
+  for _ in 0..8 {
+    (width, height) = (320 + rng.below(500), 300 + rng.below(500))
+    sizes.push((width, max(width, 520) + rng.below(500)))
+    sizes.push((max(height + 1, 640) + rng.below(500), height))
+  }
+
+  sizes
+}
+
+// The picture when it made room for nothing. The rose has to keep three quarters of its width in
+// it.
+fn full_picture(width: F64, height: F64, has_touch: Bool) -> BoundingBox {
+  if width > height {
+    return BoundingBox { x: 0.0, y: 0.0, width: width - (0.33 * width).clamp(320.0, 576.0), height }
+  }
+
+  panel = if has_touch { 94.0 } else if width <= 520.0 { 144.0 } else { 119.0 }
+  BoundingBox { x: 0.0, y: 0.0, width, height: 0.73 * height - panel }
+}
+
+const overlays =
+  ".stick, .kick, .advice, .tools button, .progress, .toast, [role=tooltip], [role=alert]"
+
+// Every opening is inside the rose's circle, so this holds for any tracery. Returns the picture.
+fn expect_clear_rose(
+  tab: BrowserTab,
+  size: (Int, Int),
+  has_touch: Bool,
+  walls: [Wall],
+) -> BoundingBox {
+  tab.resize(size.0, size.1)
+  (width, height) = (F64(size.0), F64(size.1))
+  (picture, boxes) = (tab.bounding_box(css(".layer-stone")), tab.bounding_boxes(css(overlays)))
+  for box in boxes + [picture] {
+    expect -0.5 <= box.x <= width + 0.5 - box.width and -0.5 <= box.y <= height + 0.5 - box.height
+  }
+
+  for wall in walls {
+    rose = fit_in(picture, wall)
+    expect rose.scale >= 0.75 * fit_in(full_picture(width, height, has_touch), wall).scale
+    for box in boxes {
+      nearest = Vector {
+        x: rose.middle.x.clamp(box.x, box.x + box.width),
+        y: rose.middle.y.clamp(box.y, box.y + box.height),
+      }
+
+      expect nearest.distance_to(rose.middle) >= wall.rose.radius * rose.scale
+    }
+  }
+
+  if has_touch {
+    sides = tab.bounding_boxes(css(".stick, .kick")).map(box => (box.width, box.height))
+    expect sides == [(120.0, 120.0), (96.0, 96.0)]
+  }
+
+  picture
+}
+
+test "on any screen, the rose is large, in full view and still, whatever is being said" {
+  set_time_limit(2m)
+  has_touch = each(true, false)
+  walls = Church.all.flat_map(church => [1, 2, 3].map(seed => Wall(church, seed)).list())
+  tab = open_blank_tab()
+  if has_touch { tab.add_touch_screen() }
+  tab.visit(wheel)
+  tab.set_frame_rate(20)
+  tab.click("Take the rope")
+  wait(100ms)
+  pictures = screen_sizes().map(size => expect_clear_rose(tab, size, has_touch, walls))
+
+  // The pane in her hands cracks, and there's also a notice that this couldn't be saved.
+  tab.resize(640, 400)
+  tab.set_storage_full(true)
+  hold(tab, ["right", "down", "space"], 1250ms)
+  expect becomes_true(3s, () => tally(tab)[1] == "1")
+  wait(500ms)
+  expect tab.is_visible("Pane 1 cracked, and is back on the workshop list.")
+  expect tab.is_visible("Your changes couldn't be saved on this device.")
+  expect screen_sizes().map(size => expect_clear_rose(tab, size, has_touch, walls)) == pictures
+}
+
+test "the buttons' tips hide no opening" {
+  set_time_limit(2m)
+  size = each((320, 520), (640, 300))
+  tab = start_game()
+  tab.resize(size.0, size.1)
+  for button in ["Sound", "Pause and help"] {
+    tab.hover(button)
+    wait(500ms)
+    expect tab.has_text(css("[role=tooltip]"), button)
+    _ = expect_clear_rose(tab, size, false, [Wall(:chapel, 1), Wall(:cathedral, 3)])
+  }
+}
+
+test "a long tally doesn't move the rose" {
+  pictures = [`"cracks":2`, `"cracks":1000`].map(cracks => {
+    tab = open_blank_tab()
+    tab.resize(320, 520)
+    tab.store(:local, "panes", save_of([4, 7]).replace(`"cracks":2`, cracks))
+    tab.visit("/")
+    tab.click("Carry on Chapel, 11 of 13 fitted")
+    expect not tab.overflows_horizontally(css(".progress"))
+    picture = tab.bounding_box(css(".layer-stone"))
+    tab.close()
+    picture
+  })
+
+  expect pictures[0] == pictures[1]
 }
