@@ -11,14 +11,6 @@ It's written in Stet, whose pages are experimental. It has been tried only in Ch
     stet test           # the page tests need Chromium
     stet prove
 
-## Open questions for the owner
-
-- **Must a save outlast a killed browser?** One that's killed can lose up to its last minute of saves.
-  Stet's `:unsent` storage would keep them, but today's saves would have to be moved there, and an
-  older release wouldn't find them.
-- **May things cover the window on a small phone?** At 740 by 340 the stick lies over its left edge, and
-  at 340 by 600 two lines of advice hide the lowest opening. The picture could shrink to make room.
-
 ## How to play
 
 | Keys | On a touch screen | She |
@@ -50,6 +42,9 @@ on kicking takes the place of the directions to opening 1, but only while they w
 A new job starts with that lesson. She stands under her anchor, or a meter to one side in the few
 windows, such as chapel no. 30, where she could reach opening 1 from there.
 
+On any screen from 320 by 520 upright or 640 by 300 sideways, nothing lies over an opening while she
+works. The picture makes room for the stick and the advice, and notices go beside it or below it.
+
 A window has 13, 25 or 37 panes, and its tracery, glass and numbering come from its seed. The address
 names both, so a link gives a friend the same window. The browser keeps one unfinished job, and your
 best time for each size. A job is saved when a pane goes in or cracks, and from then on when you
@@ -59,6 +54,8 @@ that one stays, and a paused game asks before it goes on and takes its place.
 Carrying on from a save is the same as carrying on from a pause. If she was in the air or hanging, the
 job comes back paused. If the save has no place for her, or one that can't be read or can't be so, she
 starts above the window with the same panes and tally.
+
+A browser that's killed may lose its latest saves, up to about a minute of them.
 
 ## The rules, and how they're checked
 
@@ -118,6 +115,8 @@ These are only tested:
   it saves nothing.
 - The ring's forecast comes true, for stone, an empty opening and both kinds of crack.
 - The lessons on kicking and on the ring show whenever they should.
+- At 33 sizes of screen, with touch and without, the rose is in full view, stays put as the advice
+  changes or a notice appears, and gives up at most a quarter of its width to make room.
 - The keys, the touch controls, pausing, the address, the panel's figures, and chosen pixels of both
   pictures. A held P, Escape, M or Space pauses, mutes or presses a button just once.
 

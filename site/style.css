@@ -10,11 +10,14 @@
   --gold: #ffd77a;
   --rule: #2f2740;
   --side: clamp(20rem, 33vw, 36rem);
+  --stick-room: 0rem;
+  --advice-room: 0rem;
 }
 
 body { margin: 0; background: var(--night); color: var(--parchment); }
 
 .game {
+  position: relative;
   display: grid;
   grid-template: "large small" minmax(0, 1fr) "large panel" auto / minmax(0, 1fr) var(--side);
   height: 100dvh;
@@ -34,6 +37,10 @@ dialog { background: #1a1426; }
 .outside { grid-area: large; }
 .inside { grid-area: small; }
 
+/* Nothing may lie over an opening while she works, so the picture makes room. That room doesn't
+   depend on what's in it, so the rose stays put. */
+.phase-playing .outside, .phase-paused .outside { margin: 0 0 var(--advice-room) var(--stick-room); }
+
 /* When the work is done, we go in to look at it. */
 .phase-finished .inside { grid-area: large; animation: fade-in 1.6s; }
 .phase-finished .outside { grid-area: small; animation: fade-in 1.6s; }
@@ -49,7 +56,7 @@ dialog { background: #1a1426; }
   grid-area: large;
   place-self: end center;
   z-index: 1;
-  margin: 0 0.5rem 0.35rem;
+  margin: 0 0.5rem 0.35rem calc(0.5rem + var(--stick-room));
   padding: 0.25rem 1rem;
   border-radius: 1rem;
   background: rgb(17 13 25 / 0.85);
@@ -59,29 +66,71 @@ dialog { background: #1a1426; }
 
 .tools { grid-area: small; place-self: start end; z-index: 1; display: flex; gap: 0.4rem; margin: 0.6rem; }
 
-.toasts { --toasts-inset: 3.4rem 0.6rem auto auto; }
+.toasts { --toasts-inset: 3.4rem 0.6rem auto auto; max-width: calc(var(--side) - 1.2rem); }
+
+/* Stet's notice of a failed save would otherwise lie across the foot of the window. */
+.notices {
+  grid-area: panel;
+  position: absolute;
+  inset: auto 0.6rem 0.3rem;
+  padding: 0.4rem 0.7rem;
+  border: 1px solid var(--gold);
+  border-radius: var(--radius);
+  background: var(--night);
+}
 
 /* The panel, whichever is showing */
 
 .panel { grid-area: panel; padding: 1rem 1.4rem 1.2rem; border-top: 1px solid var(--rule); }
 
+/* Only on a large screen does the advice fit on the ledge below the window. Elsewhere it has a strip. */
+@media (orientation: portrait), (max-height: 34rem), (max-width: 64rem) {
+  :root { --advice-room: 2.5rem; }
+
+  .advice {
+    display: grid;
+    place-self: end stretch;
+    place-items: center;
+    height: var(--advice-room);
+    margin: 0;
+    padding: 0 0.5rem;
+    border-radius: 0;
+    font-size: 0.8rem;
+    line-height: 1.25;
+  }
+}
+
+/* The stick gets a column of its own. On a phone, the panel gives up some width for it. */
+@media (orientation: landscape) and (any-pointer: coarse) {
+  .phase-playing, .phase-paused {
+    --stick-room: 8.4rem;
+    --side: clamp(min(20rem, 25vw + 6.25rem), 33vw, 36rem);
+  }
+}
+
 /* A screen that's taller than it's wide has the pictures one above the other. */
 @media (orientation: portrait) {
+  :root { --advice-room: 3.25rem; }
   .game { grid-template: "large" minmax(0, 1fr) "panel" auto "small" 27dvh / minmax(0, 1fr); }
   .phase-title, .phase-finished { grid-template: "large" minmax(12rem, 1fr) "panel" auto / minmax(0, 1fr); }
   .phase-title .inside, .phase-finished .outside { display: none; }
-  .tools { grid-area: large; flex-direction: column; margin: 0.3rem; }
-  .toasts { --toasts-inset: 0.3rem 3.4rem auto 0.3rem; }
+  .advice { margin-right: 6.2rem; }
+  .tools { grid-area: large; place-self: end; align-items: center; height: var(--advice-room); margin: 0 0.3rem; }
+
+  /* They pile up downward from the panel, away from the window. */
+  .toasts { --toasts-inset: calc(73dvh - 6.2rem) 0.3rem auto 0.3rem; width: auto; max-width: none; }
 }
 
-/* A phone on its side has no room for the small picture beside a menu. */
+/* A phone on its side has no room for the small picture beside a menu, or for a notice above Kick. */
 @media (orientation: landscape) and (max-height: 34rem) {
   .phase-title, .phase-finished { grid-template: "large panel" minmax(0, 1fr) / minmax(0, 1fr) var(--side); }
   .phase-title .inside, .phase-finished .outside { display: none; }
   .panel { overflow-y: auto; }
+  .toasts { --toasts-inset: auto 0.6rem 0.3rem auto; }
 }
 
 @media (orientation: portrait), (max-height: 34rem) {
   .panel { padding: 0.6rem 0.9rem; }
-  .advice { margin-bottom: 0.1rem; padding: 0.1rem 0.7rem; font-size: 0.8rem; }
+  .toast, .notices { font-size: 0.8rem; }
+  .toast { padding-block: 0.3rem; }
 }

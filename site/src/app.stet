@@ -1,5 +1,6 @@
 import browser
 import icons { Icon }
+import notices { Notices }
 import widgets/dialog
 import widgets/shortcuts { Command }
 import widgets/toasts
@@ -72,6 +73,7 @@ view Page() {
       }
       :finished => <menus.Finished/>
     }
+    if session.phase == :playing { <Notices status class="notices"/> }
     if session.phase == :paused { <menus.Paused/> }
     <dialog.ConfirmDialog/>
     <toasts.ToastList/>
@@ -86,6 +88,7 @@ view Tools() {
       aria-label="Sound"
       data-tip="Sound"
       data-tip-keys="M"
+      data-tip-side="bottom"
       aria-pressed={sound.is_on}
       on.click={sound.toggle()}
     >
@@ -96,6 +99,7 @@ view Tools() {
       aria-label="Pause and help"
       data-tip="Pause and help"
       data-tip-keys="P"
+      data-tip-side="bottom"
       on.click={session.pause()}
     >
       <Icon name={icons.pause}/>

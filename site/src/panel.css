@@ -61,8 +61,11 @@ kbd { color: var(--parchment); }
 /* On a phone, the panel is a strip, and the list is one row that scrolls. */
 @media (orientation: portrait), (max-height: 34rem) {
   .progress { gap: 0.35rem; }
-  .tally div { display: flex; align-items: baseline; gap: 0.4rem; }
-  .tally { display: flex; flex-wrap: wrap; justify-content: space-between; column-gap: 0.6rem; }
+  .tally div { display: flex; align-items: baseline; gap: 0.3rem; min-width: 0; }
+
+  /* A second line would move the picture, so if the figures grow long, their labels give way. */
+  .tally { display: flex; justify-content: space-between; column-gap: 0.6rem; white-space: nowrap; }
+  .tally dt { overflow: hidden; letter-spacing: 0.02em; text-overflow: ellipsis; }
   .tally dd { font-size: 1.1rem; }
   .panes { grid-template-columns: auto minmax(0, 1fr); gap: 0.8rem; height: 2.9rem; }
   .panes > div { grid-template-columns: minmax(0, 1fr); gap: 0; }
@@ -70,4 +73,11 @@ kbd { color: var(--parchment); }
   ol { flex-wrap: nowrap; overflow: auto hidden; scrollbar-width: none; }
   .pane { flex: none; }
   .in-hand .pane { padding: 0; font-size: 1.1rem; }
+}
+
+/* Beside the stick, the panel is too narrow to have each label in line with its figure. */
+@media (orientation: landscape) and (any-pointer: coarse) and (max-width: 55rem) {
+  .tally { display: flex; justify-content: space-between; white-space: nowrap; }
+  .tally div { display: block; }
+  .tally dd { font-size: 1.1rem; }
 }

@@ -166,6 +166,13 @@ test "on an upright phone, the lesson hides no opening, and the rose stays put a
   expect advice(tab) == "Kick off and pay out rope, to bound down to opening 1."
   expect openings_under(tab, wall, ".advice") == []
   at_first = rose_on(tab, wall)
+
+  // These tests work out where the rose is, so this checks that it's painted there.
+  for (point, is_dark) in [(wall.rose.openings[1].center, true), (Vector { y: 6.6 }, false)] {
+    at = at_first.middle + point * at_first.scale
+    expect (tab.color_at(css(".layer-stone"), at.x, at.y).r < 60) == is_dark
+  }
+
   tab.tap("Kick")
   for _ in 0..10 {
     wait(100ms)
@@ -213,7 +220,7 @@ fn full_picture(width: F64, height: F64, has_touch: Bool) -> BoundingBox {
 }
 
 const overlays =
-  ".stick, .kick, .advice, .tools button, .progress, .toast, [role=tooltip], [role=alert]"
+  ".stick, .kick, .advice, .tools button, .progress, .toast, [role=tooltip], [role=status]"
 
 // Every opening is inside the rose's circle, so this holds for any tracery. Returns the picture.
 fn expect_clear_rose(
