@@ -173,6 +173,7 @@ fn overtaken_tab() -> BrowserTab {
   other.set_frame_rate(20)
   other.click("Carry on Chapel, 10 of 13 fitted")
   fit_pane_below(other)
+  other.press("p")
   other.close()
   tab
 }
