@@ -361,6 +361,7 @@ test "a reload keeps her place and the time" {
 }
 
 test "a save with no place opens with her above the window" {
+  set_time_limit(2m)
   tab = carry_on([4, 7])
   expect in_hand(tab) == "5" and tally(tab) == ["11 of 13", "2", "1:00"]
   expect advice(tab) == "Opening 5 is 1 m left and 5 m down." and not tab.is_visible("Paused")

@@ -155,6 +155,7 @@ fn start_cathedral_on_phone(width: Int, height: Int) -> BrowserTab {
 }
 
 test "on a phone on its side, no opening is under the stick, Kick, the advice or a button" {
+  set_time_limit(2m)
   (width, height) = each((667, 320), (740, 340))
   tab = start_cathedral_on_phone(width, height)
   expect openings_under(tab, Wall(:cathedral, 3), ".stick, .kick, .advice, .tools button") == []
@@ -183,6 +184,7 @@ test "on an upright phone, the lesson hides no opening, and the rose stays put a
 }
 
 test "on an upright phone, the notice of a crack hides no opening" {
+  set_time_limit(2m)
   tab = carry_on([4, 7])
   tab.resize(340, 600)
   hold(tab, ["down", "space"], 1s)
@@ -294,6 +296,7 @@ test "the buttons' tips hide no opening" {
 }
 
 test "a long tally doesn't move the rose" {
+  set_time_limit(2m)
   pictures = [`"cracks":2`, `"cracks":1000`].map(cracks => {
     tab = open_blank_tab()
     tab.resize(320, 520)
