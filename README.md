@@ -19,8 +19,8 @@ It's written in Stet, whose pages are experimental. It has been tried only in Ch
 | ↑ ↓ or W S | The stick, up and down | hauls in or pays out rope |
 | Space | Kick | kicks off. Hold it to stay out longer |
 
-While she works, P or Escape pauses, and M turns the sound on and off. If the workshop list doesn't
-fit, Tab goes to it, and Page Up and Page Down scroll it.
+P or Escape pauses and carries on. M turns the sound on and off on every screen, except while a number
+is being typed. If the workshop list doesn't fit, Tab goes to it, and Page Up and Page Down scroll it.
 
 Stand still on the stone beside the glowing opening, and she fits its pane. The crew then lowers the
 next one and moves her rope to the anchor for it, so a kick often swings her most of the way there.
@@ -55,7 +55,41 @@ Carrying on from a save is the same as carrying on from a pause. If she was in t
 job comes back paused. If the save has no place for her, or one that can't be read or can't be so, she
 starts above the window with the same panes and tally.
 
-A browser that's killed may lose its latest saves, up to about a minute of them.
+A browser that's killed may lose up to about a minute of its latest jobs and best times.
+
+### Seals
+
+Each finish earns a seal, by the clock's whole seconds as shown. While she works, the panel shows the
+best one that's still open.
+
+| Size | Gold, with no crack | Silver, cracks or not | Bronze |
+|-|-|-|-|
+| Chapel | by 0:40 | by 1:10 | any other finish |
+| Abbey | by 1:20 | by 2:20 | any other finish |
+| Cathedral | by 2:10 | by 3:40 | any other finish |
+
+### The logbook
+
+It opens from the title, and has one entry for each finished window, latest finish first. An entry has
+the window's best seal and quickest time, which may come from different runs. They never get worse,
+and no entry is lost, however many tabs are open. Choosing one puts its window on the title. The
+title's pilot earns nothing, and the best times from before there was a logbook make no entries.
+
+The title's window number can be typed, and is taken on Enter or on leaving the field. Anything but a
+whole number from 1 to 999999 is refused, and the window stays.
+
+### The rival
+
+In a window that's been finished before, a pale worker repeats its quickest recorded run. She goes by
+the job's clock, changes nothing in the game, and is gone when her run ends. A switch on the pause
+screen hides her.
+
+- Runs are compared to the tick, which is 1/120 s, and a tie keeps the earlier one.
+- A run that was left and carried on is recorded whole.
+- A run that's over ten minutes, even by a tick, leaves no recording. Nor does one that can't be
+  repeated exactly, such as one that was carried on from an older release's save or an ignored place.
+  Its seal and time count, and any earlier rival stays.
+- Only the logbook's first 20 windows keep their rivals. One that's lost doesn't come back.
 
 ## The rules, and how they're checked
 
