@@ -8,6 +8,12 @@ p { margin: 0; color: var(--parchment); font-size: 0.95rem; }
 .churches small { color: var(--faded); font-weight: 400; }
 .churches [aria-pressed="true"] { box-shadow: inset 0 0 0 1.5px var(--gold); color: var(--gold); }
 
+.targets { display: flex; flex-wrap: wrap; gap: 0.2rem 0.9em; font-size: 0.9rem; }
+.targets span { display: flex; align-items: center; gap: 0.35em; }
+
+.award { --emblem: 5.6rem; display: flex; align-items: center; gap: 1.1rem; }
+.award h2 { margin: 0 0 0.2rem; font: 1.6rem/1.1 var(--font-heading); }
+
 .seed { display: flex; align-items: center; justify-content: space-between; color: var(--faded); }
 
 .actions { display: flex; flex-wrap: wrap; gap: 0.5rem; }
@@ -22,3 +28,12 @@ p { margin: 0; color: var(--parchment); font-size: 0.95rem; }
 .on-stone { color: hsl(140 90% 58%); }
 .in-gap { border-style: dashed; color: white; }
 .cracking { border-color: hsl(0 100% 60%); color: white; }
+
+/* On a phone, a menu has to be short for its buttons to be in view. */
+@media (max-width: 30rem), (max-height: 34rem) {
+  .menu { gap: 0.45rem; }
+  p, .rings, .targets { font-size: 0.8rem; line-height: 1.35; }
+  .churches button { padding-block: 0.25rem; line-height: 1.25; }
+  .award { --emblem: 4rem; }
+  .award h2 { font-size: 1.3rem; }
+}

@@ -4,7 +4,9 @@ import widgets/dialog
 import ./panel
 import ./rules/job { Job }
 import ./rules/rose { Church }
+import ./rules/seal { Seal }
 import ./saves
+import ./seals
 import ./session
 import ./words
 
@@ -62,6 +64,10 @@ pub view Title() {
         </button>
       }
     </div>
+    <p class="targets">
+      <span><seals.Emblem seal={:gold}/>"{words.target(@church, :gold)}, no crack"</span>
+      <span><seals.Emblem seal={:silver}/>{words.target(@church, :silver)}</span>
+    </p>
     <div class="seed">
       <span>"Window no. {@seed}"</span>
       <button class="ghost small" on.click={session.choose(@church, session.any_seed())}>
@@ -111,10 +117,18 @@ pub view Paused() {
 pub view Finished() {
   live wall = session.job.wall
   live tally = session.job.tally
+  live seal = Seal.of(@wall.church, @tally)
 
   <section class="panel menu">
     // The heading takes the focus, so that a stray kick doesn't press a button.
     <h1 tabindex="-1" autofocus>"Every pane is home"</h1>
+    <div class="award">
+      <seals.Emblem seal={@seal} has_ribbons/>
+      <div>
+        <h2>"{@seal.label} seal"</h2>
+        <p>{words.next_seal(@wall.church, @seal)}</p>
+      </div>
+    </div>
     <p class="result">{words.summary(@wall, @tally)}</p>
     if saves.best_ticks(@wall.church) is some(best) {
       <p class="best">{words.against_best(@wall.church, @tally.ticks, best)}</p>

@@ -14,6 +14,8 @@ dl, dd, p { margin: 0; }
 .tally div { display: block; }
 .tally dd { font: 1.6rem/1.15 var(--font-heading); font-variant-numeric: lining-nums tabular-nums; }
 
+.open-seal { display: flex; align-items: center; gap: 0.4em; margin-block: -0.3rem; font-size: 0.95rem; line-height: 1.3; white-space: nowrap; }
+
 /* The list keeps room for three rows, so that the picture above doesn't jump as it empties. */
 .panes { display: grid; grid-template-columns: auto 1fr; gap: 1.1rem; height: 6.6rem; }
 .panes > div { display: grid; grid-template-rows: auto minmax(0, 1fr); gap: 0.2rem; min-height: 0; }
@@ -61,6 +63,7 @@ kbd { color: var(--parchment); }
 /* On a phone, the panel is a strip, and the list is one row that scrolls. */
 @media (orientation: portrait), (max-height: 34rem) {
   .progress { gap: 0.35rem; }
+  .open-seal { margin-block: -0.15rem; font-size: 0.8rem; }
   .tally div { display: flex; align-items: baseline; gap: 0.3rem; min-width: 0; }
 
   /* A second line would move the picture, so if the figures grow long, their labels give way. */
@@ -73,6 +76,13 @@ kbd { color: var(--parchment); }
   ol { flex-wrap: nowrap; overflow: auto hidden; scrollbar-width: none; }
   .pane { flex: none; }
   .in-hand .pane { padding: 0; font-size: 1.1rem; }
+}
+
+/* Upright, a row of its own would shrink the rose, so the seal shares the list's heading's. */
+@media (orientation: portrait) {
+  .open-seal { grid-area: 2 / 1; place-self: start end; margin: 0; }
+  .panes { grid-area: 2 / 1; }
+  .panes h2 { letter-spacing: 0.02em; }
 }
 
 /* Beside the stick, the panel is too narrow to have each label in line with its figure. */

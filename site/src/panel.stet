@@ -1,11 +1,15 @@
 // The panel beside the window while she works: the pane in hand, the tally and the workshop list.
 import browser
+import ./rules/seal { Seal }
+import ./seals
 import ./session
 import ./words
 
 pub view Progress() {
   live workshop = session.job.workshop
   live tally = session.job.tally
+  live church = session.job.wall.church
+  live seal = Seal.of(@church, @tally)
 
   <section class="panel progress" aria-label="Progress">
     <dl class="tally">
@@ -13,6 +17,7 @@ pub view Progress() {
       <div><dt>"Cracked"</dt><dd>{@tally.cracks}</dd></div>
       <div><dt>"Time"</dt><dd>{words.clock(@tally.ticks)}</dd></div>
     </dl>
+    <p class="open-seal" role="status"><seals.Emblem seal={@seal}/>{words.target(@church, @seal)}</p>
     <div class="panes">
       <div class="in-hand" role="status">
         <h2>"In hand"</h2>

@@ -2,6 +2,7 @@
 import ./rules/climber { ticks_per_second }
 import ./rules/job { Job, Tally }
 import ./rules/rose { Church }
+import ./rules/seal { Seal, targets }
 import ./rules/vector { Vector }
 import ./rules/wall { Wall }
 import ./rules/workshop { Workshop }
@@ -120,6 +121,23 @@ pub fn summary(wall: Wall, tally: Tally) -> Text {
 pub fn against_best(church: Church, ticks: Int, best: Int) -> Text {
   if ticks <= best { return "That's your quickest {church.name} yet." }
   "Your quickest {church.name} took {clock(best)}."
+}
+
+// A seal, and the time that it has to be earned by.
+pub fn target(church: Church, seal: Seal) -> Text {
+  match seal {
+    :gold => "Gold by {clock(targets(church).gold * ticks_per_second)}"
+    :silver => "Silver by {clock(targets(church).silver * ticks_per_second)}"
+    :bronze => "Bronze"
+  }
+}
+
+pub fn next_seal(church: Church, earned: Seal) -> Text {
+  match earned {
+    :gold => "There's none finer."
+    :silver => "For gold, finish by {clock(targets(church).gold * ticks_per_second)} with no crack."
+    :bronze => "For silver, finish by {clock(targets(church).silver * ticks_per_second)}."
+  }
 }
 
 pub fn progress(church: Church, workshop: Workshop) -> Text {

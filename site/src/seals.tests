@@ -1,0 +1,67 @@
+import test_tabs { BrowserTab, becomes_true, css, open_blank_tab, open_tab, wait }
+import ./helpers { hold, save_of, start_game, tally, walk_down_to_opening, wheel }
+
+with test_tabs
+
+fn open_seal(tab: BrowserTab) -> Text { tab.texts(css(".open-seal")).join("") }
+
+// Carries on with only pane 1 left, at this time on the clock.
+fn last_pane_at(seconds: Int, cracks: Int) -> BrowserTab {
+  tab = open_blank_tab()
+  counts = "\"ticks\":{120 * seconds},\"kicks\":20,\"cracks\":{cracks}"
+  tab.store(:local, "panes", save_of([0]).replace(`"ticks":7200,"kicks":20,"cracks":2`, counts))
+  tab.visit(wheel)
+  tab.set_frame_rate(20)
+  tab.click("Carry on Chapel, 12 of 13 fitted")
+  tab
+}
+
+test "the title gives the chosen size's times" {
+  tab = open_tab(wheel)
+  for (size, times) in [
+    ("Abbey 25 panes", "Gold by 1:20, no crack; Silver by 2:20"),
+    ("Cathedral 37 panes", "Gold by 2:10, no crack; Silver by 3:40"),
+    ("Chapel 13 panes", "Gold by 0:40, no crack; Silver by 1:10"),
+  ] {
+    tab.click(size)
+    expect tab.texts(css(".targets span")).join("; ") == times
+  }
+}
+
+test "the panel's seal changes just as the clock turns past its time" {
+  set_time_limit(2m)
+  (seconds, late, before, after) =
+    each((40, "0:41", "Gold by 0:40", "Silver by 1:10"), (70, "1:11", "Silver by 1:10", "Bronze"))
+  tab = last_pane_at(seconds, 0)
+  for _ in 0..25 {
+    expect open_seal(tab) == if tally(tab)[2] == late { after } else { before }
+    wait(50ms)
+  }
+
+  expect open_seal(tab) == after
+}
+
+test "a crack closes gold at that moment" {
+  set_time_limit(2m)
+  tab = start_game()
+  hold(tab, ["right", "down", "space"], 1250ms)
+  expect becomes_true(3s, () => {
+    is_cracked = tally(tab)[1] == "1"
+    expect open_seal(tab) == if is_cracked { "Silver by 1:10" } else { "Gold by 0:40" }
+    is_cracked
+  })
+}
+
+test "the finish presents the seal, and says what the next one up takes" {
+  set_time_limit(2m)
+  (seconds, cracks, seal, next) = each(
+    (39, 0, "Gold seal", "There's none finer."),
+    (20, 2, "Silver seal", "For gold, finish by 0:40 with no crack."),
+    (70, 0, "Bronze seal", "For silver, finish by 1:10."),
+  )
+
+  tab = last_pane_at(seconds, cracks)
+  walk_down_to_opening(tab)
+  expect becomes_true(4s, () => tab.is_visible("Every pane is home"))
+  expect tab.texts(css(".award h2, .award p")) == [seal, next]
+}
