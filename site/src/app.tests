@@ -15,12 +15,12 @@ test "a game starts with the first pane in hand and the rest on the list" {
 
 test "the address names the window, and one that makes no sense is ignored" {
   tab = open_tab("/?church=cathedral&window=77")
-  expect tab.is_visible("Window no. 77")
+  expect tab.value("Window no.") == "77"
   expect tab.texts(css("[aria-pressed=true]")) == ["Cathedral 37 panes"]
   tab.click("Abbey 25 panes")
   expect tab.address() == "/?church=abbey&window=77"
   tab.click("Another")
-  expect not tab.is_visible("Window no. 77")
+  expect tab.value("Window no.") != "77"
   tab.visit("/?church=barn&window=-5")
   expect tab.texts(css("[aria-pressed=true]")) == ["Chapel 13 panes"]
 }
@@ -175,13 +175,13 @@ test "time slows down just before a crack" {
 test "the window that a visitor first sees is in the address, for a friend to open" {
   tab = open_tab("/")
   friend = open_tab(tab.address(), browser: "friend's")
-  expect friend.texts(css(".seed span")) == tab.texts(css(".seed span"))
+  expect friend.value("Window no.") == tab.value("Window no.")
   expect tab.address().starts_with("/?church=chapel&window=")
 }
 
 fn expect_window_in_address(tab: BrowserTab) {
   church = tab.texts(css("[aria-pressed=true]"))[0].cut(' ').0.lower_ascii()
-  seed = tab.texts(css(".seed span"))[0].replace("Window no. ", "")
+  seed = tab.value("Window no.")
   expect tab.address() == "/?church={church}&window={seed}"
 }
 
@@ -193,6 +193,36 @@ test "however a window comes to be on the title screen, the address names it" {
     tab.click(button)
     expect_window_in_address(tab)
   }
+}
+
+const refusal = "Type a whole number from 1 to 999999."
+
+test "a typed number chooses its window, and anything else is refused" {
+  set_time_limit(2m)
+  tab = open_tab(wheel)
+  tab.set_frame_rate(5)
+  for text in ["4242", "0", "1000000", "4.5", "rose", "", "-7", "99999999999999999999", "4242"] {
+    tab.type("Window no.", text)
+    tab.press("enter")
+    expect tab.is_visible(refusal) == (text != "4242")
+    expect tab.value("Window no.") == "4242" and tab.address() == "/?church=chapel&window=4242"
+    expect tab.is_visible("Take the rope")
+  }
+}
+
+// A phone's number pad may have no Enter.
+test "a typed number is also taken on leaving the field, and a refusal goes with its window" {
+  set_time_limit(2m)
+  tab = open_tab(wheel)
+  tab.set_frame_rate(5)
+  tab.type("Window no.", "0")
+  tab.press("tab")
+  expect tab.is_visible(refusal)
+  tab.click("Abbey 25 panes")
+  expect not tab.is_visible(refusal)
+  tab.type("Window no.", " 999999 ")
+  tab.tap("Take the rope")
+  expect tab.address() == "/?church=abbey&window=999999" and tally(tab)[0] == "0 of 25"
 }
 
 test "a long press of Escape leaves the game paused" {

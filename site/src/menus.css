@@ -15,6 +15,13 @@ p { margin: 0; color: var(--parchment); font-size: 0.95rem; }
 .award h2 { margin: 0 0 0.2rem; font: 1.6rem/1.1 var(--font-heading); }
 
 .seed { display: flex; align-items: center; justify-content: space-between; color: var(--faded); }
+.seed label { display: flex; align-items: center; gap: 0.5rem; color: inherit; font-weight: 400; white-space: nowrap; }
+.seed input { width: 5.2rem; min-height: 0; height: 2rem; padding: 0 0.5rem; color: var(--parchment); font-size: 1rem; }
+
+/* It keeps its height, so that a refusal doesn't move a button from under a finger. */
+.standing { display: flex; align-items: center; justify-content: space-between; gap: 0.5rem; min-height: 2.25rem; margin-top: -0.3rem; }
+.standing p { line-height: 1.15; }
+.refusal { color: #ff9d8f; }
 
 .actions { display: flex; flex-wrap: wrap; gap: 0.5rem; }
 .actions button { flex: 1 1 auto; min-height: 2.75rem; font-size: 1rem; }

@@ -47,6 +47,22 @@ action resume() {
 pub view Title() {
   live church = session.job.wall.church
   live seed = session.job.wall.seed
+  var typed: Text? = none
+  var is_refused = false
+
+  // Either way, the field goes back to naming the window that's shown.
+  fn take_number() {
+    text = @typed.take() else return
+    number = words.read_seed(text)
+    @is_refused = number is none
+    if number is some(chosen) { session.choose(@church, chosen) }
+  }
+
+  task forget_refusal {
+    restart on @church, @seed
+
+    @is_refused = false
+  }
 
   <section class="panel menu">
     <h1>"Swinging the Panes Home"</h1>
@@ -69,10 +85,25 @@ pub view Title() {
       <span><seals.Emblem seal={:silver}/>{words.target(@church, :silver)}</span>
     </p>
     <div class="seed">
-      <span>"Window no. {@seed}"</span>
+      <form on.submit={take_number()}>
+        <label>
+          "Window no."
+          <input
+            inputmode="numeric"
+            enterkeyhint="go"
+            autocomplete="off"
+            value={@typed else "{@seed}"}
+            on.input={@typed = value}
+            on.blur={take_number()}
+          />
+        </label>
+      </form>
       <button class="ghost small" on.click={session.choose(@church, session.any_seed())}>
         <Icon name={icons.dices}/>"Another"
       </button>
+    </div>
+    <div class="standing">
+      if @is_refused { <p class="refusal" role="alert">"Type a whole number from 1 to 999999."</p> }
     </div>
     <div class="actions">
       if saves.unfinished is some(job) {

@@ -1,7 +1,7 @@
 // What the page says about a game.
 import ./rules/climber { ticks_per_second }
 import ./rules/job { Job, Tally }
-import ./rules/rose { Church }
+import ./rules/rose { Church, Seed }
 import ./rules/seal { Seal, targets }
 import ./rules/vector { Vector }
 import ./rules/wall { Wall }
@@ -139,6 +139,9 @@ pub fn next_seal(church: Church, earned: Seal) -> Text {
     :bronze => "For silver, finish by {clock(targets(church).silver * ticks_per_second)}."
   }
 }
+
+// The window's number that someone has typed, if it is one.
+pub fn read_seed(typed: Str) -> Seed? { Seed.of(try typed.trim().parse_digits(10)) }
 
 pub fn progress(church: Church, workshop: Workshop) -> Text {
   "{church.label}, {workshop.fitted_count()} of {church.panes} fitted"

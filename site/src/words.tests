@@ -158,3 +158,5 @@ test "if a job with no place resumes within reach of opening 1, she's rightly to
   expect advice(job) == "Hold still, and she'll fit it."
   expect play(edit job, Controls {}, 0.6) == [:fitted(0)]
 }
+
+test "every window's number can be typed" (seed: Seed) { expect read_seed("{seed}") == seed }
