@@ -1,6 +1,9 @@
 import ./climber { Controls, tick }
 import ./job { Event, Job }
+import ./pilot { Pilot }
 import ./rose { Seed }
+import ./run { Run }
+import ./wall { Wall }
 import ./workshop { Workshop }
 
 // Holds the controls for a while, and returns what happened.
@@ -11,6 +14,14 @@ pub fn play(edit job: Job, controls: Controls, seconds: F64) -> List<Event> {
   }
 
   events
+}
+
+// A new job in which the player stands idle for some ticks, and then presses what the pilot would.
+pub fn clean_run(wall: Wall, idle: Int = 0) -> Run {
+  var played = Run(wall), pilot = Pilot()
+  for _ in 0..idle { _ = played.step(Controls {}) }
+  while not played.job.is_done() { _ = played.step(pilot.controls(played.job)) }
+  played
 }
 
 // A workshop that has had its first few panes fitted.
