@@ -2,8 +2,8 @@
 import icons { Icon }
 import widgets/dialog
 import ./panel
-import ./rules/job { Job }
 import ./rules/rose { Church }
+import ./rules/run { Run }
 import ./rules/seal { Seal }
 import ./saves
 import ./seals
@@ -19,7 +19,7 @@ action start() {
     saves.give_up(job)
   }
 
-  session.play(Job(session.job.wall))
+  session.play(Run(session.job.wall))
 }
 
 action resume() {
@@ -38,7 +38,7 @@ action resume() {
     saves.give_up(job)
 
     // A pane may have gone in that couldn't be saved until now.
-    _ = saves.keep(session.job)
+    _ = saves.keep(session.current)
   }
 
   session.resume()

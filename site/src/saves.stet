@@ -2,7 +2,9 @@
 import json { Json }
 import storage
 import ./rules/job { Job, Place, Tally }
+import ./rules/recording
 import ./rules/rose { Church, Seed }
+import ./rules/run { Run }
 import ./rules/wall { Wall }
 import ./rules/workshop { Workshop }
 
@@ -17,6 +19,8 @@ pub data Unfinished {
   tally: Tally,
   // The first releases saved no place.
   place: Place? = none,
+  // The run so far, as `recording.write` gives it, if it's being recorded.
+  recording: Text? = none,
 } where workshop.fitted.size == church.panes and not workshop.is_done()
 
 Unfinished is Json
@@ -39,21 +43,27 @@ pub live from_another_tab = if @unfinished == @own { none } else { @unfinished }
 
 pub fn give_up(job: Unfinished) { @own = job }
 
-pub fn take_up(saved_job: Unfinished) -> Job {
+pub fn take_up(saved_job: Unfinished) -> Run {
   @own = saved_job
-  saved_job.job()
+  saved_job.run()
 }
 
 pub fn best_ticks(church: Church) -> Int? { @saved.value.best_ticks(church) }
 
-fn Unfinished.of(job: Job) -> Unfinished {
+fn Unfinished.of(played: Run) -> Unfinished {
+  job = played.job
   Unfinished {
     church: job.wall.church,
     seed: job.wall.seed,
     workshop: job.workshop,
     tally: job.tally,
     place: job.place(),
+    recording: played.recording.map(held => recording.write(held)),
   }
+}
+
+fn Unfinished.run(self) -> Run {
+  Run.carry_on(@job(), if @recording is some(text) { recording.parse(text) } else { none })
 }
 
 fn Unfinished.job(self) -> Job {
@@ -88,13 +98,14 @@ fn Unfinished.job(self) -> Job {
 
 // Returns false if another tab's job is in the way. A job isn't worth keeping in place of another
 // until something has happened to a pane.
-pub fn keep(job: Job) -> Bool {
+pub fn keep(played: Run) -> Bool {
+  job = played.job
   (church, seed, workshop, tally) = (job.wall.church, job.wall.seed, job.workshop, job.tally)
   replaceable = @own
   if job.is_done() {
     @saved.change(it => it.finish(church, seed, tally.ticks, replaceable))
   } else if workshop.fitted_count() > 0 or tally.cracks > 0 {
-    latest = Unfinished.of(job)
+    latest = Unfinished.of(played)
     if not @saved.change(it => it.store(latest, replaceable)) { return false }
     @own = latest
   }
@@ -178,6 +189,10 @@ fn sound_parts(text: Str) -> Saved? {
 fn sound_job(part: json.Node) -> Unfinished? {
   if decode<Unfinished>(part.json()) is some(job) { return job }
   var fields = part.tree() catch _ { return none }
+
+  // A recording is no use without her place, so it's the first to go.
+  _ = fields.remove("recording")
+  if decode<Unfinished>(fields.json()) is some(job) { return job }
   _ = fields.remove("place")
   decode<Unfinished>(fields.json())
 }

@@ -4,6 +4,7 @@ import ./helpers {
 }
 import ./rules/climber { Controls }
 import ./rules/forecast { Forecast }
+import ./rules/helpers as rule_helpers { clean_run }
 import ./rules/pilot { half_done }
 
 with test_tabs
@@ -423,6 +424,8 @@ fn wheel_job() -> Job {
   job
 }
 
+fn unrecorded(job: Job) -> Unfinished { Unfinished.of(Run.unrecorded(job)) }
+
 fn carried_on(text: Str) -> Job {
   found = read_save(text)?.unfinished else panic("the save wasn't read")
   found.job()
@@ -430,7 +433,7 @@ fn carried_on(text: Str) -> Job {
 
 test "if her place can't be read or can't be so, she starts above the window with the same panes" {
   job = wheel_job()
-  save = json.encode(Saved { unfinished: Unfinished.of(job) })
+  save = json.encode(Saved { unfinished: unrecorded(job) })
 
   // Opening 13 in the middle is empty, with stone at (0, 1.35). Opening 1 at (-3.1, -1.8) is
   // fitted.
@@ -468,7 +471,7 @@ test "if her place can't be read or can't be so, she starts above the window wit
 }
 
 test "a place that's been changed to another that could be so is used" {
-  save = json.encode(Saved { unfinished: Unfinished.of(wheel_job()) })
+  save = json.encode(Saved { unfinished: unrecorded(wheel_job()) })
   changes = each(
     `{"x":0,"y":1.35}`,
     `{"x":0,"y":0,"stance":{"hanging":12}}`,
@@ -495,7 +498,7 @@ test "whatever place a save holds, she stands only on stone, keeps every pane an
     stance: place.stance,
   }
 
-  saved_job = Unfinished { ..Unfinished.of(before), place: each(place, nearer) }
+  saved_job = Unfinished { ..unrecorded(before), place: each(place, nearer) }
   var job = carried_on(json.encode(Saved { unfinished: saved_job }))
   expect job.workshop == before.workshop and job.tally == before.tally
   for (controls, ticks) in [(Controls {}, u8(0))] + moves {
@@ -507,7 +510,7 @@ test "whatever place a save holds, she stands only on stone, keeps every pane an
 
 // A pause leaves the job as it is, so a save has to give back the very same one.
 fn expect_same_job_from_save(job: Job) {
-  text = json.encode(Saved { unfinished: Unfinished.of(job) })
+  text = json.encode(Saved { unfinished: unrecorded(job) })
   expect carried_on(text) == job
 }
 
@@ -597,4 +600,72 @@ test "leaving doesn't save a job in which nothing has happened to a pane" {
   tab = start_game()
   hold(tab, ["space"], 300ms)
   expect leave(tab, each(Exit.all)).stored(:local, "panes") is none
+}
+
+fn saved_text(played: Run) -> Text { json.encode(Saved { unfinished: Unfinished.of(played) }) }
+
+fn run_from(text: Str) -> Run {
+  found = read_save(text)?.unfinished else panic("the save wasn't read")
+  found.run()
+}
+
+test "the clean run is recorded whole, however often it's left and carried on" {
+  set_time_limit(2m)
+  whole = clean_run(Wall(:chapel, 1))
+  var played = Run(Wall(:chapel, 1))
+  for tick, controls in whole.recording else panic("it was recorded") {
+    if tick % 60 == 0 { played = run_from(saved_text(played)) }
+    _ = played.step(controls)
+  }
+
+  expect played == whole
+}
+
+test "however she was played, she carries on with the same job and recording" (
+  church: Church,
+  seed: Seed,
+  moves: List<(Controls, u8)>,
+) {
+  set_time_limit(2m)
+  var played = Run(Wall(church, seed))
+  for (controls, ticks) in moves {
+    for _ in 0..ticks { _ = played.step(controls) }
+  }
+
+  expect run_from(saved_text(played)) == played
+}
+
+// She has bounded down from the top, and is in the air.
+fn recorded_leap() -> Run {
+  var played = Run(Wall(:chapel, 1))
+  for _ in 0..100 { _ = played.step(Controls { kick: true, pay_out: 1 }) }
+  played
+}
+
+test "a recording that's missing or can't be read is dropped alone" {
+  played = recorded_leap()
+  damage = each(`"was":`, `"recording":7,"was":`, `"recording":"","was":`)
+  text = saved_text(played).replace(`"recording":`, damage)
+  expect run_from(text) == Run.unrecorded(played.job)
+}
+
+test "a run whose place is ignored or has been changed isn't recorded" {
+  changes = each(`{"swing":41}`, `{"x":null}`, `{"x":0,"y":1.35}`)
+  text = with_place(saved_text(recorded_leap()), changes)
+  expect run_from(text) == Run.unrecorded(carried_on(text))
+}
+
+test "the page saves the recording with the job, and goes on with it after a reload" {
+  set_time_limit(2m)
+  tab = start_game()
+  fit_pane_below(tab)
+  hold(tab, ["up", "space"], 300ms)
+  tab.reload()
+  tab.click("Carry on Chapel, 1 of 13 fitted")
+  tab.click("Carry on")
+  hold(tab, ["right"], 1s)
+  tab.press("p")
+  played = run_from(tab.stored(:local, "panes") else panic("it was saved"))
+  expect played.recording?.size == played.job.tally.ticks
+  expect played.recording?.last() == Controls { run: 1 }
 }

@@ -10,6 +10,7 @@ import ./rules/forecast { Forecast }
 import ./rules/job { Event, Job }
 import ./rules/pilot { Pilot, half_done }
 import ./rules/rose { Church, Seed }
+import ./rules/run { Run }
 import ./rules/wall { Wall }
 import ./saves
 import ./sound
@@ -25,7 +26,8 @@ const ticks_to_admire = 2 * ticks_per_second
 pub type Phase = title | playing | paused | finished
 
 pub var phase = Phase.title
-pub var job = half_done(Wall(address.church() else :chapel, address.seed() else any_seed()))
+pub var current = Run.unrecorded(half_done(Wall(address.church() else :chapel, address.seed() else any_seed())))
+pub live job = @current.job
 pub var panes = glazing.design(@job.wall)
 pub var motion = Motion(@job)
 pub var effects = Effects()
@@ -43,11 +45,11 @@ pub live forecast = Forecast.of(@job)
 pub fn any_seed() -> Seed { 1 + Random.below(9999) }
 
 // Goes to the title screen, with this window behind it.
-pub fn choose(church: Church, seed: Seed) { show(half_done(Wall(church, seed)), :title) }
+pub fn choose(church: Church, seed: Seed) { show(Run.unrecorded(half_done(Wall(church, seed))), :title) }
 
 // If she's off her feet, the player gets time to be ready.
-pub fn play(take next: Job) {
-  show(next, if next.climber.stance is :standing { :playing } else { :paused })
+pub fn play(take next: Run) {
+  show(next, if next.job.climber.stance is :standing { :playing } else { :paused })
   sound.prepare()
 }
 
@@ -57,17 +59,17 @@ pub fn pause() {
   input.release_all()
   if @phase != :playing { return }
   @phase = :paused
-  _ = saves.keep(@job)
+  _ = saves.keep(@current)
 }
 
 pub fn resume() {
   if @phase == :paused { @phase = :playing }
 }
 
-fn show(take next: Job, next_phase: Phase) {
-  @panes = glazing.design(next.wall)
-  @motion = Motion(next)
-  @job = next
+fn show(take next: Run, next_phase: Phase) {
+  @panes = glazing.design(next.job.wall)
+  @motion = Motion(next.job)
+  @current = next
   @phase = next_phase
   @effects = Effects()
   @pilot = Pilot()
@@ -110,14 +112,14 @@ fn pace() -> F64 {
 }
 
 fn step(controls: Controls) {
-  event = @job.step(controls)
+  event = @current.step(controls)
   @motion.follow(@job, event)
   @effects.follow(@job, @panes, event)
   @ticks_shown += 1
   if @phase == :playing and event is some(news) { announce(news) }
   if @job.is_done() { @ticks_since_done += 1 }
   if @ticks_since_done == ticks_to_admire {
-    if @phase == :title { show(Job(@job.wall), :title) } else { @phase = :finished }
+    if @phase == :title { show(Run.unrecorded(Job(@job.wall)), :title) } else { @phase = :finished }
   }
 }
 
@@ -127,7 +129,7 @@ fn announce(event: Event) {
   sound.play(event, @job)
 
   // If another tab's job is in the way, the player is asked about it as they carry on.
-  if event is :fitted(_) | :cracked(_) and not saves.keep(@job) { pause() }
+  if event is :fitted(_) | :cracked(_) and not saves.keep(@current) { pause() }
   if event is :cracked(pane) {
     notice = "Pane {pane + 1} cracked, and is back on the workshop list."
     toasts.show(notice, kind: :warning, duration: 3s)
