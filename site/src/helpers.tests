@@ -1,4 +1,10 @@
+import json
 import test_tabs { BrowserTab, becomes_true, css, open_blank_tab, open_tab, wait }
+import ./rules/helpers as rule_helpers { clean_run }
+import ./rules/rose { Church, Seed }
+import ./rules/run { Run }
+import ./rules/wall { Wall }
+import ./saves { Unfinished }
 
 // This window is a wheel of twelve petals. Opening 1 is at ten o'clock, just below where she
 // starts.
@@ -57,5 +63,32 @@ pub fn carry_on(waiting: [Int], bests: Str = "") -> BrowserTab {
   tab.set_frame_rate(20)
   tab.click("Carry on Chapel, {13 - waiting.size} of 13 fitted")
   wait(100ms)
+  tab
+}
+
+// The text of a save that was made a few ticks before the end of the clean run.
+pub fn save_near_end(church: Church, seed: Seed, idle: Int = 0) -> Text {
+  wall = Wall(church, seed)
+  whole = clean_run(wall, idle: 120 * idle).recording else panic("it was recorded")
+  played = Run.replay(wall, whole[..whole.size - 6].list()) else panic("it's part of a run")
+  "\{\"unfinished\":{json.encode(Unfinished.of(played))}}"
+}
+
+// Plays the end of the clean run in a tab that's at the title, and goes back there. Playing all of
+// it is slow, so only one test does that.
+pub fn finish_clean_run(tab: BrowserTab, church: Church, seed: Seed, idle: Int = 0) {
+  tab.store(:local, "panes", save_near_end(church, seed, idle: idle))
+  tab.click("Carry on {church.label}, {church.panes - 1} of {church.panes} fitted")
+  expect becomes_true(1s, () => tally(tab)[0] == "{church.panes} of {church.panes}")
+  tab.press("p")
+  tab.click("Leave the rope")
+}
+
+// A tab at the title, where the pilot keeps still, which makes a test quicker.
+pub fn quiet_tab() -> BrowserTab {
+  tab = open_blank_tab()
+  tab.set_reduced_motion(true)
+  tab.visit(wheel)
+  tab.set_frame_rate(10)
   tab
 }

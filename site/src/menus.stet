@@ -1,6 +1,7 @@
 // What's shown before, between and after games.
 import icons { Icon }
 import widgets/dialog
+import ./history
 import ./panel
 import ./rules/rose { Church }
 import ./rules/run { Run }
@@ -103,7 +104,13 @@ pub view Title() {
       </button>
     </div>
     <div class="standing">
-      if @is_refused { <p class="refusal" role="alert">"Type a whole number from 1 to 999999."</p> }
+      if @is_refused {
+        <p class="refusal" role="alert">"Type a whole number from 1 to 999999."</p>
+      } else if history.book.entry(@church, @seed) is some(entry) {
+        <p class="earned"><seals.Emblem seal={entry.seal}/>"Your best: {words.standing(entry)}"</p>
+      } else {
+        <p class="best">"Not in your logbook yet"</p>
+      }
     </div>
     <div class="actions">
       if saves.unfinished is some(job) {

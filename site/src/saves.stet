@@ -23,7 +23,7 @@ pub data Unfinished {
   recording: Text? = none,
 } where workshop.fitted.size == church.panes and not workshop.is_done()
 
-Unfinished is Json
+pub Unfinished is Json
 
 data Best { church: Church, ticks: Size }
 Best is Json
@@ -50,7 +50,7 @@ pub fn take_up(saved_job: Unfinished) -> Run {
 
 pub fn best_ticks(church: Church) -> Int? { @saved.value.best_ticks(church) }
 
-fn Unfinished.of(played: Run) -> Unfinished {
+pub fn Unfinished.of(played: Run) -> Unfinished {
   job = played.job
   Unfinished {
     church: job.wall.church,

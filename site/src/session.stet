@@ -4,6 +4,7 @@ import ./address
 import ./art/effects { Effects }
 import ./art/glazing
 import ./art/motion { Motion }
+import ./history
 import ./input
 import ./rules/climber { Controls, tick, ticks_per_second }
 import ./rules/forecast { Forecast }
@@ -127,6 +128,7 @@ fn announce(event: Event) {
   claim if event is :fitted(_) | :cracked(_) { saves.keep called }
 
   sound.play(event, @job)
+  if event is :fitted(_) and @job.is_done() { history.enter(@current) }
 
   // If another tab's job is in the way, the player is asked about it as they carry on.
   if event is :fitted(_) | :cracked(_) and not saves.keep(@current) { pause() }

@@ -1,6 +1,7 @@
 // What the page says about a game.
 import ./rules/climber { ticks_per_second }
 import ./rules/job { Job, Tally }
+import ./rules/logbook { Entry }
 import ./rules/rose { Church, Seed }
 import ./rules/seal { Seal, targets }
 import ./rules/vector { Vector }
@@ -139,6 +140,8 @@ pub fn next_seal(church: Church, earned: Seal) -> Text {
     :bronze => "For silver, finish by {clock(targets(church).silver * ticks_per_second)}."
   }
 }
+
+pub fn standing(entry: Entry) -> Text { "{entry.seal.label}, {clock(entry.ticks)}" }
 
 // The window's number that someone has typed, if it is one.
 pub fn read_seed(typed: Str) -> Seed? { Seed.of(try typed.trim().parse_digits(10)) }
