@@ -92,3 +92,11 @@ pub fn quiet_tab() -> BrowserTab {
   tab.set_frame_rate(10)
   tab
 }
+
+// Opens the logbook, and reads the entries that are drawn.
+pub fn logbook(tab: BrowserTab) -> List<Text> {
+  tab.click("Logbook")
+  entries = tab.texts(css(".entry"))
+  tab.click("Close")
+  entries
+}

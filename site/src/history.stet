@@ -16,6 +16,8 @@ live recordings = storage.records<Text>("recordings")
 live recorded = Set.of(@recordings.all.filter((_, text) => recording.is_undamaged(text)).keys())
 
 pub live book = Logbook.of(@finishes.all, @recorded)
+pub live is_loading = @finishes.is_loading
+pub live is_unavailable = @finishes.is_unavailable
 
 pub fn enter(finished: Run) {
   (wall, tally, id) = (finished.job.wall, finished.job.tally, page.uuid())

@@ -20,6 +20,7 @@ p { margin: 0; color: var(--parchment); font-size: 0.95rem; }
 
 /* It keeps its height, so that a refusal doesn't move a button from under a finger. */
 .standing { display: flex; align-items: center; justify-content: space-between; gap: 0.5rem; min-height: 2.25rem; margin-top: -0.3rem; }
+.standing button { flex: none; }
 .standing p { line-height: 1.15; }
 .earned { --emblem: 1.7em; display: flex; align-items: center; gap: 0.4em; }
 .refusal { color: #ff9d8f; }

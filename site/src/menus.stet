@@ -1,6 +1,7 @@
 // What's shown before, between and after games.
 import icons { Icon }
 import widgets/dialog
+import ./book
 import ./history
 import ./panel
 import ./rules/rose { Church }
@@ -50,6 +51,7 @@ pub view Title() {
   live seed = session.job.wall.seed
   var typed: Text? = none
   var is_refused = false
+  var is_book_open = false
 
   // Either way, the field goes back to naming the window that's shown.
   fn take_number() {
@@ -111,6 +113,9 @@ pub view Title() {
       } else {
         <p class="best">"Not in your logbook yet"</p>
       }
+      <button class="small" on.click={@is_book_open = true}>
+        <Icon name={icons.book_open}/>"Logbook"
+      </button>
     </div>
     <div class="actions">
       if saves.unfinished is some(job) {
@@ -123,6 +128,7 @@ pub view Title() {
       }
     </div>
   </section>
+  if @is_book_open { <book.Book on.close={@is_book_open = false}/> }
 }
 
 pub view Paused() {

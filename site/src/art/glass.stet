@@ -2,7 +2,8 @@
 import browser
 import ../rules/job { Job }
 import ../rules/opening { Opening }
-import ./drawing { Pen, fill, glow, shape, stroke, write }
+import ../rules/wall { Wall }
+import ./drawing { Frame, Pen, begin, fill, glow, shape, stroke, write }
 import ./glazing { Pane }
 
 const lead = "#1c1522"
@@ -13,6 +14,18 @@ pub fn paint(pen: Pen, job: Job, panes: [Pane]) {
       paint_pane(pen, opening, panes[index])
     } else {
       write(pen, "{index + 1}", opening.center, 0.46, "#9d90ad")
+    }
+  }
+}
+
+// All of a window's glass, to fill a canvas that's too small to show the lead.
+pub fn paint_miniature(pen: Pen, wall: Wall) {
+  edge = 1.04 * wall.rose.radius
+  _ = begin(pen, Frame { left: -edge, top: -edge, right: edge, bottom: edge })
+  for pane in glazing.design(wall) {
+    for piece in pane.pieces {
+      shape(pen, piece.outline)
+      fill(pen, piece.color.css())
     }
   }
 }

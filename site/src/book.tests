@@ -1,0 +1,77 @@
+import json
+import test_tabs { BrowserTab, css, open_blank_tab, role, wait }
+import ./helpers { finish_clean_run, quiet_tab, wheel }
+import ./rules/logbook { Finish }
+
+with test_tabs
+
+test "an empty logbook says how to fill it, and Escape closes it" {
+  tab = quiet_tab()
+  tab.press_in("Logbook", "enter")
+  expect tab.is_visible(
+    "Finish a window, and it will be here with its seal and your quickest time."
+  )
+  tab.press("escape")
+  expect not tab.is_visible(role(:dialog)) and tab.is_focused("Logbook")
+}
+
+test "choosing an entry puts its window on the title, on the smallest screens too" {
+  set_time_limit(2m)
+  (width, height) = each((320, 520), (640, 300))
+  tab = open_blank_tab()
+  tab.add_touch_screen()
+  tab.resize(width, height)
+  tab.visit(wheel)
+  tab.set_frame_rate(10)
+  finish_clean_run(tab, :cathedral, 999_999, idle: 300)
+  finish_clean_run(tab, :chapel, 1)
+  tab.tap("Logbook")
+  wait(500ms)
+  expect not tab.overflows_horizontally(css(".book, .entry"))
+
+  // Each has its own glass.
+  expect tab.color_at(css("#entry-chapel-1 canvas"), 28.0, 28.0).a == 255
+  expect tab.color_at(css("#entry-chapel-1 canvas"), 28.0, 28.0)
+    != tab.color_at(css("#entry-cathedral-999999 canvas"), 28.0, 28.0)
+  tab.tap(css(".entry", showing: "Cathedral"))
+  expect tab.address() == "/?church=cathedral&window=999999" and not tab.is_visible(role(:dialog))
+  expect tab.has_text(css(".standing"), "Your best: Bronze, 6:")
+}
+
+// Cathedrals no. 1 to 500 were finished in that order.
+fn tab_with_500() -> BrowserTab {
+  tab = quiet_tab()
+  tab.hide()
+  for seed in 1..=500 {
+    finish = Finish { church: :cathedral, seed, seal: :silver, ticks: 120 * seed, order: seed }
+    tab.store_file("finishes/{seed}", json.encode(finish).bytes)
+  }
+
+  tab.show()
+  tab.reload()
+  tab
+}
+
+test "with 500 entries only a few are drawn, and the keys reach them all" {
+  set_time_limit(2m)
+  tab = tab_with_500()
+  tab.press_in("Logbook", "enter")
+  expect tab.is_visible("500 windows") and tab.count(css(".entry")) < 40
+  for (key, entry) in [
+    ("down", "Cathedral no. 499 Silver, 8:19"),
+    ("pagedown", "Cathedral no. 489 Silver, 8:09"),
+    ("end", "Cathedral no. 1 Silver, 0:01"),
+    ("home", "Cathedral no. 500 Silver, 8:20"),
+    ("end", "Cathedral no. 1 Silver, 0:01"),
+    ("shift+tab", "Cathedral no. 2 Silver, 0:02"),
+  ] {
+    tab.press(key)
+    wait(200ms)
+    expect tab.is_focused(entry)
+    expect tab.bounding_box(entry).overlaps(tab.bounding_box(css("#entries")))
+  }
+
+  tab.press("enter")
+  expect tab.address() == "/?church=cathedral&window=2"
+    and tab.is_visible("Your best: Silver, 0:02")
+}
