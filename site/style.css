@@ -47,6 +47,9 @@ dialog { background: #1a1426; }
 
 .phase-finished .layer-shadow { opacity: 0; transition: opacity 3s 1s; }
 
+.layer-rival { opacity: 0.6; }
+.phase-finished .layer-rival { display: none; }
+
 @keyframes fade-in { from { opacity: 0; } }
 
 /* Light that has crossed a church has soft edges. */

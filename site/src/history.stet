@@ -3,8 +3,10 @@ import page
 import storage
 import ./rules/logbook { Finish, Logbook }
 import ./rules/recording
+import ./rules/rival { Rival }
 import ./rules/run { Run }
 import ./rules/seal { Seal }
+import ./rules/wall { Wall }
 
 // Each finish is a record of its own, which is never changed or removed. So no tab can undo
 // another's, even one that it hasn't heard of, and damage to a record loses nothing else.
@@ -36,6 +38,14 @@ pub fn enter(finished: Run) {
 
   if finished.recording is some(held) { @recordings.set(id, recording.write(held)) }
   drop_spare_recordings()
+}
+
+// A recording that doesn't play out is dropped, so that a slower run can take its place.
+pub fn take_rival(id: Str, wall: Wall) -> Rival? {
+  text = try @recordings.all.get(id)
+  if recording.parse(text) is some(held) and Rival.of(wall, held) is some(rival) { return rival }
+  @recordings.remove(id)
+  none
 }
 
 // A recording stays if its finish is unknown, since that may just not have been read yet.

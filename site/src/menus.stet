@@ -4,6 +4,7 @@ import widgets/dialog
 import ./book
 import ./history
 import ./panel
+import ./race
 import ./rules/rose { Church }
 import ./rules/run { Run }
 import ./rules/seal { Seal }
@@ -150,6 +151,10 @@ pub view Paused() {
           "A fitted pane, or too hard a fall. Glass will crack."
         </li>
       </ul>
+      <label class="switch">
+        <input type="checkbox" role="switch" checked={race.is_shown} on.change={race.show(checked)}/>
+        "Show the rival"
+      </label>
       <div class="actions">
         <button class="primary" autofocus on.click={resume()}>"Carry on"</button>
         <button on.click={session.choose(@wall.church, @wall.seed)}>"Leave the rope"</button>

@@ -6,6 +6,7 @@ import ./art/glazing
 import ./art/motion { Motion }
 import ./history
 import ./input
+import ./race
 import ./rules/climber { Controls, tick, ticks_per_second }
 import ./rules/forecast { Forecast }
 import ./rules/job { Event, Job }
@@ -42,6 +43,10 @@ var pilot = Pilot()
 var ticks_since_done = 0
 
 pub live forecast = Forecast.of(@job)
+
+live window = (@job.wall.church, @job.wall.seed)
+live rival_id =
+  if @phase == :title { none } else { history.book.entry(@window.0, @window.1)?.rival?.id }
 
 pub fn any_seed() -> Seed { 1 + Random.below(9999) }
 
@@ -85,6 +90,13 @@ task keep_window_in_address {
   address.show(@job.wall.church, @job.wall.seed)
 }
 
+// The logbook may be read, or be added to by another tab, after the job has begun.
+task call_rival {
+  restart on @jobs_shown, @rival_id
+
+  if not @job.is_done() { race.begin(@job, @rival_id) }
+}
+
 // The rules move in ticks of one length, whatever the screen's rate.
 task run {
   run while @phase == :playing or @phase == :title
@@ -116,6 +128,7 @@ fn step(controls: Controls) {
   event = @current.step(controls)
   @motion.follow(@job, event)
   @effects.follow(@job, @panes, event)
+  race.keep_up(@job.tally.ticks)
   @ticks_shown += 1
   if @phase == :playing and event is some(news) { announce(news) }
   if @job.is_done() { @ticks_since_done += 1 }

@@ -8,14 +8,16 @@ import ./art/nave
 import ./art/perspective
 import ./art/sunlight
 import ./art/worker
+import ./race
 import ./session
 
-type Layer = stone | glass | worker | nave | floor | light | shadow
+type Layer = stone | glass | rival | worker | nave | floor | light | shadow
 
 pub view Outside() {
   <div class="picture outside" role="img" aria-label="The window from outside">
     <Sheet layer={:stone}/>
     <Sheet layer={:glass}/>
+    <Sheet layer={:rival}/>
     <Sheet layer={:worker}/>
   </div>
 }
@@ -59,17 +61,22 @@ fn version_of(layer: Layer) -> Int {
   match layer {
     :stone | :nave => 0
     :glass | :floor | :light => session.job.workshop.fitted_count()
+    :rival => if race.is_shown { race.version } else { -1 }
     :worker | :shadow => session.ticks_shown
   }
 }
 
 fn paint(pen: Pen, layer: Layer) {
   job = session.job
-  is_outside = layer is :stone | :glass | :worker
+  is_outside = layer is :stone | :glass | :rival | :worker
   frame = begin(pen, if is_outside { facade.subject(job.wall) } else { perspective.subject })
   match layer {
     :stone => facade.paint(pen, frame, job.wall)
     :glass => glass.paint(pen, job, session.panes)
+    :rival => if race.is_shown and race.racer is some(racer) and not racer.rival.is_gone() {
+      worker.paint_rival(pen, racer.rival.job, racer.motion)
+      glass.uncover_numbers(pen, job)
+    }
     :worker => {
       guides.paint_goal(pen, job)
       session.effects.paint_flash(pen, job)

@@ -3,7 +3,7 @@ import browser
 import ../rules/job { Job }
 import ../rules/opening { Opening }
 import ../rules/wall { Wall }
-import ./drawing { Frame, Pen, begin, fill, glow, shape, stroke, write }
+import ./drawing { Frame, Pen, begin, circle, fill, glow, shape, stroke, write }
 import ./glazing { Pane }
 
 const lead = "#1c1522"
@@ -16,6 +16,20 @@ pub fn paint(pen: Pen, job: Job, panes: [Pane]) {
       write(pen, "{index + 1}", opening.center, 0.46, "#9d90ad")
     }
   }
+}
+
+// Rubs out whatever a layer above this one has painted over the numbers.
+pub fn uncover_numbers(pen: Pen, job: Job) {
+  pen.save()
+  pen.global_composite_operation = :destination_out
+  for index, opening in job.wall.rose.openings {
+    if job.workshop.is_fitted(index) { continue }
+    circle(pen, opening.center, 0.31)
+    fill(pen, "black")
+    stroke(pen, "rgb(0 0 0 / 0.5)", 0.1)
+  }
+
+  pen.restore()
 }
 
 // All of a window's glass, to fill a canvas that's too small to show the lead.

@@ -9,12 +9,16 @@ import ./glazing { Pane }
 import ./motion { Motion }
 
 const ink = "#1a1222"
+const mist = "#e4f3ff"
+const slate = "#3c5a8c"
 const shadow = "rgb(36 20 52 / 0.3)"
 
 pub fn paint(pen: Pen, job: Job, motion: Motion, panes: [Pane]) {
   figure = Figure.of(job, motion)
   paint_shadow(pen, figure, motion, job.climber.out())
-  paint_rope(pen, figure, motion)
+  trace_rope(pen, figure, motion)
+  stroke(pen, ink, 0.075)
+  stroke(pen, "#f6f0dc", 0.04)
   if job.workshop.in_hand is some(pane) {
     paint_carried(pen, job, motion, figure.hand, pane, panes[pane])
   }
@@ -27,6 +31,17 @@ pub fn paint(pen: Pen, job: Job, motion: Motion, panes: [Pane]) {
     shape(pen, limb.outline())
     fill(pen, limb.color)
   }
+}
+
+// She has no shadow and no pane. The style sheet makes her layer see-through.
+pub fn paint_rival(pen: Pen, job: Job, motion: Motion) {
+  figure = Figure.of(job, motion)
+  trace_rope(pen, figure, motion)
+  stroke(pen, slate, 0.06)
+  stroke(pen, mist, 0.03)
+  trace(pen, figure, Vector {})
+  stroke(pen, slate, 0.08)
+  fill(pen, mist)
 }
 
 fn trace(pen: Pen, figure: Figure, offset: Vector) {
@@ -45,7 +60,7 @@ fn paint_shadow(pen: Pen, figure: Figure, motion: Motion, out: F64) {
   fill(pen, shadow)
 }
 
-fn paint_rope(pen: Pen, figure: Figure, motion: Motion) {
+fn trace_rope(pen: Pen, figure: Figure, motion: Motion) {
   (x, y) = (figure.harness.x, figure.harness.y)
   line(pen, motion.rope_top + Vector { y: 0.14 }, figure.harness)
   pen.bezier_curve_to(
@@ -56,8 +71,6 @@ fn paint_rope(pen: Pen, figure: Figure, motion: Motion) {
     x + motion.trail,
     y + 2.0 - 0.25 * motion.trail.abs(),
   )
-  stroke(pen, ink, 0.075)
-  stroke(pen, "#f6f0dc", 0.04)
 }
 
 // It's drawn small, so as not to hide her footing, and grows as she offers it to its opening.
