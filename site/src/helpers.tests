@@ -1,5 +1,6 @@
 import json
 import test_tabs { BrowserTab, becomes_true, css, open_blank_tab, open_tab, wait }
+import ./rules/climber { Controls }
 import ./rules/helpers as rule_helpers { clean_run }
 import ./rules/rose { Church, Seed }
 import ./rules/run { Run }
@@ -66,11 +67,13 @@ pub fn carry_on(waiting: [Int], bests: Str = "") -> BrowserTab {
   tab
 }
 
-// The text of a save that was made a few ticks before the end of the clean run.
+// The text of a save that was made a few ticks before the end of the clean run, after `idle` seconds.
 pub fn save_near_end(church: Church, seed: Seed, idle: Int = 0) -> Text {
   wall = Wall(church, seed)
-  whole = clean_run(wall, idle: 120 * idle).recording else panic("it was recorded")
-  played = Run.replay(wall, whole[..whole.size - 6].list()) else panic("it's part of a run")
+  whole = clean_run(wall).recording else panic("it was recorded")
+  var played = Run(wall)
+  for _ in 0..120 * idle { _ = played.step(Controls {}) }
+  for controls in whole[..whole.size - 6] { _ = played.step(controls) }
   "\{\"unfinished\":{json.encode(Unfinished.of(played))}}"
 }
 
@@ -94,7 +97,7 @@ pub fn quiet_tab() -> BrowserTab {
 }
 
 // Opens the logbook, and reads the entries that are drawn.
-pub fn logbook(tab: BrowserTab) -> List<Text> {
+pub fn read_logbook(tab: BrowserTab) -> List<Text> {
   tab.click("Logbook")
   entries = tab.texts(css(".entry"))
   tab.click("Close")
