@@ -67,7 +67,8 @@ pub fn carry_on(waiting: [Int], bests: Str = "") -> BrowserTab {
   tab
 }
 
-// The text of a save that was made a few ticks before the end of the clean run, after `idle` seconds.
+// The text of a save that was made a few ticks before the end of the clean run, after `idle`
+// seconds.
 pub fn save_near_end(church: Church, seed: Seed, idle: Int = 0) -> Text {
   wall = Wall(church, seed)
   whole = clean_run(wall).recording else panic("it was recorded")

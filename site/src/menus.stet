@@ -152,7 +152,12 @@ pub view Paused() {
         </li>
       </ul>
       <label class="switch">
-        <input type="checkbox" role="switch" checked={race.is_shown} on.change={race.show(checked)}/>
+        <input
+          type="checkbox"
+          role="switch"
+          checked={race.is_shown}
+          on.change={race.show(checked)}
+        />
         "Show the rival"
       </label>
       <div class="actions">

@@ -17,7 +17,9 @@ pub view Progress() {
       <div><dt>"Cracked"</dt><dd>{@tally.cracks}</dd></div>
       <div><dt>"Time"</dt><dd>{words.clock(@tally.ticks)}</dd></div>
     </dl>
-    <p class="open-seal" role="status"><seals.Emblem seal={@seal}/>{words.target(@church, @seal)}</p>
+    <p class="open-seal" role="status">
+      <seals.Emblem seal={@seal}/>{words.target(@church, @seal)}
+    </p>
     <div class="panes">
       <div class="in-hand" role="status">
         <h2>"In hand"</h2>

@@ -28,7 +28,10 @@ const ticks_to_admire = 2 * ticks_per_second
 pub type Phase = title | playing | paused | finished
 
 pub var phase = Phase.title
-pub var current = Run.unrecorded(half_done(Wall(address.church() else :chapel, address.seed() else any_seed())))
+
+pub var current =
+  Run.unrecorded(half_done(Wall(address.church() else :chapel, address.seed() else any_seed())))
+
 pub live job = @current.job
 pub var panes = glazing.design(@job.wall)
 pub var motion = Motion(@job)
@@ -45,13 +48,19 @@ var ticks_since_done = 0
 pub live forecast = Forecast.of(@job)
 
 live window = (@job.wall.church, @job.wall.seed)
-live rival_id =
-  if @phase == :title { none } else { history.book.entry(@window.0, @window.1)?.rival?.id }
+
+live rival_id = if @phase == :title {
+  none
+} else {
+  history.book.entry(@window.0, @window.1)?.rival?.id
+}
 
 pub fn any_seed() -> Seed { 1 + Random.below(9999) }
 
 // Goes to the title screen, with this window behind it.
-pub fn choose(church: Church, seed: Seed) { show(Run.unrecorded(half_done(Wall(church, seed))), :title) }
+pub fn choose(church: Church, seed: Seed) {
+  show(Run.unrecorded(half_done(Wall(church, seed))), :title)
+}
 
 // If she's off her feet, the player gets time to be ready.
 pub fn play(take next: Run) {

@@ -1,0 +1,73 @@
+import test_tabs { BrowserTab, css, wait }
+import ./helpers { quiet_tab, read_logbook, tally }
+import ./rules/helpers as rule_helpers { clean_run }
+
+with test_tabs
+
+fn keys_for(controls: Controls) -> List<Text> {
+  var keys = List<Text>()
+  if controls.run != 0 {
+    keys.push(if controls.run < 0 { "left" } else { "right" })
+  }
+
+  if controls.pay_out != 0 {
+    keys.push(if controls.pay_out < 0 { "up" } else { "down" })
+  }
+
+  if controls.kick { keys.push("space") }
+  keys
+}
+
+// Carries on from a pause, and holds these controls for a tick each. Frames are 8 ms apart, so
+// each has one tick at most, and this works out which ones do. `model` follows the page's job.
+fn press_exactly(tab: BrowserTab, edit model: Job, presses: [Controls]) {
+  tab.set_frame_rate(125)
+  wait(200ms)
+  tab.click("Carry on")
+  var held = List<Text>(), owed = 0.0, frames = 0
+  for controls in presses {
+    keys = keys_for(controls)
+    if keys != held {
+      wait(8ms * replace(edit frames, 0))
+      for key in held.filter(it => not keys.has(it)) { tab.key_up(key) }
+      for key in keys.filter(it => not held.has(it)) { tab.key_down(key) }
+      held = keys
+      expect tab.texts(css(".open-seal")) == ["Gold by 0:40"]
+    }
+
+    is_slowed = Forecast.of(model) is some(coming)
+      and coming.outcome == :cracking
+      and coming.path.size < ticks_of_warning
+    while owed < tick {
+      owed += 0.008 * (if is_slowed { slow_motion } else { 1.0 })
+      frames += 1
+    }
+
+    owed -= tick
+    _ = model.step(controls)
+  }
+
+  wait(8ms * frames)
+  for key in held { tab.key_up(key) }
+}
+
+test "the clean run, played by the keys and reloaded in mid-air, earns gold and is recorded whole" {
+  set_time_limit(4m)
+  presses = clean_run(Wall(:chapel, 1)).recording else panic("it was recorded")
+  var model = Job(Wall(:chapel, 1))
+  tab = quiet_tab()
+  tab.resize(320, 520)
+  tab.click("Take the rope")
+  tab.press("p")
+  press_exactly(tab, edit model, presses[..720])
+  expect model.climber.stance is :flying(_) and tally(tab)[2] == "0:06"
+  tab.reload()
+  tab.click("Carry on Chapel, {model.workshop.fitted_count()} of 13 fitted")
+  press_exactly(tab, edit model, presses[720..])
+  tab.set_frame_rate(10)
+  wait(3s)
+  expect tab.texts(css(".award h2, .result"))
+    == ["Gold seal", "Chapel window no. 1 took 0:27, with 10 kicks and not one crack."]
+  tab.click("Next window")
+  expect read_logbook(tab) == ["Chapel no. 1 Gold, 0:27 Rival 0:27"]
+}
