@@ -128,6 +128,7 @@ dialog { background: #1a1426; }
 @media (orientation: landscape) and (max-height: 34rem) {
   .phase-title, .phase-finished { grid-template: "large panel" minmax(0, 1fr) / minmax(0, 1fr) var(--side); }
   .phase-title .inside, .phase-finished .outside { display: none; }
+  .phase-title .tools, .phase-finished .tools { grid-area: large; }
   .panel { overflow-y: auto; }
   .toasts { --toasts-inset: auto 0.6rem 0.3rem auto; }
 }

@@ -20,10 +20,10 @@ with Speaker = WebAudio {}
 // Only the player can give up a saved job.
 claim before saves.give_up(_) { dialog.confirm returned true }
 
-type Shortcut = pause | mute
+type Shortcut = pause | pause_or_carry_on | mute
 
 const commands = [
-  Command { id: Shortcut.pause, label: "Pause", keys: "p" },
+  Command { id: Shortcut.pause_or_carry_on, label: "Pause, or carry on", keys: "p" },
   Command { id: Shortcut.pause, label: "Pause", keys: "escape" },
   Command { id: Shortcut.mute, label: "Sound", keys: "m" },
 ]
@@ -31,13 +31,36 @@ const commands = [
 var listener = shortcuts.Listener()
 
 fn press(key: KeyEvent) {
-  if session.phase != :playing { return }
-  if input.press(key) { key.prevent_default() }
-  if key.repeat { return }
-  match @listener.press(key, commands) else return {
-    :pause => session.pause()
-    :mute => sound.toggle()
+  if session.phase == :playing and input.press(key) { key.prevent_default() }
+}
+
+// A key that's pressed in a dialog never reaches the page's own handler, so this listens above it.
+task hear_shortcuts {
+  window.on_keydown(key => run_shortcut(key), capture: true)
+  await sleep(forever)
+}
+
+fn run_shortcut(key: KeyboardEvent) {
+  // When nothing has the focus, Stet follows a key with a copy of it, which isn't a second press.
+  if key.repeat or not key.is_trusted { return }
+  pressed = KeyEvent {
+    key: key.key,
+    code: key.code,
+    shift: key.shift_key,
+    ctrl: key.ctrl_key,
+    alt: key.alt_key,
+    meta: key.meta_key,
+    in_text_field: key.target?.as<HTMLInputElement>()?.type == "text",
   }
+
+  match (@listener.press(pressed, commands) else return, session.phase) {
+    (:mute, _) => sound.toggle()
+    (:pause | :pause_or_carry_on, :playing) => session.pause()
+    (:pause_or_carry_on, :paused) => menus.resume()
+    else => return
+  }
+
+  key.prevent_default()
 }
 
 // The browser takes each repeat of a held key for a new press, of whichever button or dialog the
@@ -68,11 +91,11 @@ view Page() {
       :playing | :paused => {
         <panel.Advice/>
         <panel.Progress/>
-        <Tools/>
-        <thumbs.Pad/>
       }
       :finished => <menus.Finished/>
     }
+    <Tools/>
+    if session.phase is :playing | :paused { <thumbs.Pad/> }
     if session.phase == :playing { <Notices status class="notices"/> }
     if session.phase == :paused { <menus.Paused/> }
     <dialog.ConfirmDialog/>
@@ -94,15 +117,17 @@ view Tools() {
     >
       <Icon name={if sound.is_on { icons.volume_2 } else { icons.volume_x }}/>
     </button>
-    <button
-      class="icon"
-      aria-label="Pause and help"
-      data-tip="Pause and help"
-      data-tip-keys="P"
-      data-tip-side="bottom"
-      on.click={session.pause()}
-    >
-      <Icon name={icons.pause}/>
-    </button>
+    if session.phase is :playing | :paused {
+      <button
+        class="icon"
+        aria-label="Pause and help"
+        data-tip="Pause and help"
+        data-tip-keys="P"
+        data-tip-side="bottom"
+        on.click={session.pause()}
+      >
+        <Icon name={icons.pause}/>
+      </button>
+    }
   </div>
 }

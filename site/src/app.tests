@@ -16,13 +16,13 @@ test "a game starts with the first pane in hand and the rest on the list" {
 test "the address names the window, and one that makes no sense is ignored" {
   tab = open_tab("/?church=cathedral&window=77")
   expect tab.value("Window no.") == "77"
-  expect tab.texts(css("[aria-pressed=true]")) == ["Cathedral 37 panes"]
+  expect tab.texts(css(".churches [aria-pressed=true]")) == ["Cathedral 37 panes"]
   tab.click("Abbey 25 panes")
   expect tab.address() == "/?church=abbey&window=77"
   tab.click("Another")
   expect tab.value("Window no.") != "77"
   tab.visit("/?church=barn&window=-5")
-  expect tab.texts(css("[aria-pressed=true]")) == ["Chapel 13 panes"]
+  expect tab.texts(css(".churches [aria-pressed=true]")) == ["Chapel 13 panes"]
 }
 
 test "nothing that the pilot does behind the title counts for the player" {
@@ -180,7 +180,7 @@ test "the window that a visitor first sees is in the address, for a friend to op
 }
 
 fn expect_window_in_address(tab: BrowserTab) {
-  church = tab.texts(css("[aria-pressed=true]"))[0].cut(' ').0.lower_ascii()
+  church = tab.texts(css(".churches [aria-pressed=true]"))[0].cut(' ').0.lower_ascii()
   seed = tab.value("Window no.")
   expect tab.address() == "/?church={church}&window={seed}"
 }
@@ -252,7 +252,13 @@ test "a kick that's still held as the game pauses doesn't press Carry on" {
 
 test "a key does no more when it's held than when it's pressed once" {
   set_time_limit(2m)
-  (is_paused, focused, key) = each((false, "Sound", "p"), (true, "Carry on", "escape"))
+  (is_paused, focused, key) = each(
+    (false, "Sound", "p"),
+    (true, "Carry on", "escape"),
+    (true, "Carry on", "p"),
+    (true, "Carry on", "m"),
+  )
+
   tab = open_blank_tab()
   tab.store(:local, "panes", save_of([0, 5]))
   tab.visit(wheel)
@@ -274,4 +280,47 @@ test "a long press of Space on a button still presses it" {
   tab.key_repeat("space")
   tab.key_up("space")
   expect in_hand(tab) == "1"
+}
+
+test "P carries on from a pause, but asks first if another tab's job is in the way" {
+  set_time_limit(2m)
+  tab = carry_on([0, 1, 5])
+  tab.press("p")
+  tab.press_in("Show the rival", "p")
+  wait(1s)
+  expect not tab.is_visible(role(:dialog)) and tally(tab)[2] == "1:01"
+  tab.press("p")
+  tab.store(:local, "panes", save_of([0, 5]))
+  for _ in 0..2 {
+    tab.press("p")
+    expect tab.is_visible("Replace it") and tab.stored(:local, "panes") == save_of([0, 5])
+  }
+}
+
+fn m_toggles_sound(tab: BrowserTab) -> Bool {
+  before = tab.attribute(css("[aria-label=Sound]"), "aria-pressed")
+  tab.press("m")
+  tab.attribute(css("[aria-label=Sound]"), "aria-pressed") != before
+}
+
+test "M works on every screen, but not while a number is being typed" {
+  set_time_limit(2m)
+  tab = carry_on([0])
+  expect m_toggles_sound(tab)
+  tab.press("p")
+  expect tab.is_visible("Paused") and m_toggles_sound(tab)
+  tab.click("Leave the rope")
+  expect m_toggles_sound(tab)
+  tab.focus("Window no.")
+  expect not m_toggles_sound(tab)
+  for (button, way_out) in [("Logbook", "Close"), ("Start this one", "Cancel")] {
+    tab.click(button)
+    expect m_toggles_sound(tab)
+    tab.click(way_out)
+  }
+
+  tab.click("Carry on Chapel, 12 of 13 fitted")
+  fit_pane_below(tab)
+  wait(2s)
+  expect tab.is_visible("Every pane is home") and m_toggles_sound(tab)
 }

@@ -25,7 +25,7 @@ action start() {
   session.play(Run(session.job.wall))
 }
 
-action resume() {
+pub action resume() {
   skip if running
 
   if saves.from_another_tab is some(job) and not session.job.is_done() {
