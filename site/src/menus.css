@@ -31,6 +31,9 @@ p { margin: 0; color: var(--parchment); font-size: 0.95rem; }
 .actions small { color: inherit; font-weight: 400; }
 .best { color: var(--faded); }
 
+.heading { display: flex; align-items: center; justify-content: space-between; }
+.heading label { min-height: 1.75rem; }
+
 .rings { display: grid; gap: 0.4rem; margin: 0; padding: 0; font-size: 0.95rem; }
 .rings li { display: flex; align-items: center; gap: 0.7rem; margin: 0; }
 .ring { display: grid; flex: none; place-items: center; width: 1.6rem; height: 1.6rem; border: 3px solid; border-radius: 50%; font-size: 0.8rem; line-height: 1; }
@@ -38,11 +41,28 @@ p { margin: 0; color: var(--parchment); font-size: 0.95rem; }
 .in-gap { border-style: dashed; color: white; }
 .cracking { border-color: hsl(0 100% 60%); color: white; }
 
+/* With room for it, the pause box keeps to the side, so that the player can see where she is. It
+   leaves space below for the notice of a crack. */
+@media (orientation: landscape) and (height > 34rem) {
+  .paused { width: calc(var(--side) - 1.2rem); max-height: calc(100dvh - 5rem); margin: auto 0.6rem 4.4rem auto; padding: 1rem 1.2rem; }
+  .paused::backdrop { background: rgb(17 13 25 / 0.25); }
+  .paused .menu { gap: 0.6rem; }
+}
+
 /* On a phone, a menu has to be short for its buttons to be in view. */
 @media (max-width: 30rem), (max-height: 34rem) {
   .menu { gap: 0.45rem; }
+  .paused { width: 36rem; padding: 0.7rem 0.9rem; }
+  .rings { gap: 0.2rem; }
+  .ring { width: 1.3rem; height: 1.3rem; font-size: 0.6rem; }
   p, .rings, .targets { font-size: 0.8rem; line-height: 1.35; }
   .churches button { padding-block: 0.25rem; line-height: 1.25; }
+  .actions button { padding-inline: 0.4rem; }
   .award { --emblem: 4rem; }
   .award h2 { font-size: 1.3rem; }
+}
+
+/* On the shortest screens, someone who has a job or a time saved can do without the introduction. */
+@media (max-height: 22rem) {
+  .menu:has(.actions small, .churches small + small) .blurb { display: none; }
 }

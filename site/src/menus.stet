@@ -70,7 +70,7 @@ pub view Title() {
 
   <section class="panel menu">
     <h1>"Swinging the Panes Home"</h1>
-    <p>
+    <p class="blurb">
       "The glass is back from the workshop. Swing each numbered pane to its opening, "
       "and land only on stone."
     </p>
@@ -137,9 +137,20 @@ pub view Paused() {
 
   // It makes way for the question, since a browser may give one Escape to two stacked dialogs.
   if resume.running { return }
-  <dialog.Dialog class="dark" aria-label="Paused" on.close={resume()}>
+  <dialog.Dialog class="dark paused" aria-label="Paused" on.close={resume()}>
     <div class="menu">
-      <h1>"Paused"</h1>
+      <div class="heading">
+        <h1>"Paused"</h1>
+        <label>
+          <input
+            type="checkbox"
+            role="switch"
+            checked={race.is_shown}
+            on.change={race.show(checked)}
+          />
+          "Show the rival"
+        </label>
+      </div>
       <p>"Stand still on the stone beside the glowing opening, and she'll fit its pane."</p>
       <panel.Keys/>
       <p>"While she's in the air, a ring shows where she'll come down if you let go."</p>
@@ -151,15 +162,6 @@ pub view Paused() {
           "A fitted pane, or too hard a fall. Glass will crack."
         </li>
       </ul>
-      <label class="switch">
-        <input
-          type="checkbox"
-          role="switch"
-          checked={race.is_shown}
-          on.change={race.show(checked)}
-        />
-        "Show the rival"
-      </label>
       <div class="actions">
         <button class="primary" autofocus on.click={resume()}>"Carry on"</button>
         <button on.click={session.choose(@wall.church, @wall.seed)}>"Leave the rope"</button>

@@ -63,6 +63,7 @@ kbd { color: var(--parchment); }
 /* On a phone, the panel is a strip, and the list is one row that scrolls. */
 @media (orientation: portrait), (max-height: 34rem) {
   .progress { gap: 0.35rem; }
+  .touch-keys { font-size: 0.8rem; }
   .open-seal { margin-block: -0.15rem; font-size: 0.8rem; }
   .tally div { display: flex; align-items: baseline; gap: 0.3rem; min-width: 0; }
 

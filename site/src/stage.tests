@@ -1,5 +1,7 @@
 import random
-import test_tabs { BoundingBox, BrowserTab, TestColor, becomes_true, css, open_blank_tab, wait }
+import test_tabs {
+  BoundingBox, BrowserTab, TestColor, becomes_true, css, open_blank_tab, role, wait,
+}
 import ./helpers { advice, carry_on, fit_pane_below, hold, save_of, start_game, tally, wheel }
 import ./rules/rose { Church }
 import ./rules/vector { Vector }
@@ -310,4 +312,106 @@ test "a long tally doesn't move the rose" {
   })
 
   expect pictures[0] == pictures[1]
+}
+
+fn crack_on(width: Int, height: Int, has_touch: Bool) -> BrowserTab {
+  tab = open_blank_tab()
+  if has_touch { tab.add_touch_screen() }
+  tab.resize(width, height)
+  tab.visit(wheel)
+  tab.set_frame_rate(20)
+  tab.click("Take the rope")
+  hold(tab, ["right", "down", "space"], 1250ms)
+  expect becomes_true(3s, () => tally(tab)[1] == "1")
+  wait(300ms)
+  tab
+}
+
+fn are_apart(tab: BrowserTab, these: Str, those: Str) -> Bool {
+  others = tab.bounding_boxes(css(those))
+  tab.bounding_boxes(css(these)).all(box => not others.any(other => box.overlaps(other)))
+}
+
+test "at 1280 by 800, the notice of a crack and the pause box are clear of both windows" {
+  set_time_limit(2m)
+  tab = crack_on(1280, 800, each(false, true))
+
+  // The inside window ends 2.4 radii down a picture that's 4.6 high.
+  window_foot = tab.bounding_box(css(".inside")).height * 2.4 / 4.6
+  expect tab.bounding_box(css(".toast")).y > window_foot
+  expect are_apart(tab, ".toast", ".outside, .tally, .open-seal, .pane, .kick, .tools")
+  tab.press("p")
+  wait(300ms)
+  expect tab.bounding_box(role(:dialog)).y > window_foot
+  expect are_apart(tab, "dialog", ".outside, .toast")
+}
+
+test "the notice of a crack goes by itself, even if the pointer was left where it appears" {
+  set_time_limit(2m)
+  tab = crack_on(1280, 800, false)
+  expect tab.count(css(".toast")) == 1
+  wait(4s)
+  expect tab.count(css(".toast")) == 0
+}
+
+test "on an upright phone, the notice of a crack leaves the pane in hand and the seal in view" {
+  set_time_limit(2m)
+  (width, height) = each((340, 600), (320, 520))
+  tab = crack_on(width, height, each(false, true))
+  expect are_apart(tab, ".toast", ".in-hand, .open-seal, .tally, .advice, .kick")
+}
+
+test "so does the notice of a failed save, at 340 by 600 without touch" {
+  set_time_limit(2m)
+  tab = crack_on(340, 600, false)
+  tab.set_storage_full(true)
+  tab.press("p")
+  tab.press("p")
+  expect are_apart(tab, ".notices", ".progress, .toast")
+}
+
+// These are the heights of the picture before there were seals.
+test "the seal takes no room from the rose, and nothing on a phone runs into anything else" {
+  set_time_limit(2m)
+  (width, height, has_touch, picture) =
+    each((320, 520, false, 183), (320, 520, true, 234), (640, 300, true, 260))
+
+  tab = open_blank_tab()
+  if has_touch { tab.add_touch_screen() }
+  tab.resize(width, height)
+  tab.store(:local, "panes", save_of([4, 7]))
+  tab.visit(wheel)
+  tab.click("Carry on Chapel, 11 of 13 fitted")
+  expect tab.bounding_box(css(".outside")).height.round() == F64(picture)
+  expect are_apart(tab, ".open-seal", ".tally, .pane")
+    and are_apart(tab, ".tools", ".kick, .progress")
+}
+
+test "on the smallest screens, all of each menu is in view" {
+  set_time_limit(2m)
+  (width, height) = each((320, 520), (640, 300))
+  tab = open_blank_tab()
+  if each(false, true) { tab.add_touch_screen() }
+  tab.resize(width, height)
+  tab.visit(wheel)
+  tab.set_frame_rate(10)
+  expect is_menu_in_view(tab, width, height)
+  tab.store(:local, "panes", save_of([0], bests: `{"church":"chapel","ticks":9000}`))
+  tab.type("Window no.", "0")
+  tab.press("enter")
+  expect is_menu_in_view(tab, width, height)
+  tab.click("Carry on Chapel, 12 of 13 fitted")
+  tab.click("Pause and help")
+  wait(300ms)
+  expect is_menu_in_view(tab, width, height - 16)
+  tab.click("Carry on")
+  fit_pane_below(tab)
+  wait(2s)
+  expect tab.is_visible("Silver seal") and is_menu_in_view(tab, width, height)
+}
+
+fn is_menu_in_view(tab: BrowserTab, width: Int, height: Int) -> Bool {
+  tab.bounding_boxes(css(".menu :is(h1, p, button, input)")).all(box => {
+    0.0 <= box.x <= F64(width) - box.width and 0.0 <= box.y <= F64(height) - box.height
+  })
 }
