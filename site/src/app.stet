@@ -40,9 +40,9 @@ task hear_shortcuts {
   await sleep(forever)
 }
 
-fn run_shortcut(key: KeyboardEvent) {
+fn shortcut_for(key: KeyboardEvent) -> Shortcut? {
   // When nothing has the focus, Stet follows a key with a copy of it, which isn't a second press.
-  if key.repeat or not key.is_trusted { return }
+  if key.repeat or not key.is_trusted { return none }
   pressed = KeyEvent {
     key: key.key,
     code: key.code,
@@ -53,7 +53,11 @@ fn run_shortcut(key: KeyboardEvent) {
     in_text_field: key.target?.as<HTMLInputElement>()?.type == "text",
   }
 
-  match (@listener.press(pressed, commands) else return, session.phase) {
+  @listener.press(pressed, commands)
+}
+
+fn run_shortcut(key: KeyboardEvent) {
+  match (shortcut_for(key) else return, session.phase) {
     (:mute, _) => sound.toggle()
     (:pause | :pause_or_carry_on, :playing) => session.pause()
     (:pause_or_carry_on, :paused) => menus.resume()

@@ -20,6 +20,21 @@ pub fn Entry.is_for(self, church: Church, seed: Seed) -> Bool {
 
 // The latest finish comes first.
 pub type Logbook { pub readonly entries: List<Entry> }
+  // Each window has one entry, and only the first 20 have rivals.
+  claim every later, entry in @entries {
+    every earlier in 0..later { not @entries[earlier].is_for(entry.church, entry.seed) }
+  }
+  claim every position, entry in @entries { position < 20 or entry.rival is none }
+
+// Whether this window has an entry with at least this seal, and this time or a quicker one.
+spec fn Logbook.shows(self, church: Church, seed: Seed, seal: Seal, ticks: Int) -> Bool {
+  any entry in @entries {
+    entry.church == church
+      and entry.seed == seed
+      and entry.seal.rank >= seal.rank
+      and entry.ticks <= ticks
+  }
+}
 
 pub fn Logbook.new() -> Logbook { Logbook { entries: [] } }
 
@@ -29,6 +44,35 @@ pub fn Logbook.entry(self, church: Church, seed: Seed) -> read Entry? {
 
 // Enters the latest finish. `recording` is the id of its recording, if it left one.
 pub fn Logbook.add(edit self, finish: Finish, recording: Text?) {
+  // No entry is lost, and none gets worse.
+  claim every entry in old @entries { @shows(entry.church, entry.seed, entry.seal, entry.ticks) }
+
+  // The window comes first, with the better of the two seals and the quicker of the two times.
+  spec before = (old self).entry(finish.church, finish.seed)
+  claim @entries.size > 0
+    and @entries[0].church == finish.church
+    and @entries[0].seed == finish.seed
+  claim @entries[0].seal.rank == max(finish.seal.rank, before?.seal.rank else 0)
+  claim @entries[0].ticks == min(finish.ticks, before?.ticks else finish.ticks)
+
+  // This run becomes its rival just when it's recorded, and is quicker than any that it had.
+  claim if recording is some(id)
+      and (before?.rival is none or finish.ticks < (before?.rival?.ticks else 0)) {
+    @entries[0].rival == Recorded { id, ticks: finish.ticks }
+  } else {
+    @entries[0].rival == before?.rival
+  }
+
+  // The others keep their order, and all that they have, except that the 21st has no rival.
+  spec place = (old @entries).find_where(
+    it => it.church == finish.church and it.seed == finish.seed
+  ) else (old @entries).size
+  claim @entries.size == max((old @entries).size, place + 1)
+  claim every position in 1..@entries.size {
+    was = (old @entries)[if position <= place { position - 1 } else { position }]
+    @entries[position] == if position == 20 { Entry { ..was, rival: none } } else { was }
+  }
+
   Finish { church, seed, seal, ticks, .. } = finish
   var entry = Entry {
     church,
@@ -53,6 +97,11 @@ pub fn Logbook.add(edit self, finish: Finish, recording: Text?) {
 
 // The logbook for these finishes, each under its id. `recorded` has the ids that have recordings.
 pub fn Logbook.of(finishes: Map<Text, Finish>, recorded: Set<Text>) -> Logbook {
+  // Every finish is in it, whatever their order.
+  claim every _, finish in finishes {
+    result.shows(finish.church, finish.seed, finish.seal, finish.ticks)
+  }
+
   var book = Logbook()
   for (id, finish) in finishes
       .map((id, finish) => (id, finish))
