@@ -47,12 +47,12 @@ var ticks_since_done = 0
 
 pub live forecast = Forecast.of(@job)
 
-live window = (@job.wall.church, @job.wall.seed)
+live church_and_seed = (@job.wall.church, @job.wall.seed)
 
 live rival_id = if @phase == :title {
   none
 } else {
-  history.book.entry(@window.0, @window.1)?.rival?.id
+  history.book.entry(@church_and_seed.0, @church_and_seed.1)?.rival?.id
 }
 
 pub fn any_seed() -> Seed { 1 + Random.below(9999) }

@@ -8,14 +8,12 @@ pub type Rival { pub readonly recording: Recording, pub readonly job: Job }
   // She's just where her run was at the time on her clock.
   claim @job.tally.ticks <= @recording.size
   claim identical(some(@job), job_after(@job.wall, @recording[..@job.tally.ticks]))
+  claim job_after(@job.wall, @recording) is some(end) and end.is_done()
 
 // It's none unless the recording finishes this window on its last tick.
 pub fn Rival.of(take wall: Wall, take recording: Recording) -> Rival? {
   claim if result is some(rival) {
-    rival.recording == old recording
-      and identical(rival.job, Job(old wall))
-      and job_after(old wall, old recording) is some(end)
-      and end.is_done()
+    rival.recording == old recording and identical(rival.job, Job(old wall))
   }
 
   if not (try Run.replay(wall, recording)).job.is_done() { return none }
@@ -30,8 +28,7 @@ pub fn Rival.catch_up(edit self, clock: Int, report: fn(Job, Event?)) {
 
   // Her clock is the player's, unless her run ended sooner.
   claim if old @job.tally.ticks <= clock {
-    @job.tally.ticks == clock
-      or (@job.tally.ticks < clock and (@is_gone() or @job.tally.ticks == @recording.size))
+    @job.tally.ticks == clock or (@job.tally.ticks < clock and @is_gone())
   }
 
   while @job.tally.ticks < min(clock, @recording.size) and not @is_gone() {

@@ -38,21 +38,34 @@ pub fn Run.replay(wall: Wall, recording: Recording) -> Run? {
     identical(replayed.job.wall, wall) and replayed.recording == recording
   }
 
+  claim if job_after(wall, recording) is some(end) and end.tally.ticks == recording.size {
+    result is not none
+  }
+
   var replayed = Run(wall)
   for played, controls in recording {
-    invariant identical(replayed.job.wall, wall) and replayed.recording == recording[..played]
+    invariant identical(replayed.job.wall, wall) and replayed.job.tally.ticks <= played
+    invariant identical(some(replayed.job), job_after(wall, recording[..played]))
+    invariant replayed.job.tally.ticks < played or replayed.recording == recording[..played]
 
-    if replayed.job.is_done() { return none }
     _ = replayed.step(controls)
   }
 
-  replayed
+  if replayed.job.tally.ticks == recording.size { replayed } else { none }
 }
 
 // Goes on from a saved job. Its recording goes on too, if that leads to just this job.
 pub fn Run.carry_on(take job: Job, recording: Recording?) -> Run {
   // Whatever the recording holds, it doesn't change the job.
   claim identical(result.job, old job) or result.job == old job
+
+  // Given any run's own parts, it's that very run. Only a job with a NaN doesn't equal itself.
+  claim every played: Run {
+    if identical((played.job, played.recording), (old job, recording))
+        and played.job == played.job {
+      identical(result, played)
+    }
+  }
 
   if recording is some(held)
       and Run.replay(job.wall, held) is some(replayed)
