@@ -210,6 +210,14 @@ test "a typed number chooses its window, and anything else is refused" {
   }
 }
 
+test "typing replaces the number, on coming to its field and after a refusal" {
+  tab = open_tab(wheel)
+  tab.set_frame_rate(5)
+  tab.click("Window no.")
+  for key in ["0", "enter", "4", "2", "enter"] { tab.press(key) }
+  expect tab.address() == "/?church=chapel&window=42"
+}
+
 // A phone's number pad may have no Enter.
 test "a typed number is also taken on leaving the field, and a refusal goes with its window" {
   set_time_limit(2m)

@@ -38,6 +38,16 @@ test "choosing an entry puts its window on the title, on the smallest screens to
   expect tab.has_text(css(".standing"), "Your best: Bronze, 6:")
 }
 
+test "choosing the title's own window shows its seal and time in place of a refusal" {
+  set_time_limit(2m)
+  tab = quiet_tab()
+  finish_clean_run(tab, :chapel, 1)
+  tab.type("Window no.", "rose")
+  tab.click("Logbook")
+  tab.click(css(".entry"))
+  expect tab.texts(css(".standing p")) == ["Your best: Gold, 0:27"]
+}
+
 // Cathedrals no. 1 to 500 were finished in that order.
 fn tab_with_500() -> BrowserTab {
   tab = quiet_tab()

@@ -1,4 +1,5 @@
 // What's shown before, between and after games.
+import browser
 import icons { Icon }
 import widgets/dialog
 import ./book
@@ -47,6 +48,14 @@ pub action resume() {
   session.resume()
 }
 
+// So that typing replaces the number, and doesn't add to it.
+action select_number() {
+  restart if running
+
+  await next_draw()
+  document.query_selector("#number:focus")?.as<HTMLInputElement>()?.select()
+}
+
 pub view Title() {
   live church = session.job.wall.church
   live seed = session.job.wall.seed
@@ -89,14 +98,21 @@ pub view Title() {
       <span><seals.Emblem seal={:silver}/>{words.target(@church, :silver)}</span>
     </p>
     <div class="seed">
-      <form on.submit={take_number()}>
+      <form
+        on.submit={
+          take_number()
+          select_number()
+        }
+      >
         <label>
           "Window no."
           <input
+            id="number"
             inputmode="numeric"
             enterkeyhint="go"
             autocomplete="off"
             value={@typed else "{@seed}"}
+            on.focus={select_number()}
             on.input={@typed = value}
             on.blur={take_number()}
           />
@@ -114,7 +130,13 @@ pub view Title() {
       } else {
         <p class="best">"Not in your logbook yet"</p>
       }
-      <button class="small" on.click={@is_book_open = true}>
+      <button
+        class="small"
+        on.click={
+          @is_refused = false
+          @is_book_open = true
+        }
+      >
         <Icon name={icons.book_open}/>"Logbook"
       </button>
     </div>
