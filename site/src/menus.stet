@@ -128,7 +128,9 @@ pub view Title() {
       } else if history.book.entry(@church, @seed) is some(entry) {
         <p class="earned"><seals.Emblem seal={entry.seal}/>"Your best: {words.standing(entry)}"</p>
       } else {
-        <p class="best">"Not in your logbook yet"</p>
+        <p class="best">
+          if not (history.is_loading or history.is_unavailable) { "Not in your logbook yet" }
+        </p>
       }
       <button
         class="small"
