@@ -73,7 +73,8 @@ best one that's still open.
 It opens from the title, and has one entry for each finished window, latest finish first. An entry has
 the window's best seal and quickest time, which may come from different runs. They never get worse,
 and no entry is lost, however many tabs are open. Choosing one puts its window on the title. The
-title's pilot earns nothing, and the best times from before there was a logbook make no entries.
+title's pilot earns nothing, and the best times from before there was a logbook make no entries. The
+arrow keys, Page Up, Page Down, Home and End move through the list.
 
 The title's window number can be typed, and is taken on Enter or on leaving the field. Anything but a
 whole number from 1 to 999999 is refused, and the window stays.
@@ -116,6 +117,12 @@ These are proved, for every window and whatever the player presses:
 | When the advice says left, right, up or down with a distance, the middle of the opening for her pane lies that way. From her fourth kick on, if she has a pane and is neither hanging nor within reach, it gives that opening's number and each distance of half a meter or more, to the nearest meter. | ../words.stet |
 | The advice says to hold still just when she stands within 0.6 m of the opening for her pane. | ../words.stet |
 | The lesson on kicking sends her down to an opening only when its middle is below her. | ../words.stet |
+| A tally's seal is the one in the table above, and more time or more cracks never gives a better one. | seal.stet |
+| The logbook has an entry for every finish that it's given, and only one for each window. A new finish loses no entry and makes none worse. It puts its window first, with the better seal and the quicker time, and the others keep their order. | logbook.stet |
+| A run becomes its window's rival just when it has a recording and is quicker than any rival that the window had. The 21st entry loses its rival, none below it has one, and the others keep theirs. | logbook.stet |
+| Being recorded changes nothing in a job. A new job's recording lasts for just ten minutes on the clock, and playing it from the start gives that very job. | run.stet |
+| A run that's carried on from its own job and recording is that very run. No other recording changes the job. | run.stet |
+| A rival's recording finishes her window. When she's brought up to a time, she's just where that recording leads by then, unless it has ended. | rival.stet |
 
 The claims give the distances, speeds and times above as numbers, so changing a constant breaks its
 proof. The proofs stop at these places:
@@ -130,6 +137,10 @@ proof. The proofs stop at these places:
   tab's own is only tested too: it's the one that it last saved or carried on from, or that the player
   gave up. So is it that play keeps her within bounds, that her place reads back exactly from its
   text, that leaving the page saves, and that a job comes back paused.
+- **The logbook and the rival.** It's only tested that the page stores each finish with its seal, and
+  none of the pilot's, that finishes are entered in the order they were made, and that tabs lose none.
+  So is it that a recording reads back exactly from its text, and that the page gives the rival the
+  job's clock, paints her where she is and lets her change nothing.
 - **Panics.** A claim says nothing of a call that panics. A window whose outlines were more than 9 m
   from its middle would panic rather than be rigged.
 
@@ -151,8 +162,15 @@ These are only tested:
 - The lessons on kicking and on the ring show whenever they should.
 - At 33 sizes of screen, with touch and without, the rose is in full view, stays put as the advice
   changes or a notice appears, and gives up at most a quarter of its width to make room.
-- The keys, the touch controls, pausing, the address, the panel's figures, and chosen pixels of both
-  pictures. A held P, Escape, M or Space pauses, mutes or presses a button just once.
+- The logbook agrees with a plain model on random finishes. With 500 entries it draws only a few, and
+  the keys reach them all.
+- A whole run that's played by the keys, and reloaded in mid-air, earns its seal and leaves a rival.
+- The rival is silent, casts no shadow inside, lies behind the player and the ring, and is rubbed out
+  around each number.
+- The notices and the pause box are clear of what they used to cover, at 1280 by 800 and 340 by 600.
+  Every menu fits the smallest screens.
+- The typed number, the keys, the touch controls, pausing, the address, the panel's figures, and chosen
+  pixels of both pictures. A held P, Escape, M or Space pauses, mutes or presses a button just once.
 
 A held Enter isn't checked. Stet's pages drop its repeats by themselves, so the test browser shows the
 same whether or not `ignore_repeats` in app.stet does too.
@@ -167,7 +185,16 @@ kept. Her place alone is ignored if:
 - her rope isn't on one of the window's anchors, or isn't on the one for the pane in her hands;
 - she's partway through a fitting or a wait that she couldn't be.
 
-Saves aren't signed, so one that's edited to another possible place is believed.
+Saves aren't signed, so one that's edited to another possible place is believed, though its run is no
+longer recorded.
+
+Each finish and each recording is a record of its own, in the browser's IndexedDB, so one that can't be
+read is dropped alone. A finish takes under 100 bytes, and is never changed or removed. A recording has
+a checksum, and is played through before it's used: a job's has to lead to her saved place, and a
+rival's has to finish the window on its last tick.
+
+The colors of the Dismiss button in a dialog, and how the seals and the rival look, were only checked
+by eye.
 
 The tests check that turning the sound off asks the speaker to hush, and starts no new tones. Nothing
 checks what then comes out of the browser, or how the tones sound.
@@ -177,7 +204,9 @@ checks what then comes out of the browser, or how the tones sound.
 - site/src/rules has the game, with no vars or views. job.stet ties it together.
 - site/src/art designs the glass and paints both pictures.
 - site/src has the page. session.stet runs the loop, and stage.stet keeps the canvases painted.
+  history.stet stores the finishes, book.stet lists them, and race.stet keeps the rival up to time.
 
-The page uses Stet's look, icons, dialogs, toasts, tooltips and shortcuts. The shortcuts widget
-handles pause and sound, but not movement or the help sheet, since it knows of presses and not of
-keys that are held.
+The page uses Stet's look, icons, dialogs, toasts, tooltips, list keys and shortcuts. The shortcuts
+widget handles pause and sound, but not movement or the help sheet, since it knows of presses and not of
+keys that are held. The logbook is a long list and not extra/data_table, since each entry is one button
+in a fixed order, with no columns to sort, filter or select.
