@@ -44,7 +44,6 @@ pub fn Run.replay(wall: Wall, recording: Recording) -> Run? {
 
   var replayed = Run(wall)
   for played, controls in recording {
-    invariant identical(replayed.job.wall, wall) and replayed.job.tally.ticks <= played
     invariant identical(some(replayed.job), job_after(wall, recording[..played]))
     invariant replayed.job.tally.ticks < played or replayed.recording == recording[..played]
 
