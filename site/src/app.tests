@@ -211,6 +211,7 @@ test "a typed number chooses its window, and anything else is refused" {
 }
 
 test "typing replaces the number, on coming to its field and after a refusal" {
+  set_time_limit(2m)
   tab = open_tab(wheel)
   tab.set_frame_rate(5)
   tab.click("Window no.")

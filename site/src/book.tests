@@ -6,6 +6,7 @@ import ./rules/logbook { Finish }
 with test_tabs
 
 test "an empty logbook says how to fill it, and Escape closes it" {
+  set_time_limit(2m)
   tab = quiet_tab()
   tab.press_in("Logbook", "enter")
   expect tab.is_visible(

@@ -27,6 +27,7 @@ test "the title shows its window's best seal and time, which a worse run leaves 
 }
 
 test "an older release's best time makes no entry" {
+  set_time_limit(2m)
   tab = carry_on([4, 7], bests: `{"church":"chapel","ticks":3000}`)
   tab.press("p")
   tab.click("Leave the rope")

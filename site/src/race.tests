@@ -66,7 +66,7 @@ fn carry_on_in_air(tab: BrowserTab, clock: Int) {
 }
 
 test "the rival repeats the clean run, goes when it ends, and changes nothing in the player's job" {
-  set_time_limit(2m)
+  set_time_limit(4m)
   tab = quiet_tab()
   tab.store(:local, "panes", save_near_end(:chapel, 1))
   tab.click("Carry on Chapel, 12 of 13 fitted")

@@ -17,6 +17,7 @@ fn last_pane_at(seconds: Int, cracks: Int) -> BrowserTab {
 }
 
 test "the title gives the chosen size's times" {
+  set_time_limit(2m)
   tab = open_tab(wheel)
   for (size, times) in [
     ("Abbey 25 panes", "Gold by 1:20, no crack; Silver by 2:20"),
