@@ -57,6 +57,17 @@ starts above the window with the same panes and tally.
 
 A browser that's killed may lose up to about a minute of its latest jobs and best times.
 
+### Starting again
+
+"Start again" on the pause screen begins a new job in the same window, at once and with no question.
+R presses it, and does nothing anywhere else. Ctrl+R and Cmd+R stay the browser's. The job is like any
+other new one, the crack notice goes, and the rival starts again too, hidden if she was. The logbook,
+the rivals' runs and the best times stay as they are, so a finish counts even if you start again before
+it's shown.
+
+The saved job is wiped at that moment, even if it's an earlier one that you agreed to replace. But a job
+that another tab has saved in the meantime stays, and the new job asks before it takes that one's place.
+
 ### Seals
 
 Each finish earns a seal, by the clock's whole seconds as shown. While she works, the panel shows the
