@@ -44,6 +44,12 @@ pub fn fit_pane_below(tab: BrowserTab) {
   wait(1600ms)
 }
 
+// From her starting place, she drops too fast into an empty opening.
+pub fn crack_first_pane(tab: BrowserTab) {
+  hold(tab, ["right", "down", "space"], 1250ms)
+  expect becomes_true(3s, () => tally(tab)[1] == "1")
+}
+
 // The text of a save of the wheel, in which the listed panes are waiting and the others are fitted.
 pub fn save_of(waiting: [Int], bests: Str = "") -> Text {
   fitted = List.filled_by(13, pane => "{not waiting.has(pane)}").join(",")

@@ -188,6 +188,7 @@ pub view Paused() {
       </ul>
       <div class="actions">
         <button class="primary" autofocus on.click={resume()}>"Carry on"</button>
+        <button on.click={session.start_again()}>"Start again"</button>
         <button on.click={session.choose(@wall.church, @wall.seed)}>"Leave the rope"</button>
       </div>
     </div>

@@ -128,6 +128,25 @@ fn Saved.store(edit self, job: Unfinished, replaceable: Unfinished?) -> Bool {
   true
 }
 
+// Wipes the saved job, unless it's another tab's.
+pub fn wipe() {
+  replaceable = @own
+  @saved.change(it => it.wipe(replaceable))
+}
+
+fn Saved.wipe(edit self, replaceable: Unfinished?) {
+  // Another tab's work is never lost, and any other time no job is left.
+  claim if old @unfinished == replaceable {
+    @unfinished is none
+  } else {
+    identical(@unfinished, old @unfinished)
+  }
+
+  claim identical(@bests, old @bests)
+
+  if @unfinished == replaceable { @unfinished = none }
+}
+
 fn Saved.best_ticks(self, church: Church) -> Int? {
   claim if result is some(ticks) {
     @bests.has(Best { church, ticks })

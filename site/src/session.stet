@@ -81,6 +81,11 @@ pub fn resume() {
   if @phase == :paused { @phase = :playing }
 }
 
+pub fn start_again() {
+  saves.wipe()
+  play(Run(@job.wall))
+}
+
 fn show(take next: Run, next_phase: Phase) {
   @panes = glazing.design(next.job.wall)
   @motion = Motion(next.job)

@@ -1,0 +1,144 @@
+import test_tabs { BrowserTab, becomes_true, css, open_blank_tab, role, wait }
+import ./helpers {
+  advice, carry_on, crack_first_pane, fit_pane_below, in_hand, quiet_tab, read_logbook, save_of,
+  start_game, tally, walk_down_to_opening, wheel, workshop_list,
+}
+
+with test_tabs
+
+fn start_again(tab: BrowserTab) {
+  tab.press("p")
+  tab.click("Start again")
+}
+
+fn expect_new_job(tab: BrowserTab) {
+  expect not tab.is_visible(role(:dialog)) and tally(tab) == ["0 of 13", "0", "0:00"]
+  expect tab.texts(css(".open-seal")) == ["Gold by 0:40"]
+  expect in_hand(tab) == "1" and workshop_list(tab) == "2 3 4 5 6 7 8 9 10 11 12 13"
+  expect advice(tab) == "Kick off and pay out rope, to bound down to opening 1."
+}
+
+test "starting again after a crack gives a new job, which is running" {
+  set_time_limit(2m)
+  tab = start_game()
+  crack_first_pane(tab)
+  tab.press("p")
+  expect tab.is_focused("Carry on")
+  tab.click("Start again")
+  expect_new_job(tab)
+  wait(1200ms)
+  expect tally(tab)[2] == "0:01"
+}
+
+test "starting again keeps the job's own size and seed" {
+  set_time_limit(2m)
+  tab = quiet_tab()
+  tab.visit("/?church=abbey&window=77")
+  tab.click("Take the rope")
+  start_again(tab)
+  expect tally(tab)[0] == "0 of 25" and tab.address() == "/?church=abbey&window=77"
+}
+
+test "starting again wipes the saved job at that moment" {
+  set_time_limit(2m)
+  tab = start_game()
+  crack_first_pane(tab)
+  start_again(tab)
+  expect tab.stored(:local, "panes") == `{"bests":[]}`
+  tab.reload()
+  expect tab.texts(css(".actions button")) == ["Take the rope"]
+}
+
+test "a job that was started again is saved once a pane goes in, without the old one's crack" {
+  set_time_limit(2m)
+  tab = start_game()
+  crack_first_pane(tab)
+  start_again(tab)
+  fit_pane_below(tab)
+  tab.reload()
+  tab.click("Carry on Chapel, 1 of 13 fitted")
+  expect tally(tab)[..2] == ["1 of 13", "0"]
+}
+
+test "starting again wipes a job that the player agreed to replace, and keeps the best times" {
+  set_time_limit(2m)
+  tab = quiet_tab()
+  tab.store(:local, "panes", save_of([0, 5], bests: `{"church":"chapel","ticks":9000}`))
+  tab.click("Abbey 25 panes")
+  tab.click("Start this one")
+  tab.click("Start")
+  start_again(tab)
+  tab.reload()
+  expect tab.texts(css(".actions button")) == ["Take the rope"]
+  expect tab.is_visible("Chapel 13 panes Best 1:15")
+}
+
+test "starting again leaves another tab's job, heard of or not, and the new job asks about it" {
+  set_time_limit(2m)
+  tab = carry_on([0, 1, 5])
+  tab.press("p")
+  tab.store(:local, "panes", save_of([0, 5]), is_heard: each(true, false))
+  tab.click("Start again")
+  expect_new_job(tab)
+  fit_pane_below(tab)
+  tab.click("Carry on")
+  expect tab.is_visible("Replace it")
+  tab.reload()
+  expect tab.is_visible("Carry on Chapel, 11 of 13 fitted")
+}
+
+test "a wipe that finds the storage full doesn't leave the old job looking like another tab's" {
+  set_time_limit(2m)
+  tab = carry_on([0, 1, 5])
+  tab.press("p")
+  tab.set_storage_full(true)
+  tab.click("Start again")
+  expect_new_job(tab)
+  tab.set_storage_full(false)
+  fit_pane_below(tab)
+  expect not tab.is_visible(role(:dialog))
+  tab.reload()
+  expect tab.is_visible("Carry on Chapel, 1 of 13 fitted")
+}
+
+test "a finish still counts if the player starts again before it's shown" {
+  set_time_limit(2m)
+  tab = quiet_tab()
+  tab.store(:local, "panes", save_of([0]).replace("7200", "2400"))
+  tab.click("Carry on Chapel, 12 of 13 fitted")
+  walk_down_to_opening(tab)
+  expect becomes_true(2s, () => tally(tab)[0] == "13 of 13")
+  start_again(tab)
+  expect_new_job(tab)
+
+  // The old job's finish would have appeared by now.
+  wait(3s)
+  tab.press("p")
+  tab.click("Leave the rope")
+  expect read_logbook(tab) == ["Chapel no. 1 Silver, 0:21"]
+  expect tab.is_visible("Chapel 13 panes Best 0:21")
+}
+
+test "on the smallest touch screens, the pause screen needs no scrolling, and a tap starts again" {
+  set_time_limit(2m)
+  (width, height) = each((320, 520), (640, 300))
+  tab = open_blank_tab()
+  tab.add_touch_screen()
+  tab.resize(width, height)
+  tab.visit(wheel)
+  tab.set_frame_rate(20)
+  tab.tap("Take the rope")
+  fit_pane_below(tab)
+  tab.tap("Pause and help")
+  wait(300ms)
+  frame = tab.bounding_box(role(:dialog))
+  expect 0.0 <= frame.x <= F64(width) - frame.width and 0.0 <= frame.y <= F64(height) - frame.height
+  for control in ["Carry on", "Start again", "Leave the rope", "Show the rival"] {
+    box = tab.bounding_box(control)
+    expect 0.0 <= box.x - frame.x <= frame.width - box.width
+    expect 0.0 <= box.y - frame.y <= frame.height - box.height
+  }
+
+  tab.tap("Start again")
+  expect_new_job(tab)
+}
