@@ -78,6 +78,9 @@ dialog { background: #1a1426; }
 .toasts, .toast { pointer-events: none; }
 .toast button { pointer-events: auto; }
 
+/* It has a button, and a key for that, only so that it can be taken back. Its × does the same. */
+.toast [aria-keyshortcuts], .toast kbd { display: none; }
+
 /* Stet's notice of a failed save would otherwise lie across the foot of the window. */
 .notices {
   grid-area: panel;

@@ -19,6 +19,17 @@ pub fn start_game() -> BrowserTab {
   tab
 }
 
+pub fn start_on_phone(width: Int, height: Int) -> BrowserTab {
+  tab = open_blank_tab()
+  tab.add_touch_screen()
+  tab.resize(width, height)
+  tab.visit(wheel)
+  tab.set_frame_rate(20)
+  tab.tap("Take the rope")
+  wait(100ms)
+  tab
+}
+
 pub fn hold(tab: BrowserTab, keys: [Str], time: Duration) {
   for key in keys { tab.key_down(key) }
   wait(time)

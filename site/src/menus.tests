@@ -1,10 +1,12 @@
-import test_tabs { BrowserTab, becomes_true, css, open_blank_tab, role, wait }
+import test_tabs { BrowserTab, TestColor, becomes_true, css, role, wait }
 import ./helpers {
   advice, carry_on, crack_first_pane, fit_pane_below, in_hand, quiet_tab, read_logbook, save_of,
-  start_game, tally, walk_down_to_opening, wheel, workshop_list,
+  start_game, start_on_phone, tally, walk_down_to_opening, workshop_list,
 }
 
 with test_tabs
+
+const crack_notice = "Pane 1 cracked, and is back on the workshop list."
 
 fn start_again(tab: BrowserTab) {
   tab.press("p")
@@ -16,6 +18,7 @@ fn expect_new_job(tab: BrowserTab) {
   expect tab.texts(css(".open-seal")) == ["Gold by 0:40"]
   expect in_hand(tab) == "1" and workshop_list(tab) == "2 3 4 5 6 7 8 9 10 11 12 13"
   expect advice(tab) == "Kick off and pay out rope, to bound down to opening 1."
+  expect tab.count(css(".toast")) == 0
 }
 
 test "starting again after a crack gives a new job, which is running" {
@@ -28,6 +31,39 @@ test "starting again after a crack gives a new job, which is running" {
   expect_new_job(tab)
   wait(1200ms)
   expect tally(tab)[2] == "0:01"
+}
+
+// The color of the worker's layer, on a grid across the rose below her.
+fn colors_below_her(tab: BrowserTab) -> List<TestColor> {
+  List.filled_by(100, i => {
+    tab.color_at(css(".layer-worker"), F64(380 + 15 * (i % 10)), F64(420 + 15 * (i / 10)))
+  })
+}
+
+test "no shard or notice of a crack is left over, but the next crack has its notice" {
+  set_time_limit(2m)
+  tab = start_game()
+  at_first = colors_below_her(tab)
+  crack_first_pane(tab)
+  wait(400ms)
+  expect colors_below_her(tab) != at_first and tab.is_visible(crack_notice)
+  start_again(tab)
+  expect tab.count(css(".toast")) == 0
+  wait(100ms)
+  expect colors_below_her(tab) == at_first
+  crack_first_pane(tab)
+  wait(2s)
+  expect tab.texts(css(".toast")) == ["{crack_notice} ×"]
+}
+
+test "on a phone, the notice of a crack outlasts a pause, but not starting again" {
+  set_time_limit(2m)
+  tab = start_on_phone(320, 520)
+  crack_first_pane(tab)
+  tab.tap("Pause and help")
+  expect tab.is_visible(crack_notice)
+  tab.tap("Start again")
+  expect_new_job(tab)
 }
 
 test "starting again keeps the job's own size and seed" {
@@ -122,12 +158,7 @@ test "a finish still counts if the player starts again before it's shown" {
 test "on the smallest touch screens, the pause screen needs no scrolling, and a tap starts again" {
   set_time_limit(2m)
   (width, height) = each((320, 520), (640, 300))
-  tab = open_blank_tab()
-  tab.add_touch_screen()
-  tab.resize(width, height)
-  tab.visit(wheel)
-  tab.set_frame_rate(20)
-  tab.tap("Take the rope")
+  tab = start_on_phone(width, height)
   fit_pane_below(tab)
   tab.tap("Pause and help")
   wait(300ms)

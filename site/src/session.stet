@@ -83,6 +83,7 @@ pub fn resume() {
 
 pub fn start_again() {
   saves.wipe()
+  tell_of_crack.stop()
   play(Run(@job.wall))
 }
 
@@ -159,10 +160,16 @@ fn announce(event: Event) {
 
   // If another tab's job is in the way, the player is asked about it as they carry on.
   if event is :fitted(_) | :cracked(_) and not saves.keep(@current) { pause() }
-  if event is :cracked(pane) {
-    notice = "Pane {pane + 1} cracked, and is back on the workshop list."
-    toasts.show(notice, kind: :warning, duration: 3s)
-  }
+  if event is :cracked(pane) { tell_of_crack(pane) }
+}
+
+// Stopping this takes its notices back. Only a toast with a button does that, so it has a spare one,
+// which style.css hides.
+action tell_of_crack(pane: Int) {
+  overlap if running
+
+  notice = "Pane {pane + 1} cracked, and is back on the workshop list."
+  _ = await toasts.show_with_button(notice, "Dismiss", kind: :warning, duration: 3s)
 }
 
 // Pausing also lets go of the keys, since one that's released in another window is never reported.

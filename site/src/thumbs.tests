@@ -1,18 +1,7 @@
-import test_tabs { BrowserTab, css, open_blank_tab, wait }
-import ./helpers { advice, tally, wheel }
+import test_tabs { css, wait }
+import ./helpers { advice, start_on_phone, tally }
 
 with test_tabs
-
-fn start_on_phone(width: Int, height: Int) -> BrowserTab {
-  tab = open_blank_tab()
-  tab.add_touch_screen()
-  tab.resize(width, height)
-  tab.visit(wheel)
-  tab.set_frame_rate(20)
-  tab.tap("Take the rope")
-  wait(100ms)
-  tab
-}
 
 test "two thumbs at once bound her down to the first opening" {
   tab = start_on_phone(390, 800)
