@@ -20,11 +20,12 @@ with Speaker = WebAudio {}
 // Only the player can give up a saved job.
 claim before saves.give_up(_) { dialog.confirm returned true }
 
-type Shortcut = pause | pause_or_carry_on | mute
+type Shortcut = pause | pause_or_carry_on | start_again | mute
 
 const commands = [
   Command { id: Shortcut.pause_or_carry_on, label: "Pause, or carry on", keys: "p" },
   Command { id: Shortcut.pause, label: "Pause", keys: "escape" },
+  Command { id: Shortcut.start_again, label: "Start again", keys: "r" },
   Command { id: Shortcut.mute, label: "Sound", keys: "m" },
 ]
 
@@ -61,6 +62,7 @@ fn run_shortcut(key: KeyboardEvent) {
     (:mute, _) => sound.toggle()
     (:pause | :pause_or_carry_on, :playing) => session.pause()
     (:pause_or_carry_on, :paused) => menus.resume()
+    (:start_again, :paused) if not menus.is_asking => session.start_again()
     else => return
   }
 

@@ -62,7 +62,9 @@ p { margin: 0; color: var(--parchment); font-size: 0.95rem; }
   .award h2 { font-size: 1.3rem; }
 }
 
-/* On the shortest screens, someone who has a job or a time saved can do without the introduction. */
+/* On the shortest screens, someone who has a job or a time saved can do without the introduction,
+   and the rings share a line to leave one for the keys. */
 @media (max-height: 22rem) {
+  .rings { display: flex; flex-wrap: wrap; column-gap: 1.1rem; }
   .menu:has(.actions small, .churches small + small) .blurb { display: none; }
 }

@@ -48,6 +48,9 @@ pub action resume() {
   session.resume()
 }
 
+// Whether the question about another tab's job is showing, in place of the pause screen.
+pub live is_asking = resume.running
+
 // So that typing replaces the number, and doesn't add to it.
 action select_number() {
   restart if running
@@ -160,7 +163,7 @@ pub view Paused() {
   live wall = session.job.wall
 
   // It makes way for the question, since a browser may give one Escape to two stacked dialogs.
-  if resume.running { return }
+  if @is_asking { return }
   <dialog.Dialog class="dark paused" aria-label="Paused" on.close={resume()}>
     <div class="menu">
       <div class="heading">
@@ -176,7 +179,7 @@ pub view Paused() {
         </label>
       </div>
       <p>"Stand still on the stone beside the glowing opening, and she'll fit its pane."</p>
-      <panel.Keys/>
+      <panel.Keys is_paused/>
       <p>"While she's in the air, a ring shows where she'll come down if you let go."</p>
       <ul class="rings">
         <li><span class="ring on-stone">"●"</span>"Stone. She'll land safely."</li>

@@ -27,7 +27,7 @@ test "starting again after a crack gives a new job, which is running" {
   crack_first_pane(tab)
   tab.press("p")
   expect tab.is_focused("Carry on")
-  tab.click("Start again")
+  if each(true, false) { tab.press("r") } else { tab.click("Start again") }
   expect_new_job(tab)
   wait(1200ms)
   expect tally(tab)[2] == "0:01"
@@ -153,6 +153,57 @@ test "a finish still counts if the player starts again before it's shown" {
   tab.click("Leave the rope")
   expect read_logbook(tab) == ["Chapel no. 1 Silver, 0:21"]
   expect tab.is_visible("Chapel 13 panes Best 0:21")
+}
+
+test "only the pause screen lists R among its keys" {
+  tab = start_game()
+  expect tab.texts(css(".keys dt")) == ["← →", "↑ ↓", "Space"]
+  tab.press("p")
+  expect tab.texts(css("dialog .keys div")).last() == "R Start again"
+}
+
+test "R does nothing while she works, on the title or at the finish" {
+  set_time_limit(2m)
+  tab = start_game()
+  fit_pane_below(tab)
+  tab.press("r")
+  expect tally(tab) == ["1 of 13", "0", "0:02"]
+  wait(1s)
+  expect tally(tab) == ["1 of 13", "0", "0:03"]
+  tab.press("p")
+  tab.click("Leave the rope")
+  tab.press("r")
+  expect tab.is_visible("Carry on Chapel, 1 of 13 fitted")
+  tab.store(:local, "panes", save_of([0]))
+  tab.click("Carry on Chapel, 12 of 13 fitted")
+  fit_pane_below(tab)
+  wait(2s)
+  tab.press("r")
+  expect tab.is_visible("Every pane is home")
+}
+
+test "R does nothing at the question about another tab's job, and works once that's declined" {
+  set_time_limit(2m)
+  tab = carry_on([0, 1, 5])
+  tab.press("p")
+  tab.store(:local, "panes", save_of([0, 5]))
+  tab.click("Carry on")
+  tab.press("r")
+  expect tab.is_visible("Replace it") and tally(tab)[0] == "10 of 13"
+  tab.click("Cancel")
+  tab.press("r")
+  expect_new_job(tab)
+}
+
+test "R with Ctrl or Cmd doesn't start again, and nor does one that was held from before the pause" {
+  set_time_limit(2m)
+  tab = carry_on([0, 1, 5])
+  tab.key_down("r")
+  tab.click("Pause and help")
+  tab.key_repeat("r")
+  tab.key_up("r")
+  for keys in ["ctrl+r", "meta+r"] { tab.press(keys) }
+  expect tab.is_visible("Paused") and tally(tab)[0] == "10 of 13"
 }
 
 test "on the smallest touch screens, the pause screen needs no scrolling, and a tap starts again" {

@@ -57,11 +57,12 @@ fn turn_page(key: KeyEvent) {
 
 fn hue_of(pane: Int) -> F64 { session.panes[pane].color.hue }
 
-pub view Keys() {
+pub view Keys(is_paused: Bool = false) {
   <dl class="keys">
     <div><dt><kbd>"←"</kbd><kbd>"→"</kbd></dt><dd>"Run, or steer"</dd></div>
     <div><dt><kbd>"↑"</kbd><kbd>"↓"</kbd></dt><dd>"Haul in, pay out"</dd></div>
     <div><dt><kbd>"Space"</kbd></dt><dd>"Kick off. Hold it to swing farther"</dd></div>
+    if is_paused { <div><dt><kbd>"R"</kbd></dt><dd>"Start again"</dd></div> }
   </dl>
   <p class="touch-keys">
     "Push the stick sideways to run, and up or down to work the rope. Hold Kick to swing farther."
