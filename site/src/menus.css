@@ -49,6 +49,15 @@ p { margin: 0; color: var(--parchment); font-size: 0.95rem; }
   .paused .menu { gap: 0.6rem; }
 }
 
+/* Where that side is narrow and short, its buttons take two rows, so the rest has to be smaller. */
+@media (orientation: landscape) and (34rem < height <= 46rem) and (width < 80rem) {
+  .paused { padding: 0.7rem 0.9rem; }
+  .paused .menu { gap: 0.45rem; }
+  .paused p, .rings { font-size: 0.8rem; line-height: 1.35; }
+  .rings { gap: 0.2rem; }
+  .paused .actions button { padding-inline: 0.4rem; }
+}
+
 /* On a phone, a menu has to be short for its buttons to be in view. */
 @media (max-width: 30rem), (max-height: 34rem) {
   .menu { gap: 0.45rem; }

@@ -60,6 +60,11 @@ kbd { color: var(--parchment); }
   .touch-keys { display: block; font-size: 0.95rem; }
 }
 
+/* This matches the rest of a narrow, short pause box. */
+@media (orientation: landscape) and (34rem < height <= 46rem) and (width < 80rem) {
+  .touch-keys { font-size: 0.8rem; line-height: 1.35; }
+}
+
 /* On a phone, the panel is a strip, and the list is one row that scrolls. */
 @media (orientation: portrait), (max-height: 34rem) {
   .progress { gap: 0.35rem; }

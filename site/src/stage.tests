@@ -410,6 +410,27 @@ test "on the smallest screens, all of each menu is in view" {
   expect tab.is_visible("Silver seal") and is_menu_in_view(tab, width, height)
 }
 
+test "on any screen, the pause box shows its buttons and its switch without scrolling" {
+  set_time_limit(4m)
+  tab = open_blank_tab()
+  if each(false, true) { tab.add_touch_screen() }
+  tab.visit(wheel)
+  tab.click("Take the rope")
+  tab.press("p")
+  wait(300ms)
+  var cut_off = List<(Int, Int)>()
+  for (width, height) in screen_sizes() + [(640, 353), (738, 737), (1280, 545)] {
+    tab.resize(width, height)
+    frame = tab.bounding_box(role(:dialog))
+    is_whole = tab.bounding_boxes(css("dialog .menu :is(button, input)"))
+      .all(box => { 0.0 <= box.y - frame.y <= frame.height - box.height })
+
+    if not is_whole { cut_off.push((width, height)) }
+  }
+
+  expect cut_off == []
+}
+
 fn is_menu_in_view(tab: BrowserTab, width: Int, height: Int) -> Bool {
   tab.bounding_boxes(css(".menu :is(h1, p, button, input)")).all(box => {
     0.0 <= box.x <= F64(width) - box.width and 0.0 <= box.y <= F64(height) - box.height
