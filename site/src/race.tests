@@ -1,7 +1,9 @@
 import json
 import test_tabs { BrowserTab, css, wait }
 import ./art/figure { Figure }
-import ./helpers { finish_clean_run, fit_pane_below, hold, quiet_tab, save_near_end, tally }
+import ./helpers {
+  finish_clean_run, fit_pane_below, hold, quiet_tab, read_logbook, save_near_end, tally,
+}
 import ./rules/climber { Controls }
 import ./rules/helpers as rule_helpers { clean_run }
 import ./rules/job { Tally }
@@ -160,4 +162,49 @@ test "the switch on the pause screen hides her, and is remembered" {
   tab.click("Leave the rope")
   wait(200ms)
   expect not is_at_spot(tab)
+}
+
+test "she starts again with the player, even after she has gone, and the logbook stays as it was" {
+  set_time_limit(4m)
+  tab = quiet_tab()
+  tab.store(:local, "panes", save_near_end(:chapel, 1))
+  tab.click("Carry on Chapel, 12 of 13 fitted")
+  wait(3s)
+  tab.click("This one again")
+  wait(29s)
+  wait_for_clock(tab, "0:30")
+  tab.press("p")
+  tab.click("Start again")
+  wait_for_clock(tab, "0:10")
+  expect is_at_spot(tab)
+  tab.reload()
+  expect read_logbook(tab) == ["Chapel no. 1 Gold, 0:27 Rival 0:27"]
+  expect tab.is_visible("Chapel 13 panes Best 0:27")
+}
+
+test "if she's hidden, she starts again out of sight" {
+  set_time_limit(2m)
+  tab = tab_with_rival()
+  carry_on_in_air(tab, 720)
+  tab.click("Show the rival")
+  tab.press("r")
+  wait_for_clock(tab, "0:10")
+  expect not is_at_spot(tab)
+  tab.press("p")
+  tab.click("Show the rival")
+  wait(200ms)
+  expect is_at_spot(tab)
+}
+
+test "a run that the player starts again from just after its last pane is the new job's rival" {
+  set_time_limit(2m)
+  tab = quiet_tab()
+  tab.store(:local, "panes", save_near_end(:chapel, 1))
+  tab.click("Carry on Chapel, 12 of 13 fitted")
+  wait(500ms)
+  expect tally(tab)[0] == "13 of 13"
+  tab.press("p")
+  tab.press("r")
+  wait_for_clock(tab, "0:10")
+  expect is_at_spot(tab)
 }

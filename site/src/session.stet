@@ -163,8 +163,8 @@ fn announce(event: Event) {
   if event is :cracked(pane) { tell_of_crack(pane) }
 }
 
-// Stopping this takes its notices back. Only a toast with a button does that, so it has a spare one,
-// which style.css hides.
+// Stopping this takes its notices back. Only a toast with a button does that, so it has a spare
+// one, which style.css hides.
 action tell_of_crack(pane: Int) {
   overlap if running
 

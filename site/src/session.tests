@@ -1,6 +1,8 @@
+import json
 import test_tabs { BrowserTab, css, wait }
-import ./helpers { quiet_tab, read_logbook, tally }
+import ./helpers { crack_first_pane, quiet_tab, read_logbook, save_of, tally }
 import ./rules/helpers as rule_helpers { clean_run }
+import ./rules/recording
 
 with test_tabs
 
@@ -18,12 +20,12 @@ fn keys_for(controls: Controls) -> List<Text> {
   keys
 }
 
-// Carries on from a pause, and holds these controls for a tick each. Frames are 8 ms apart, so
-// each has one tick at most, and this works out which ones do. `model` follows the page's job.
-fn press_exactly(tab: BrowserTab, edit model: Job, presses: [Controls]) {
+// Leaves a pause by this button, and holds these controls for a tick each. Frames are 8 ms apart,
+// so each has one tick at most, and this works out which ones do. `model` follows the page's job.
+fn press_exactly(tab: BrowserTab, button: Str, edit model: Job, presses: [Controls]) {
   tab.set_frame_rate(125)
   wait(200ms)
-  tab.click("Carry on")
+  tab.click(button)
   var held = List<Text>(), owed = 0.0, frames = 0
   for controls in presses {
     keys = keys_for(controls)
@@ -59,11 +61,40 @@ test "the clean run, played by the keys and reloaded in mid-air, earns gold and 
   tab.resize(320, 520)
   tab.click("Take the rope")
   tab.press("p")
-  press_exactly(tab, edit model, presses[..720])
+  press_exactly(tab, "Carry on", edit model, presses[..720])
   expect model.climber.stance is :flying(_) and tally(tab)[2] == "0:06"
   tab.reload()
   tab.click("Carry on Chapel, {model.workshop.fitted_count()} of 13 fitted")
-  press_exactly(tab, edit model, presses[720..])
+  press_exactly(tab, "Carry on", edit model, presses[720..])
+  tab.set_frame_rate(10)
+  wait(3s)
+  expect tab.texts(css(".award h2, .result"))
+    == ["Gold seal", "Chapel window no. 1 took 0:27, with 10 kicks and not one crack."]
+  tab.click("Next window")
+  expect read_logbook(tab) == ["Chapel no. 1 Gold, 0:27 Rival 0:27"]
+}
+
+test "after a crack, or a save with no recording, starting again gives the same run as a new job" {
+  set_time_limit(4m)
+  tab = quiet_tab()
+  tab.resize(320, 520)
+  if each(true, false) {
+    tab.set_frame_rate(20)
+    tab.click("Take the rope")
+    crack_first_pane(tab)
+  } else {
+    tab.store(:local, "panes", save_of([0]).replace("7200", "2400"))
+    tab.click("Carry on Chapel, 12 of 13 fitted")
+  }
+
+  tab.press("p")
+  presses = clean_run(Wall(:chapel, 1)).recording else panic("it was recorded")
+  var model = Job(Wall(:chapel, 1))
+  press_exactly(tab, "Start again", edit model, presses[..720])
+  tab.press("p")
+  saved = json.parse(tab.stored(:local, "panes") else panic("it was saved")).at("unfinished")
+  expect saved.at("recording").decode<Text>() == recording.write(presses[..720])
+  press_exactly(tab, "Carry on", edit model, presses[720..])
   tab.set_frame_rate(10)
   wait(3s)
   expect tab.texts(css(".award h2, .result"))
