@@ -5,9 +5,11 @@ import widgets/dialog
 import widgets/shortcuts { Command }
 import widgets/toasts
 import widgets/tooltips
+import ./history
 import ./input
 import ./menus
 import ./panel
+import ./rules/job { Job }
 import ./saves
 import ./session
 import ./sound
@@ -17,8 +19,17 @@ import ./thumbs
 
 with Speaker = WebAudio {}
 
-// Only the player can give up a saved job.
+// Only the player can give up a saved job, by agreeing to it or by starting again.
 claim before saves.give_up(_) { dialog.confirm returned true }
+claim never uses saves.wipe except [session.start_again]
+
+// Unless a job is carried on from a save, it's just a new one, and is recorded from its start.
+claim before session.play(next) {
+  saves.take_up called or (identical(next.job, Job(next.job.wall)) and next.recording is not none)
+}
+
+// Nothing but the news of a tick, such as the last pane going in, adds to the logbook.
+claim never uses history.enter except [session.announce]
 
 type Shortcut = pause | pause_or_carry_on | start_again | mute
 

@@ -82,6 +82,8 @@ pub fn resume() {
 }
 
 pub fn start_again() {
+  claim saves.wipe called and play called
+
   saves.wipe()
   tell_of_crack.stop()
   play(Run(@job.wall))
