@@ -121,7 +121,9 @@ These are proved, for every window and whatever the player presses:
 | There's a forecast for the ring just when she's in the air. | forecast.stet |
 | Pausing a game asks for a save, and so does the news of a pane going in or cracking. No pane goes in or cracks without that news. | ../session.stet, job.stet |
 | Finishing a window sets that size's best time to the quicker of the two, and leaves alone the other sizes' times and a saved job for another window. | ../saves.stet |
-| Saving and finishing leave alone any saved job that isn't this tab's own, and if there's none such, the job is saved. The page gives up a saved job only after a question that was answered yes. | ../saves.stet, ../app.stet |
+| Saving and finishing leave alone any saved job that isn't this tab's own, and if there's none such, the job is saved. Apart from starting again, the page gives up a saved job only after a question that was answered yes. | ../saves.stet, ../app.stet |
+| Starting again asks for a wipe, and nothing else does. A wipe removes the saved job just when it's this tab's own, and leaves the best times alone. | ../session.stet, ../app.stet, ../saves.stet |
+| Any job that the player begins, unless it's carried on from a save, is a new job that's recorded from its start. Only the news of a tick enters a finish in the logbook. | ../app.stet |
 | Carrying on gives the saved size, seed, tally and fitted panes, and keeps the order of the list. Whatever the save holds, she's either at its place or standing above the window, and the rules on stone and on panes hold. | ../saves.stet, job.stet |
 | A job that's restored from its own wall, panes, tally and place is that very job, as long as she's within bounds: on the wall, and no faster or farther out than the limits below. | job.stet |
 | The advice says "next pane" only when one is waiting. It says that the crew is lowering it just when she stands waiting for it, and that the window is whole just when every pane is in. | ../words.stet |
@@ -152,6 +154,9 @@ proof. The proofs stop at these places:
   none of the pilot's, that finishes are entered in the order they were made, and that tabs lose none.
   So is it that a recording reads back exactly from its text, and that the page gives the rival the
   job's clock, paints her where she is and lets her change nothing.
+- **Starting again.** It's only tested that the new job is in the same window and is running, that the
+  wipe reaches the browser, that the shards and the notice go, and that the rival starts again and keeps
+  her recording.
 - **Panics.** A claim says nothing of a call that panics. A window whose outlines were more than 9 m
   from its middle would panic rather than be rigged.
 
@@ -176,10 +181,13 @@ These are only tested:
 - The logbook agrees with a plain model on random finishes. With 500 entries it draws only a few, and
   the keys reach them all.
 - A whole run that's played by the keys, and reloaded in mid-air, earns its seal and leaves a rival.
+  So does one that was started again.
 - The rival is silent, casts no shadow inside, lies behind the player and the ring, and is rubbed out
   around each number.
 - The notices and the pause box are clear of what they used to cover, at 1280 by 800 and 340 by 600.
-  Every menu fits the smallest screens.
+  Every menu fits the smallest screens, and the pause box needs no scrolling to reach its buttons at
+  36 sizes.
+- R starts again only on the pause screen, and not with Ctrl or Cmd, or if it was already held.
 - The typed number, the keys, the touch controls, pausing, the address, the panel's figures, and chosen
   pixels of both pictures. A held P, Escape, M or Space pauses, mutes or presses a button just once.
 
@@ -218,6 +226,7 @@ checks what then comes out of the browser, or how the tones sound.
   history.stet stores the finishes, book.stet lists them, and race.stet keeps the rival up to time.
 
 The page uses Stet's look, icons, dialogs, toasts, tooltips, list keys and shortcuts. The shortcuts
-widget handles pause and sound, but not movement or the help sheet, since it knows of presses and not of
-keys that are held. The logbook is a long list and not extra/data_table, since each entry is one button
-in a fixed order, with no columns to sort, filter or select.
+widget handles pause, starting again and sound, but not movement or the help sheet, since it knows of
+presses and not of keys that are held. A plain toast can't be taken back, so the crack notice is one with
+a button, which is hidden. The logbook is a long list and not extra/data_table, since each entry is one
+button in a fixed order, with no columns to sort, filter or select.
