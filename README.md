@@ -105,7 +105,12 @@ screen hides her.
 
 ## The rules, and how they're checked
 
-These are proved, for every window and whatever the player presses:
+A job is one go at a window, and its tally is its time, kicks and cracks. The game moves in ticks of
+1/120 s. A tab's own job is the one that it last saved or carried on from, or that the player agreed to
+replace.
+
+These are proved, for every window and whatever the player presses. The list after the table says where
+the proofs stop.
 
 | Rule | Where, in site/src/rules |
 |-|-|
@@ -118,45 +123,48 @@ These are proved, for every window and whatever the player presses:
 | A fitted pane comes out only when she's left hanging in its opening, and a finished window stays finished. | job.stet |
 | Each corner of every opening's outline, to the nearest centimeter, is within the swing of its anchor's rope, which is three across for every four down, or about 37° to either side. The rope is long enough for all of that swing. While she carries a pane, her rope is on that anchor. | rig.stet, wall.stet, job.stet |
 | The clock counts every tick until the last pane is in, and the tally counts each crack once. | job.stet |
-| There's a forecast for the ring just when she's in the air. | forecast.stet |
-| Pausing a game asks for a save, and so does the news of a pane going in or cracking. No pane goes in or cracks without that news. | ../session.stet, job.stet |
-| Finishing a window sets that size's best time to the quicker of the two, and leaves alone the other sizes' times and a saved job for another window. | ../saves.stet |
-| Saving and finishing leave alone any saved job that isn't this tab's own, and if there's none such, the job is saved. Apart from starting again, the page gives up a saved job only after a question that was answered yes. | ../saves.stet, ../app.stet |
-| Starting again asks for a wipe, and nothing else does. A wipe removes the saved job just when it's this tab's own, and leaves the best times alone. | ../session.stet, ../app.stet, ../saves.stet |
-| Any job that the player begins, unless it's carried on from a save, is a new job that's recorded from its start. Only the news of a tick enters a finish in the logbook. | ../app.stet |
-| Carrying on gives the saved size, seed, tally and fitted panes, and keeps the order of the list. Whatever the save holds, she's either at its place or standing above the window, and the rules on stone and on panes hold. | ../saves.stet, job.stet |
-| A job that's restored from its own wall, panes, tally and place is that very job, as long as she's within bounds: on the wall, and no faster or farther out than the limits below. | job.stet |
+| A landing place is worked out for the ring whenever she's in the air, and at no other time. | forecast.stet |
+| Pausing asks for a save. Every pane that goes in or cracks is reported to the page, and that report asks for a save too. Only a report from the game can add a finish to the logbook. | ../session.stet, ../app.stet, job.stet |
+| When a finish is saved, that size's best time becomes the quicker of the old and the new. The other sizes' times stay, and so does a saved job for another window. | ../saves.stet |
+| Saving and finishing never replace or remove another tab's job. If none is in the way, saving stores this tab's job. Agreeing to replace a job takes a yes to a question. | ../saves.stet, ../app.stet |
+| Only starting again asks to wipe the saved job. A wipe removes this tab's own job, and leaves another tab's job and the best times alone. | ../session.stet, ../app.stet, ../saves.stet |
+| Unless it's carried on from a save, a job in a given window always begins the same way, and is recorded from its start. | ../app.stet |
+| Carrying on gives the saved size, window number, tally and fitted panes, and keeps the order of the list. Whatever the save holds, she's either at the saved place or standing above the window, and the rules on stone and on panes hold. | ../saves.stet, job.stet |
+| A job's window, panes, tally and her place are enough to bring back that very job, as long as she's on the wall and within the limits on speed and distance. | job.stet |
 | The advice says "next pane" only when one is waiting. It says that the crew is lowering it just when she stands waiting for it, and that the window is whole just when every pane is in. | ../words.stet |
 | When the advice says left, right, up or down with a distance, the middle of the opening for her pane lies that way. From her fourth kick on, if she has a pane and is neither hanging nor within reach, it gives that opening's number and each distance of half a meter or more, to the nearest meter. | ../words.stet |
 | The advice says to hold still just when she stands within 0.6 m of the opening for her pane. | ../words.stet |
 | The lesson on kicking sends her down to an opening only when its middle is below her. | ../words.stet |
 | A tally's seal is the one in the table above, and more time or more cracks never gives a better one. | seal.stet |
-| The logbook has an entry for every finish that it's given, and only one for each window. A new finish loses no entry and makes none worse. It puts its window first, with the better seal and the quicker time, and the others keep their order. | logbook.stet |
-| A run becomes its window's rival just when it has a recording and is quicker than any rival that the window had. The 21st entry loses its rival, none below it has one, and the others keep theirs. | logbook.stet |
-| Being recorded changes nothing in a job. A new job's recording lasts for just ten minutes on the clock, and playing it from the start gives that very job. | run.stet |
-| A run that's carried on from its own job and recording is that very run. No other recording changes the job. | run.stet |
-| A rival's recording finishes her window. When she's brought up to a time, she's just where that recording leads by then, unless it has ended. | rival.stet |
+| The logbook has one entry for each window that it's given a finish for. A new finish loses no entry and makes none worse. It puts its window first, with the better seal and the quicker time, and the others keep their order. | logbook.stet |
+| The logbook names a run as its window's rival just when it has a recording and is quicker than any rival that the window had. An entry loses its rival when it drops to 21st place, and the first 20 keep theirs. | logbook.stet |
+| Being recorded changes nothing in a job. Playing a job's recording from the start gives that very job. The recording is kept until the clock passes ten minutes, and no longer. | run.stet |
+| Carrying on with a job's own recording keeps that recording. A wrong one can't change the job. | run.stet |
+| A rival's recording finishes her window. When she's moved on to a later time, she's just where that recording leads by then, unless it has ended. | rival.stet |
 
-The claims give the distances, speeds and times above as numbers, so changing a constant breaks its
+The claims give the table's distances, speeds and times as numbers, so changing a constant breaks its
 proof. The proofs stop at these places:
 
 - **Geometry.** How far she is from an opening, and which one she's in, are worked out from the
   outlines. That's only tested, and so are her speed and that she can really get about the swing.
-- **The page.** The rules are proved a tick at a time. That the loop runs 120 ticks a second, passes
-  on their news and shows their results is only tested. The claims in session.stet and app.stet rest
+- **The page.** The rules are proved a tick at a time. That the page runs 120 ticks a second, acts on
+  what they report and shows their results is only tested. The claims in session.stet and app.stet rest
   on Stet's experimental model of a page.
-- **Saving.** It's only tested that a save which is asked for reaches the browser with the right job
-  in it, and that a job in which nothing has happened to a pane is left out. Telling which job is a
-  tab's own is only tested too: it's the one that it last saved or carried on from, or that the player
-  gave up. So is it that play keeps her within bounds, that her place reads back exactly from its
-  text, that leaving the page saves, and that a job comes back paused.
-- **The logbook and the rival.** It's only tested that the page stores each finish with its seal, and
-  none of the pilot's, that finishes are entered in the order they were made, and that tabs lose none.
-  So is it that a recording reads back exactly from its text, and that the page gives the rival the
-  job's clock, paints her where she is and lets her change nothing.
-- **Starting again.** It's only tested that the new job is in the same window and is running, that the
-  wipe reaches the browser, that the shards and the notice go, and that the rival starts again and keeps
-  her recording.
+- **Saving.** What a change does to the save is proved. The way there and back is only tested:
+  - that the right job or best time is handed over, reaches the browser and reads back exactly;
+  - which job is a tab's own;
+  - that leaving the page saves, and that a job isn't saved until a pane has gone in or cracked;
+  - that play stays within the limits on speed and distance, which are given below;
+  - that a job comes back paused if she was off her feet.
+- **The logbook.** What adding one finish does is proved. It's only tested that the page stores each
+  finish with its seal, and none of the pilot's, that tabs lose none, and that each is added in the order
+  it was made, with its own recording.
+- **The rival.** That she appears at all is only tested: that her recording is stored, isn't cleared away
+  with the spare ones, reads back exactly and is accepted. So is it that the page gives her the job's
+  clock, paints her where she is and lets her change nothing.
+- **New jobs.** It's only tested that one begins with an empty window, pane 1 and a tally of nothing.
+  After starting again, it's only tested that the job is in the same window and is running, that the
+  shards and the notice go, and that the rival starts again too.
 - **Panics.** A claim says nothing of a call that panics. A window whose outlines were more than 9 m
   from its middle would panic rather than be rigged.
 
@@ -195,7 +203,7 @@ A held Enter isn't checked. Stet's pages drop its repeats by themselves, so the 
 same whether or not `ignore_repeats` in app.stet does too.
 
 A save is checked at run time, as it's read. A job is ignored if it has lost or doubled a pane, or has
-a tally that no play could reach. So is a best time that can't be read, but the rest of the save is
+a count in its tally that's over 2^52. So is a best time that can't be read, but the rest of the save is
 kept. Her place alone is ignored if:
 
 - she's standing off the stone, or hanging anywhere but in the empty opening that it names;
@@ -204,8 +212,8 @@ kept. Her place alone is ignored if:
 - her rope isn't on one of the window's anchors, or isn't on the one for the pane in her hands;
 - she's partway through a fitting or a wait that she couldn't be.
 
-Saves aren't signed, so one that's edited to another possible place is believed, though its run is no
-longer recorded.
+Saves aren't signed. One that's edited to another possible place, or to another tally, is believed and can
+earn a seal and a best time, though its run is no longer recorded.
 
 Each finish and each recording is a record of its own, in the browser's IndexedDB, so one that can't be
 read is dropped alone. A finish takes under 100 bytes, and is never changed or removed. A recording has
