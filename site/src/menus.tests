@@ -224,3 +224,51 @@ test "on the smallest touch screens, the pause screen needs no scrolling, and a 
   tab.tap("Start again")
   expect_new_job(tab)
 }
+
+const carry_on_with_one = "Carry on Chapel, 1 of 13 fitted"
+
+// The title of a phone, with a job that will come back paused.
+fn reloaded_in_mid_air(width: Int, height: Int) -> BrowserTab {
+  tab = start_on_phone(width, height)
+  fit_pane_below(tab)
+  tab.tap("Kick")
+  wait(200ms)
+  tab.tap("Pause and help")
+  tab.reload()
+  tab
+}
+
+// Taps a point of the screen, which has to be somewhere on the target.
+fn tap_at(tab: BrowserTab, target: Str, x: F64, y: F64) {
+  box = tab.bounding_box(target)
+  tab.finger_down(target, x - box.x, y - box.y)
+  tab.finger_up()
+}
+
+test "a second tap on the left end of the title's Carry on keeps the job, however late it comes" {
+  set_time_limit(4m)
+  (width, height, delay) =
+    each((667, 375, 600ms), (667, 375, 5s), (640, 300, 600ms), (640, 360, 600ms), (720, 360, 600ms))
+
+  tab = reloaded_in_mid_air(width, height)
+  button = tab.bounding_box(carry_on_with_one)
+  (x, y) = (button.x + 4.0, button.y + button.height / 2.0)
+  tap_at(tab, carry_on_with_one, x, y)
+  wait(delay)
+  expect tab.is_visible("Paused")
+  tap_at(tab, role(:dialog), x, y)
+  expect tally(tab) == ["1 of 13", "0", "0:02"]
+  tab.reload()
+  expect tab.is_visible(carry_on_with_one)
+}
+
+test "a job that has come back paused can still be started again" {
+  set_time_limit(2m)
+  tab = reloaded_in_mid_air(667, 375)
+  tab.tap(carry_on_with_one)
+  wait(1s)
+  tab.tap("Start again")
+  expect_new_job(tab)
+  tab.reload()
+  expect tab.texts(css(".actions button")) == ["Take the rope"]
+}
