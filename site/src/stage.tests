@@ -1,11 +1,15 @@
+import json
 import random
 import test_tabs {
   BoundingBox, BrowserTab, TestColor, becomes_true, css, open_blank_tab, role, wait,
 }
 import ./helpers { advice, carry_on, fit_pane_below, hold, save_of, start_game, tally, wheel }
+import ./rules/pilot { half_done }
 import ./rules/rose { Church }
+import ./rules/run { Run }
 import ./rules/vector { Vector }
 import ./rules/wall { Wall }
+import ./saves { Unfinished }
 
 with test_tabs
 
@@ -435,4 +439,66 @@ fn is_menu_in_view(tab: BrowserTab, width: Int, height: Int) -> Bool {
   tab.bounding_boxes(css(".menu :is(h1, p, button, input)")).all(box => {
     0.0 <= box.x <= F64(width) - box.width and 0.0 <= box.y <= F64(height) - box.height
   })
+}
+
+// Chromium gives a tap to a button that's up to this many pixels from the middle of the finger.
+const finger_reach = 16.0
+
+fn is_within_reach(a: BoundingBox, b: BoundingBox) -> Bool {
+  across = max(a.x - b.x - b.width, b.x - a.x - a.width)
+  down = max(a.y - b.y - b.height, b.y - a.y - a.height)
+  max(across, down) <= finger_reach
+}
+
+// The panel grows with the screen's width, and each menu's buttons wrap at a width of their own.
+fn menu_sizes() -> List<(Int, Int)> {
+  screen_sizes()
+    + [(640, 360), (667, 375), (720, 360), (481, 520)]
+    + List.filled_by(7, step => (1040 + 10 * step, 545))
+}
+
+test "on any screen, a finger that has pressed Carry on can't reach a button that gives up a job" {
+  set_time_limit(5m)
+  tab = open_blank_tab()
+  if each(false, true) { tab.add_touch_screen() }
+  tab.set_reduced_motion(true)
+  tab.visit(wheel)
+  tab.set_frame_rate(1)
+
+  // These give the title its narrowest Carry on, and its widest and lowest.
+  cathedral = json.encode(Unfinished.of(Run.unrecorded(half_done(Wall(:cathedral, 1)))))
+  saved_jobs = [
+    save_of(List.filled_by(12, pane => pane + 1)),
+    `{"unfinished":` + cathedral + `,"bests":[{"church":"chapel","ticks":9000}]}`,
+  ]
+
+  on_title = menu_sizes().map(size => {
+    tab.resize(size.0, size.1)
+    saved_jobs.map(save => {
+      tab.store(:local, "panes", save)
+      tab.bounding_box(css(".actions .primary"))
+    })
+  })
+
+  // With another tab's job in the way, the pause box's Carry on brings up a question.
+  tab.click(css(".actions .primary"))
+  tab.press("p")
+  tab.store(:local, "panes", save_of([0, 5]))
+  var within_reach = List<Text>()
+  for index, (width, height) in menu_sizes() {
+    tab.resize(width, height)
+    (on_pause, start_again) = (tab.bounding_box("Carry on"), tab.bounding_box("Start again"))
+    if on_title[index].any(box => is_within_reach(box, start_again)) {
+      within_reach.push("Start again at {width} by {height}")
+    }
+
+    tab.press("p")
+    if is_within_reach(on_pause, tab.bounding_box("Replace it")) {
+      within_reach.push("Replace it at {width} by {height}")
+    }
+
+    tab.press("escape")
+  }
+
+  expect within_reach == []
 }
