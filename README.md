@@ -68,6 +68,11 @@ it's shown.
 The saved job is wiped at that moment, even if it's an earlier one that you agreed to replace. But a job
 that another tab has saved in the meantime stays, and the new job asks before it takes that one's place.
 
+On any screen that the game fits, "Start again" is more than 16 px from where the title's "Carry on" was,
+which is as far as Chromium moves a tap to find a button. So a second press there never starts again,
+however late it comes. It may find "Leave the rope", which keeps the job. "Replace it", in the question
+about another tab's job, is as far from the pause box's "Carry on".
+
 ### Seals
 
 Each finish earns a seal, by the clock's whole seconds as shown. While she works, the panel shows the
@@ -195,6 +200,7 @@ These are only tested:
 - The notices and the pause box are clear of what they used to cover, at 1280 by 800 and 340 by 600.
   Every menu fits the smallest screens, and the pause box needs no scrolling to reach its buttons at
   36 sizes.
+- Neither "Carry on" is within a finger's reach of the button that would give up a job, at 44 sizes.
 - R starts again only on the pause screen, and not with Ctrl or Cmd, or if it was already held.
 - The typed number, the keys, the touch controls, pausing, the address, the panel's figures, and chosen
   pixels of both pictures. A held P, Escape, M or Space pauses, mutes or presses a button just once.

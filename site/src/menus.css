@@ -31,6 +31,17 @@ p { margin: 0; color: var(--parchment); font-size: 0.95rem; }
 .actions small { color: inherit; font-weight: 400; }
 .best { color: var(--faded); }
 
+/* A second tap on the title's Carry on mustn't find Start again. So if the title's buttons take two
+   rows, Carry on has the lower one, which is below the pause box's buttons. */
+.actions:has(small) { flex-wrap: wrap-reverse; }
+
+/* On a phone on its side, they're level. Carry on is in the right half of the screen, so Start again
+   keeps to the left half. */
+@media (orientation: landscape) and (max-height: 34rem) {
+  .paused .actions { display: grid; grid-template-columns: repeat(4, 1fr); }
+  .paused .actions :last-child { grid-column: 4; }
+}
+
 .heading { display: flex; align-items: center; justify-content: space-between; }
 .heading label { min-height: 1.75rem; }
 
@@ -42,9 +53,9 @@ p { margin: 0; color: var(--parchment); font-size: 0.95rem; }
 .cracking { border-color: hsl(0 100% 60%); color: white; }
 
 /* With room for it, the pause box keeps to the side, so that the player can see where she is. It
-   leaves space below for the notice of a crack. */
+   leaves space below for the notice of a crack, and for a finger that's still on the title's Carry on. */
 @media (orientation: landscape) and (height > 34rem) {
-  .paused { width: calc(var(--side) - 1.2rem); max-height: calc(100dvh - 5rem); margin: auto 0.6rem 4.4rem auto; padding: 1rem 1.2rem; }
+  .paused { width: calc(var(--side) - 1.2rem); max-height: calc(100dvh - 5.6rem); margin: auto 0.6rem 5rem auto; padding: 1rem 1.2rem; }
   .paused::backdrop { background: rgb(17 13 25 / 0.25); }
   .paused .menu { gap: 0.6rem; }
 }

@@ -255,9 +255,9 @@ test "a second tap on the left end of the title's Carry on keeps the job, howeve
   (x, y) = (button.x + 4.0, button.y + button.height / 2.0)
   tap_at(tab, carry_on_with_one, x, y)
   wait(delay)
-  expect tab.is_visible("Paused")
+  expect tab.is_visible("Paused") and tally(tab) == ["1 of 13", "0", "0:03"]
   tap_at(tab, role(:dialog), x, y)
-  expect tally(tab) == ["1 of 13", "0", "0:02"]
+  expect tally(tab) == ["1 of 13", "0", "0:03"]
   tab.reload()
   expect tab.is_visible(carry_on_with_one)
 }
