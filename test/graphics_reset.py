@@ -1,0 +1,63 @@
+#!/usr/bin/env python3
+"""Restarts the browser's GPU process, as a driver's reset would, and checks what comes back."""
+from chromium import open_game
+
+GPU_CANVASES = [
+    "--enable-gpu", "--ignore-gpu-blocklist", "--enable-gpu-rasterization", "--use-gl=angle",
+    "--use-angle=swiftshader", "--enable-unsafe-swiftshader", "--disable-gpu-process-crash-limit",
+]
+LESS_MOTION = ["--force-prefers-reduced-motion"]
+
+# These change from frame to frame while she works, as the opening glows.
+MOVING = ["layer-worker", "layer-shadow"]
+
+
+def pictures(tab):
+    """The name of each canvas that's in view, with a small copy of its pixels."""
+    return tab.evaluate("""[...document.querySelectorAll("canvas")].filter(it => it.clientWidth).map(canvas => {
+      const pen = new OffscreenCanvas(96, 96).getContext("2d")
+      pen.drawImage(canvas, 0, 0, 96, 96)
+      return [canvas.className, [...pen.getImageData(0, 0, 96, 96).data]]
+    })""")
+
+
+def reset_graphics(tab):
+    tab.evaluate("""
+      window.lost = new Set(document.querySelectorAll("canvas"))
+      addEventListener("contextrestored", event => lost.delete(event.target), { capture: true })
+    """)
+    tab.call_browser("Browser.crashGpuProcess")
+    tab.wait_until(lambda: tab.evaluate("[...lost].every(it => !it.clientWidth)"))
+
+
+def expect_pictures_back(tab, screen, moving=()):
+    tab.wait_for_frames()
+    before = pictures(tab)
+    reset_graphics(tab)
+
+    # This counts frames, and not a second, so that a slow machine gives the same answer.
+    tab.wait_for_frames()
+    after = pictures(tab)
+    assert [name for name, _ in before] == [name for name, _ in after]
+    wrong = [
+        name for (name, old), (_, new) in zip(before, after)
+        if (any(old) != any(new) if name in moving else old != new)
+    ]
+    assert not wrong, f"{screen}: these didn't come back: {wrong}"
+
+
+with open_game(1280, 800, GPU_CANVASES + LESS_MOTION) as tab:
+    expect_pictures_back(tab, "on the title")
+
+    tab.take_the_rope()
+    tab.fit_first_pane()
+    saved = tab.saved_job()
+    expect_pictures_back(tab, "while she works", moving=MOVING)
+    assert tab.tally()[:2] == ["1 of 13", "0"] and not tab.is_paused()
+    assert tab.saved_job() == saved
+
+    tab.press("KeyP", "p")
+    tally, saved = tab.tally(), tab.saved_job()
+    expect_pictures_back(tab, "during a pause")
+    assert tab.is_paused() and tab.tally() == tally
+    assert tab.saved_job() == saved and saved["recording"]
