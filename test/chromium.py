@@ -120,7 +120,7 @@ class Tab:
 
 
 @contextlib.contextmanager
-def open_game(width, height, flags=()):
+def open_game(width, height, flags=(), saved_job=None):
     """A fresh browser, at the title of chapel no. 1."""
     program = os.environ.get("CHROME") or os.environ.get("CHROME_PATH") or shutil.which("chromium")
     assert program, "Chromium wasn't found"
@@ -136,6 +136,10 @@ def open_game(width, height, flags=()):
         try:
             tab = Tab(browser.stdin.fileno(), browser.stdout.fileno())
             tab.resize(width, height)
+            if saved_job:
+                save = json.dumps({"unfinished": saved_job})
+                tab.call("Page.enable")
+                tab.call("Page.addScriptToEvaluateOnNewDocument", source=f"localStorage.panes ??= {json.dumps(save)}")
             tab.call("Page.navigate", url=f"http://127.0.0.1:{server.server_port}/?church=chapel&window=1")
             tab.wait_until(lambda: tab.texts(".actions .primary"))
             yield tab

@@ -13,11 +13,13 @@ MOVING = ["layer-worker", "layer-shadow"]
 
 
 def pictures(tab):
-    """The name of each canvas that's in view, with a small copy of its pixels."""
+    """The name of each canvas that's in view, with a small copy of how it looks over black."""
     return tab.evaluate("""[...document.querySelectorAll("canvas")].filter(it => it.clientWidth).map(canvas => {
       const pen = new OffscreenCanvas(96, 96).getContext("2d")
+      pen.fillRect(0, 0, 96, 96)
       pen.drawImage(canvas, 0, 0, 96, 96)
-      return [canvas.className, [...pen.getImageData(0, 0, 96, 96).data]]
+      const colors = pen.getImageData(0, 0, 96, 96).data.filter((_, index) => index % 4 < 3)
+      return [canvas.className || canvas.parentElement.id, [...colors]]
     })""")
 
 
@@ -28,6 +30,11 @@ def reset_graphics(tab):
     """)
     tab.call_browser("Browser.crashGpuProcess")
     tab.wait_until(lambda: tab.evaluate("[...lost].every(it => !it.clientWidth)"))
+
+
+def are_alike(old, new):
+    # The GPU smooths fine edges a little differently, by what it has drawn before.
+    return sum(abs(a - b) for a, b in zip(old, new)) <= 0.01 * sum(old)
 
 
 def expect_pictures_back(tab, screen, moving=()):
@@ -41,7 +48,7 @@ def expect_pictures_back(tab, screen, moving=()):
     assert [name for name, _ in before] == [name for name, _ in after]
     wrong = [
         name for (name, old), (_, new) in zip(before, after)
-        if (any(old) != any(new) if name in moving else old != new)
+        if (any(old) != any(new) if name in moving else not are_alike(old, new))
     ]
     assert not wrong, f"{screen}: these didn't come back: {wrong}"
 
@@ -61,3 +68,27 @@ with open_game(1280, 800, GPU_CANVASES + LESS_MOTION) as tab:
     expect_pictures_back(tab, "during a pause")
     assert tab.is_paused() and tab.tally() == tally
     assert tab.saved_job() == saved and saved["recording"]
+
+# Every canvas comes back on the other screens too, at a phone's size, where one picture is hidden.
+ONE_PANE_LEFT = {
+    "church": "chapel",
+    "seed": 1,
+    "workshop": {"list": [0], "in_hand": None, "fitted": [False] + [True] * 12},
+    "tally": {"ticks": 7200, "kicks": 20, "cracks": 2},
+}
+
+with open_game(390, 700, GPU_CANVASES + LESS_MOTION, saved_job=ONE_PANE_LEFT) as tab:
+    expect_pictures_back(tab, "on a phone's title")
+    tab.take_the_rope()
+    tab.press("KeyP", "p")
+    expect_pictures_back(tab, "during a phone's pause")
+    tab.press("KeyP", "p")
+    tab.wait_until(lambda: not tab.is_paused())
+    tab.fit_first_pane()
+    expect_pictures_back(tab, "at the finish")
+
+    tab.click(".actions .primary")
+    tab.wait_until(lambda: tab.texts(".standing button"))
+    tab.click(".standing button")
+    tab.wait_until(lambda: any(name == "entry-chapel-1" and any(pixels) for name, pixels in pictures(tab)))
+    expect_pictures_back(tab, "in the logbook")
