@@ -9,6 +9,7 @@ It's written in Stet, whose pages are experimental. It has been tried only in Ch
 
     stet run --watch    # serves it at http://127.0.0.1:8080
     stet test           # the page tests need Chromium
+    stet test --scripts # and the scripts in test/ need Python 3 too
     stet prove
 
 ## How to play
@@ -54,6 +55,9 @@ that one stays, and a paused game asks before it goes on and takes its place.
 Carrying on from a save is the same as carrying on from a pause. If she was in the air or hanging, the
 job comes back paused. If the save has no place for her, or one that can't be read or can't be so, she
 starts above the window with the same panes and tally.
+
+If the browser resets its graphics, the pictures are painted again as soon as it has recovered, on any
+screen. The job and its recording are untouched.
 
 A browser that's killed may lose up to about a minute of its latest jobs and best times.
 
@@ -204,6 +208,12 @@ These are only tested:
 - R starts again only on the pause screen, and not with Ctrl or Cmd, or if it was already held.
 - The typed number, the keys, the touch controls, pausing, the address, the panel's figures, and chosen
   pixels of both pictures. A held P, Escape, M or Space pauses, mutes or presses a button just once.
+
+A page test can't stage the following, so the scripts in test/ drive the built page in Chromium:
+
+- **A reset of the graphics.** The GPU process is restarted on the title, at work, in a pause, at the
+  finish and in the logbook, and every canvas in view is back three frames after it's restored. That GPU
+  is drawn in software. No real graphics card was tried.
 
 A held Enter isn't checked. Stet's pages drop its repeats by themselves, so the test browser shows the
 same whether or not `ignore_repeats` in app.stet does too.

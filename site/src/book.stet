@@ -47,7 +47,7 @@ pub view Book(on.close) {
               width="128"
               height="128"
               aria-hidden="true"
-              on.mount={await paint_picture(element, entry.church, entry.seed)}
+              on.mount={await keep_painted(element, entry.church, entry.seed)}
             ></canvas>
             <span>
               <strong>"{entry.church.label} no. {entry.seed}"</strong> " "
@@ -86,10 +86,15 @@ action focus_row(entry: Entry) {
 }
 
 // Each picture has a frame to itself, so that opening the list or scrolling it never stalls.
-fn paint_picture(canvas: HTMLCanvasElement, church: Church, seed: Seed) {
+fn keep_painted(canvas: HTMLCanvasElement, church: Church, seed: Seed) {
   pen = canvas.get_context("2d") else return
-  var frame = await Window.next_frame()
-  while frame == @frame_of_last_picture { frame = await Window.next_frame() }
-  @frame_of_last_picture = frame
-  glass.paint_miniature(pen, Wall(church, seed))
+  loop {
+    var frame = await Window.next_frame()
+    while frame == @frame_of_last_picture { frame = await Window.next_frame() }
+    @frame_of_last_picture = frame
+    glass.paint_miniature(pen, Wall(church, seed))
+
+    // When the browser resets its graphics, it gives the canvas back blank.
+    _ = await canvas.next_contextrestored()
+  }
 }

@@ -13,6 +13,9 @@ import ./session
 
 type Layer = stone | glass | rival | worker | nave | floor | light | shadow
 
+// When the browser resets its graphics, it gives each canvas back blank.
+var blanked = Set<Layer>()
+
 pub view Outside() {
   <div class="picture outside" role="img" aria-label="The window from outside">
     <Sheet layer={:stone}/>
@@ -41,9 +44,11 @@ view Sheet(layer: Layer) {
 
 fn keep_painted(canvas: HTMLCanvasElement, layer: Layer) {
   pen = canvas.get_context("2d") else return
+  canvas.on_contextrestored(_ => _ = @blanked.add(layer))
   var painted: (Int, Int, Int, Int)? = none
   loop {
     _ = await Window.next_frame()
+    if @blanked.swap_remove(layer) { painted = none }
     sharpness = min(window.device_pixel_ratio, 2.0)
     width = (F64(canvas.client_width) * sharpness).round().to_int_clamped(0, 8192)
     height = (F64(canvas.client_height) * sharpness).round().to_int_clamped(0, 8192)
