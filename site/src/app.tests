@@ -333,3 +333,18 @@ test "M works on every screen, but not while a number is being typed" {
   wait(2s)
   expect tab.is_visible("Every pane is home") and m_toggles_sound(tab)
 }
+
+test "Space, which kicks, presses neither Sound nor Pause, but Enter presses each once" {
+  set_time_limit(2m)
+  tab = open_tab(wheel)
+  tab.set_frame_rate(5)
+  tab.press_in("Sound", "space")
+  expect tab.attribute("Sound", "aria-pressed") == "true"
+  tab.click("Take the rope")
+  for button in ["Sound", "Pause and help"] { tab.press_in(button, "space") }
+  expect tab.attribute("Sound", "aria-pressed") == "true" and not tab.is_visible("Paused")
+  tab.press_in("Sound", "enter")
+  expect tab.attribute("Sound", "aria-pressed") == "false"
+  tab.press_in("Pause and help", "enter")
+  expect tab.is_visible("Paused")
+}

@@ -272,3 +272,13 @@ test "a job that has come back paused can still be started again" {
   tab.reload()
   expect tab.texts(css(".actions button")) == ["Take the rope"]
 }
+
+test "Space, which kicks, doesn't press Start again even when that has the focus, but Enter does" {
+  set_time_limit(2m)
+  tab = carry_on([0, 1, 5])
+  tab.press("p")
+  for keys in ["space", "shift+space"] { tab.press_in("Start again", keys) }
+  expect tab.is_visible("Paused") and tally(tab)[0] == "10 of 13"
+  tab.press("enter")
+  expect_new_job(tab)
+}
