@@ -23,6 +23,14 @@ It's written in Stet, whose pages are experimental. It has been tried only in Ch
 P or Escape pauses and carries on. M turns the sound on and off on every screen, except while a number
 is being typed. If the workshop list doesn't fit, Tab goes to it, and Page Up and Page Down scroll it.
 
+W, A, S and D go by their places on the keyboard, and the shortcuts P, R and M by their Latin letters.
+That brings two limits, and either way the buttons still work:
+
+- A key that moves her never also starts again, pauses or mutes. On Colemak, the key in S's place types
+  R, so it only pays out rope. Nor does Space press "Start again", Pause or Sound when one has the
+  focus. Enter does.
+- On a layout with no Latin letters, such as Russian, P, R and M do nothing.
+
 Stand still on the stone beside the glowing opening, and she fits its pane. The crew then lowers the
 next one and moves her rope to the anchor for it, so a kick often swings her most of the way there.
 
@@ -214,6 +222,8 @@ A page test can't stage the following, so the scripts in test/ drive the built p
 - **A reset of the graphics.** The GPU process is restarted on the title, at work, in a pause, at the
   finish and in the logbook, and every canvas in view is back three frames after it's restored. That GPU
   is drawn in software. No real graphics card was tried.
+- **Other keyboard layouts.** Each key that moves her is pressed as every Latin letter, on the title, at
+  work and in a pause. So are a few of Dvorak's, AZERTY's and Russian's keys. The presses are emulated.
 
 A held Enter isn't checked. Stet's pages drop its repeats by themselves, so the test browser shows the
 same whether or not `ignore_repeats` in app.stet does too.

@@ -55,6 +55,9 @@ task hear_shortcuts {
 fn shortcut_for(key: KeyboardEvent) -> Shortcut? {
   // When nothing has the focus, Stet follows a key with a copy of it, which isn't a second press.
   if key.repeat or not key.is_trusted { return none }
+
+  // Shortcuts go by their letters and moving by a key's place, so in some layouts they clash.
+  if input.moves_her(key.code) { return none }
   pressed = KeyEvent {
     key: key.key,
     code: key.code,
@@ -122,7 +125,7 @@ view Page() {
 }
 
 view Tools() {
-  <div class="tools">
+  <div class="tools" on.keydown={input.ignore_space(event)} on.keyup={input.ignore_space(event)}>
     <button
       class="icon"
       aria-label="Sound"

@@ -25,6 +25,13 @@ var is_kick_touched = false
 // A tap can begin and end between two frames, and should still be a kick.
 var has_fresh_kick = false
 
+pub fn moves_her(code: Str) -> Bool { button_for(code) is not none }
+
+// Space moves her, so this keeps it from pressing a button that starts again, pauses or mutes.
+pub fn ignore_space(key: KeyEvent) {
+  if key.key == " " { key.prevent_default() }
+}
+
 // Returns false if this isn't one of the game's keys.
 pub fn press(key: KeyEvent) -> Bool {
   if key.ctrl or key.meta or key.alt { return false }

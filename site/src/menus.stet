@@ -4,6 +4,7 @@ import icons { Icon }
 import widgets/dialog
 import ./book
 import ./history
+import ./input
 import ./panel
 import ./race
 import ./rules/rose { Church }
@@ -191,7 +192,13 @@ pub view Paused() {
       </ul>
       <div class="actions">
         <button class="primary" autofocus on.click={resume()}>"Carry on"</button>
-        <button on.click={session.start_again()}>"Start again"</button>
+        <button
+          on.click={session.start_again()}
+          on.keydown={input.ignore_space(event)}
+          on.keyup={input.ignore_space(event)}
+        >
+          "Start again"
+        </button>
         <button on.click={session.choose(@wall.church, @wall.seed)}>"Leave the rope"</button>
       </div>
     </div>
