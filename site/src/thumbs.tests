@@ -1,5 +1,6 @@
-import test_tabs { css, wait }
-import ./helpers { advice, start_on_phone, tally }
+import json
+import test_tabs { BrowserTab, css, wait }
+import ./helpers { advice, fit_pane_below, start_on_phone, tally }
 
 with test_tabs
 
@@ -60,4 +61,65 @@ test "pushing the stick to the left runs her to the left" {
   tab.finger_up()
   wait(300ms)
   expect advice(tab) == "Opening 1 is 1 m right and 3 m down."
+}
+
+const pause_button = "Pause and help"
+
+fn tap_with_spare_finger(tab: BrowserTab, button: Str) {
+  tab.finger_down(button, 22.0, 22.0, finger: 2)
+  wait(50ms)
+  tab.finger_up(finger: 2)
+}
+
+fn is_sound_on(tab: BrowserTab) -> Bool {
+  tab.attribute(css("[aria-label=Sound]"), "aria-pressed") == "true"
+}
+
+// A part of the saved job, as JSON.
+fn saved(tab: BrowserTab, part: Str, field: Str) -> Text {
+  text = tab.stored(:local, "panes") else panic("it was saved")
+  save = json.parse(text) catch _ { panic("it's JSON") }
+  save.at("unfinished").at(part).at(field).json()
+}
+
+test "a spare finger pauses while the stick or Kick is held, and lifting the thumb does nothing" {
+  set_time_limit(2m)
+  (held, x, y) = each((".stick", 60.0, 110.0), (".kick", 48.0, 48.0))
+  tab = start_on_phone(667, 375)
+  fit_pane_below(tab)
+  tab.finger_down(css(held), x, y)
+  wait(100ms)
+  tap_with_spare_finger(tab, pause_button)
+  expect tab.is_visible("Paused")
+  (clock, kicks) = (tally(tab)[2], saved(tab, "tally", "kicks"))
+  tab.finger_up()
+  wait(2s)
+  expect tab.is_visible("Paused") and tally(tab)[2] == clock
+
+  // She comes to rest, and stays there.
+  tab.tap("Carry on")
+  wait(3s)
+  tab.press("p")
+  expect saved(tab, "place", "reel").to_float() == 0.0 and saved(tab, "tally", "kicks") == kicks
+}
+
+test "a spare finger switches the sound once, and the stick still moves her" {
+  set_time_limit(2m)
+  tab = start_on_phone(667, 375)
+  tab.tap("Kick")
+  wait(1s)
+  tab.finger_down(css(".stick"), 60.0, 60.0)
+  tap_with_spare_finger(tab, "Sound")
+  expect not is_sound_on(tab) and advice(tab) == "Opening 1 is 1 m left and 3 m down."
+  tab.finger_move(css(".stick"), 60.0, 110.0)
+  wait(400ms)
+  tab.finger_up()
+  wait(1s)
+  expect not is_sound_on(tab) and advice(tab) == "Opening 1 is 1 m left and 2 m down."
+  tab.tap("Sound")
+  expect is_sound_on(tab)
+  tab.click("Sound")
+  expect not is_sound_on(tab)
+  tab.press_in("Sound", "enter")
+  expect is_sound_on(tab)
 }
