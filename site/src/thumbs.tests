@@ -123,3 +123,70 @@ test "a spare finger switches the sound once, and the stick still moves her" {
   tab.press_in("Sound", "enter")
   expect is_sound_on(tab)
 }
+
+// A capital is the tapping finger and a small letter the other, each going down and then up.
+const overlaps = ["oTTo", "oToT", "ToTo", "TooT"]
+
+fn tap_beside(tab: BrowserTab, button: Str, other: Str, order: Str) {
+  for index, step in order.bytes {
+    (target, finger) = if step == 'T' { (button, 2) } else { (other, 1) }
+    if order.find(step) == index {
+      tab.finger_down(target, 22.0, 22.0, finger: finger)
+    } else {
+      tab.finger_up(finger: finger)
+    }
+
+    wait(50ms)
+  }
+
+  wait(600ms)
+}
+
+test "a tap counts once, wherever another finger is and whenever that comes and goes" {
+  set_time_limit(4m)
+  other = css(each(".stick", ".kick", ".outside", ".progress"))
+  tab = start_on_phone(667, 375)
+  tab.set_frame_rate(5)
+  for order in overlaps {
+    was_on = is_sound_on(tab)
+    tap_beside(tab, "Sound", other, order)
+    expect is_sound_on(tab) != was_on and not tab.is_visible("Paused")
+    tap_beside(tab, pause_button, other, order)
+    expect is_sound_on(tab) != was_on and tab.is_visible("Paused")
+    tab.press("p")
+  }
+}
+
+test "however the game is paused, a finger that was already down presses nothing as it lifts" {
+  set_time_limit(4m)
+  (width, height) = each((667, 375), (320, 520))
+  tab = start_on_phone(width, height)
+  tab.set_frame_rate(5)
+  for held in [css(".stick"), "Kick", "Sound"] {
+    for way in ["finger", "key", "mouse"] {
+      tab.finger_down(held, 22.0, 22.0)
+      match way {
+        "finger" => tap_with_spare_finger(tab, pause_button)
+        "key" => tab.press("p")
+        else => tab.click(pause_button)
+      }
+
+      tab.finger_up()
+      wait(600ms)
+      expect (held, way, tab.is_visible("Paused"), is_sound_on(tab)) == (held, way, true, true)
+      tab.press("p")
+    }
+  }
+}
+
+test "a spare finger that slides off a button, or is interrupted, presses nothing" {
+  set_time_limit(2m)
+  tab = start_on_phone(667, 375)
+  tab.finger_down(css(".stick"), 60.0, 60.0)
+  tab.finger_down("Sound", 22.0, 22.0, finger: 2)
+  tab.finger_move("Sound", 70.0, 22.0, finger: 2)
+  tab.finger_up(finger: 2)
+  tab.finger_down(pause_button, 22.0, 22.0, finger: 2)
+  tab.cancel_touch()
+  expect is_sound_on(tab) and not tab.is_visible("Paused")
+}
