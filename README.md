@@ -23,6 +23,9 @@ It's written in Stet, whose pages are experimental. It has been tried only in Ch
 P or Escape pauses and carries on. M turns the sound on and off on every screen, except while a number
 is being typed. If the workshop list doesn't fit, Tab goes to it, and Page Up and Page Down scroll it.
 
+A spare finger can tap Pause or Sound, whatever else is held, and a thumb that was down as the game paused
+presses nothing when it lifts. The menus' buttons take a tap only from a finger that's alone on the screen.
+
 W, A, S and D go by their places on the keyboard, and the shortcuts P, R and M by their Latin letters.
 That brings two limits, and either way the buttons still work:
 
@@ -213,6 +216,7 @@ These are only tested:
   Every menu fits the smallest screens, and the pause box needs no scrolling to reach its buttons at
   36 sizes.
 - Neither "Carry on" is within a finger's reach of the button that would give up a job, at 44 sizes.
+- A tap on Pause or Sound counts once beside another finger, in each order that the two can come and go.
 - R starts again only on the pause screen, and not with Ctrl or Cmd, or if it was already held.
 - The typed number, the keys, the touch controls, pausing, the address, the panel's figures, and chosen
   pixels of both pictures. A held P, Escape, M or Space pauses, mutes or presses a button just once.

@@ -126,28 +126,28 @@ view Page() {
 
 view Tools() {
   <div class="tools" on.keydown={input.ignore_space(event)} on.keyup={input.ignore_space(event)}>
-    <button
+    <thumbs.Button
       class="icon"
       aria-label="Sound"
       data-tip="Sound"
       data-tip-keys="M"
       data-tip-side="bottom"
       aria-pressed={sound.is_on}
-      on.click={sound.toggle()}
+      on.press={sound.toggle()}
     >
       <Icon name={if sound.is_on { icons.volume_2 } else { icons.volume_x }}/>
-    </button>
+    </thumbs.Button>
     if session.phase is :playing | :paused {
-      <button
+      <thumbs.Button
         class="icon"
         aria-label="Pause and help"
         data-tip="Pause and help"
         data-tip-keys="P"
         data-tip-side="bottom"
-        on.click={session.pause()}
+        on.press={session.pause()}
       >
         <Icon name={icons.pause}/>
-      </button>
+      </thumbs.Button>
     }
   </div>
 }
