@@ -1,10 +1,14 @@
 #!/usr/bin/env python3
-"""Checks where the controls are on a device that has both a mouse and a touch screen."""
+"""Checks where the controls are on a device that has a mouse, a touch screen or both."""
+import json
 from itertools import combinations
 
 from chromium import open_game
 
+MOUSE = "primaryPointerType=4,availablePointerTypes=4,primaryHoverType=2,availableHoverTypes=2"
+TOUCH = "primaryPointerType=2,availablePointerTypes=2,primaryHoverType=1,availableHoverTypes=1"
 BOTH = "primaryPointerType=4,availablePointerTypes=6,primaryHoverType=2,availableHoverTypes=3"
+BOTH_WITH_TOUCH_FIRST = "primaryPointerType=2,availablePointerTypes=6,primaryHoverType=1,availableHoverTypes=3"
 PAUSE, SOUND = "[aria-label='Pause and help']", "[aria-label=Sound]"
 
 
@@ -20,6 +24,11 @@ def faults(tab, width, height, controls):
     for name, (left, top, right, bottom) in boxes.items():
         if not (0 <= left < right <= width and 0 <= top < bottom <= height):
             found.append(f"{name} isn't all on the screen")
+    for name in controls:
+        left, top, right, bottom = boxes[name]
+        on_top = f"document.elementFromPoint({(left + right) / 2}, {(top + bottom) / 2})"
+        if not tab.evaluate(f"!!{on_top}?.closest({json.dumps(name)})"):
+            found.append(f"{name} is covered")
     return [f"{width} by {height}: {fault}" for fault in found]
 
 
@@ -34,3 +43,17 @@ with open_game(640, 300, [f"--blink-settings={BOTH}"]) as tab:
         assert tab.is_paused() and tab.saved_job()["tally"]["kicks"] == 0, size
         tab.press("KeyP", "p")
         tab.wait_until(lambda: not tab.is_paused())
+
+# The smallest screens, and both sides of each edge in the style sheets.
+SIZES = [
+    (width, height)
+    for width in [640, 740, 880, 881, 1025, 1400]
+    for height in [300, 330, 352, 353, 375, 400, 448, 449, 480, 544, 545, 639]
+] + [(width, height) for width in [320, 390, 481, 520] for height in [520, 545, 700, 1000]]
+
+for device in [MOUSE, TOUCH, BOTH, BOTH_WITH_TOUCH_FIRST]:
+    with open_game(640, 300, [f"--blink-settings={device}"]) as tab:
+        tab.take_the_rope()
+        controls = [PAUSE, SOUND] + ([] if device == MOUSE else [".stick", ".kick"])
+        found = [fault for size in SIZES for fault in faults(tab, *size, controls)]
+        assert not found, (device, found)
