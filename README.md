@@ -56,6 +56,8 @@ windows, such as chapel no. 30, where she could reach opening 1 from there.
 
 On any screen from 320 by 520 upright or 640 by 300 sideways, nothing lies over an opening while she
 works. The picture makes room for the stick and the advice, and notices go beside it or below it.
+With a mouse, touch or both, the stick, Kick, Pause and Sound are wholly on the screen and clear of one
+another. With both, the panel's list of keys gives way on a screen that's up to 448 px high.
 
 A window has 13, 25 or 37 panes, and its tracery, glass and numbering come from its seed. The address
 names both, so a link gives a friend the same window. The browser keeps one unfinished job, and your
@@ -228,6 +230,8 @@ A page test can't stage the following, so the scripts in test/ drive the built p
   is drawn in software. No real graphics card was tried.
 - **Other keyboard layouts.** Each key that moves her is pressed as every Latin letter, on the title, at
   work and in a pause. So are a few of Dvorak's, AZERTY's and Russian's keys. The presses are emulated.
+- **A mouse together with touch.** The controls are measured at 88 sizes of screen, with a mouse, with
+  touch, and with both, either one being the main pointer. Those devices are emulated.
 
 A held Enter isn't checked. Stet's pages drop its repeats by themselves, so the test browser shows the
 same whether or not `ignore_repeats` in app.stet does too.

@@ -60,6 +60,11 @@ kbd { color: var(--parchment); }
   .touch-keys { display: block; font-size: 0.95rem; }
 }
 
+/* With a mouse as well as touch, a short screen hasn't room for both Kick and the keys. */
+@media (any-pointer: coarse) and (max-height: 28rem) {
+  .progress .keys { display: none; }
+}
+
 /* This matches the rest of a narrow, short pause box. */
 @media (orientation: landscape) and (34rem < height <= 46rem) and (width < 80rem) {
   .touch-keys { font-size: 0.8rem; line-height: 1.35; }
