@@ -20,8 +20,9 @@ It's written in Stet, whose pages are experimental. It has been tried only in Ch
 | ↑ ↓ or W S | The stick, up and down | hauls in or pays out rope |
 | Space | Kick | kicks off. Hold it to stay out longer |
 
-P or Escape pauses and carries on. M turns the sound on and off on every screen, except while a number
-is being typed. If the workshop list doesn't fit, Tab goes to it, and Page Up and Page Down scroll it.
+P or Escape pauses and carries on. A click or tap outside the pause box carries on too. M turns the
+sound on and off on every screen, except while a number is being typed. If the workshop list doesn't
+fit, Tab goes to it, and Page Up and Page Down scroll it.
 
 A spare finger can tap Pause or Sound, whatever else is held, and a thumb that was down as the game paused
 presses nothing when it lifts. The menus' buttons take a tap only from a finger that's alone on the screen.
@@ -63,7 +64,8 @@ A window has 13, 25 or 37 panes, and its tracery, glass and numbering come from 
 names both, so a link gives a friend the same window. The browser keeps one unfinished job, and your
 best time for each size. A job is saved when a pane goes in or cracks, and from then on when you
 pause, reload, close the tab or go to another page. If another tab has saved a job in the meantime,
-that one stays, and a paused game asks before it goes on and takes its place.
+that one stays, and a paused game asks before it goes on and takes its place. Reloading a game that's
+already paused doesn't save it again.
 
 Carrying on from a save is the same as carrying on from a pause. If she was in the air or hanging, the
 job comes back paused. If the save has no place for her, or one that can't be read or can't be so, she
@@ -72,7 +74,9 @@ starts above the window with the same panes and tally.
 If the browser resets its graphics, the pictures are painted again as soon as it has recovered, on any
 screen. The job and its recording are untouched.
 
-A browser that's killed may lose up to about a minute of its latest jobs and best times.
+A browser that's killed may lose up to about a minute of its latest jobs and best times. A finish that
+finds the storage full is saved only with that tab's next finish, and is lost if the tab is reloaded or
+closed first.
 
 ### Starting again
 
@@ -105,7 +109,7 @@ best one that's still open.
 
 It opens from the title, and has one entry for each finished window, latest finish first. An entry has
 the window's best seal and quickest time, which may come from different runs. They never get worse,
-and no entry is lost, however many tabs are open. Choosing one puts its window on the title. The
+and no saved entry is lost, however many tabs are open. Choosing one puts its window on the title. The
 title's pilot earns nothing, and the best times from before there was a logbook make no entries. The
 arrow keys, Page Up, Page Down, Home and End move through the list.
 
@@ -226,8 +230,9 @@ These are only tested:
 A page test can't stage the following, so the scripts in test/ drive the built page in Chromium:
 
 - **A reset of the graphics.** The GPU process is restarted on the title, at work, in a pause, at the
-  finish and in the logbook, and every canvas in view is back three frames after it's restored. That GPU
-  is drawn in software. No real graphics card was tried.
+  finish and in the logbook, and every canvas in view is back three frames after it's restored. Timed by
+  hand, the page paints within 20 ms of that. The GPU was a software one, which took over a second more
+  to show the result. No real graphics card was tried.
 - **Other keyboard layouts.** Each key that moves her is pressed as every Latin letter, on the title, at
   work and in a pause. So are a few of Dvorak's, AZERTY's and Russian's keys. The presses are emulated.
 - **A mouse together with touch.** The controls are measured at 88 sizes of screen, with a mouse, with
@@ -266,6 +271,7 @@ checks what then comes out of the browser, or how the tones sound.
 - site/src/art designs the glass and paints both pictures.
 - site/src has the page. session.stet runs the loop, and stage.stet keeps the canvases painted.
   history.stet stores the finishes, book.stet lists them, and race.stet keeps the rival up to time.
+- test has the scripts that drive the built page, through chromium.py.
 
 The page uses Stet's look, icons, dialogs, toasts, tooltips, list keys and shortcuts. The shortcuts
 widget handles pause, starting again and sound, but not movement or the help sheet, since it knows of
