@@ -1,6 +1,7 @@
-import test_tabs { BrowserTab, becomes_true, css, open_blank_tab, open_tab, role, wait }
+import test_tabs { BrowserTab, becomes_true, css, open_tab, role, wait }
 import ./helpers {
-  advice, carry_on, fit_pane_below, hold, in_hand, save_of, start_game, tally, wheel, workshop_list,
+  advice, carry_on, fit_pane_below, hold, in_hand, open_title, save_of, start_game, tally, wheel,
+  workshop_list,
 }
 
 with test_tabs
@@ -26,8 +27,7 @@ test "the address names the window, and one that makes no sense is ignored" {
 }
 
 test "nothing that the pilot does behind the title counts for the player" {
-  tab = open_tab(wheel)
-  tab.set_frame_rate(10)
+  tab = open_title(frame_rate: 10)
   wait(4s)
   tab.press("space")
   expect tally(tab) == ["0 of 13", "0", "0:00"]
@@ -38,9 +38,7 @@ test "nothing that the pilot does behind the title counts for the player" {
 test "the first pane doesn't go in by itself" {
   set_time_limit(2m)
   (church, seed) = each(("chapel", 30), ("abbey", 8), ("cathedral", 47))
-  tab = open_tab("/?church={church}&window={seed}")
-  tab.set_frame_rate(10)
-  tab.click("Take the rope")
+  tab = start_game("/?church={church}&window={seed}", frame_rate: 10)
   wait(5s)
   expect tally(tab)[0].starts_with("0 of ") and in_hand(tab) == "1"
   expect advice(tab) == "Kick off and pay out rope, to bound down to opening 1."
@@ -132,7 +130,7 @@ test "the sound stays off after a reload, and Space then kicks and doesn't press
 }
 
 test "landing on a fitted pane sends it to the end of the list, and the page says so" {
-  tab = carry_on([4, 7])
+  tab = carry_on(save_of([4, 7]))
   hold(tab, ["down", "space"], 1s)
   expect becomes_true(3s, () => tally(tab)[1] == "3")
   expect tally(tab)[0] == "10 of 13" and in_hand(tab) == "5" and workshop_list(tab) == "8 1"
@@ -145,8 +143,7 @@ test "landing on a fitted pane sends it to the end of the list, and the page say
 
 test "random clicks and keys never break the page" {
   set_time_limit(2m)
-  tab = open_tab(wheel)
-  tab.set_frame_rate(5)
+  tab = open_title(frame_rate: 5)
   tab.run_random_steps(30)
 }
 
@@ -162,7 +159,7 @@ test "going to another tab pauses the game, and Escape carries on" {
 }
 
 test "time slows down just before a crack" {
-  tab = carry_on([4, 7])
+  tab = carry_on(save_of([4, 7]))
 
   // At full speed, this kick would come down after about 1.55 seconds.
   hold(tab, ["down", "space"], 1s)
@@ -199,8 +196,7 @@ const refusal = "Type a whole number from 1 to 999999."
 
 test "a typed number chooses its window, and anything else is refused" {
   set_time_limit(2m)
-  tab = open_tab(wheel)
-  tab.set_frame_rate(5)
+  tab = open_title(frame_rate: 5)
   for text in ["4242", "0", "1000000", "4.5", "rose", "", "-7", "99999999999999999999", "4242"] {
     tab.type("Window no.", text)
     tab.press("enter")
@@ -212,8 +208,7 @@ test "a typed number chooses its window, and anything else is refused" {
 
 test "typing replaces the number, on coming to its field and after a refusal" {
   set_time_limit(2m)
-  tab = open_tab(wheel)
-  tab.set_frame_rate(5)
+  tab = open_title(frame_rate: 5)
   tab.click("Window no.")
   for key in ["0", "enter", "4", "2", "enter"] { tab.press(key) }
   expect tab.address() == "/?church=chapel&window=42"
@@ -222,8 +217,7 @@ test "typing replaces the number, on coming to its field and after a refusal" {
 // A phone's number pad may have no Enter.
 test "a typed number is also taken on leaving the field, and a refusal goes with its window" {
   set_time_limit(2m)
-  tab = open_tab(wheel)
-  tab.set_frame_rate(5)
+  tab = open_title(frame_rate: 5)
   tab.type("Window no.", "0")
   tab.press("tab")
   expect tab.is_visible(refusal)
@@ -268,11 +262,7 @@ test "a key does no more when it's held than when it's pressed once" {
     (true, "Carry on", "m"),
   )
 
-  tab = open_blank_tab()
-  tab.store(:local, "panes", save_of([0, 5]))
-  tab.visit(wheel)
-  tab.set_frame_rate(1)
-  tab.click("Carry on Chapel, 11 of 13 fitted")
+  tab = carry_on(save_of([0, 5]), frame_rate: 1)
   if is_paused { tab.click("Pause and help") }
   tab.focus(focused)
   tab.key_down(key)
@@ -293,7 +283,7 @@ test "a long press of Space on a button still presses it" {
 
 test "P carries on from a pause, but asks first if another tab's job is in the way" {
   set_time_limit(2m)
-  tab = carry_on([0, 1, 5])
+  tab = carry_on(save_of([0, 1, 5]))
   tab.press("p")
   tab.press_in("Show the rival", "p")
   wait(1s)
@@ -314,7 +304,7 @@ fn m_toggles_sound(tab: BrowserTab) -> Bool {
 
 test "M works on every screen, but not while a number is being typed" {
   set_time_limit(2m)
-  tab = carry_on([0])
+  tab = carry_on(save_of([0]))
   expect m_toggles_sound(tab)
   tab.press("p")
   expect tab.is_visible("Paused") and m_toggles_sound(tab)
@@ -336,8 +326,7 @@ test "M works on every screen, but not while a number is being typed" {
 
 test "Space, which kicks, presses neither Sound nor Pause, but Enter presses each once" {
   set_time_limit(2m)
-  tab = open_tab(wheel)
-  tab.set_frame_rate(5)
+  tab = open_title(frame_rate: 5)
   tab.press_in("Sound", "space")
   expect tab.attribute("Sound", "aria-pressed") == "true"
   tab.click("Take the rope")

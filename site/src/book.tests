@@ -1,13 +1,13 @@
 import json
-import test_tabs { BrowserTab, css, open_blank_tab, role, wait }
-import ./helpers { finish_clean_run, quiet_tab, wheel }
+import test_tabs { BrowserTab, css, role, wait }
+import ./helpers { cathedral, finish_clean_run, open_title, phone, quiet_title }
 import ./rules/logbook { Finish }
 
 with test_tabs
 
 test "an empty logbook says how to fill it, and Escape closes it" {
   set_time_limit(2m)
-  tab = quiet_tab()
+  tab = quiet_title()
   tab.press_in("Logbook", "enter")
   expect tab.is_visible(
     "Finish a window, and it will be here with its seal and your quickest time."
@@ -19,11 +19,7 @@ test "an empty logbook says how to fill it, and Escape closes it" {
 test "choosing an entry puts its window on the title, on the smallest screens too" {
   set_time_limit(2m)
   (width, height) = each((320, 520), (640, 300))
-  tab = open_blank_tab()
-  tab.add_touch_screen()
-  tab.resize(width, height)
-  tab.visit(wheel)
-  tab.set_frame_rate(10)
+  tab = open_title(screen: phone(width, height), frame_rate: 10)
   finish_clean_run(tab, :cathedral, 999_999, idle: 300)
   finish_clean_run(tab, :chapel, 1)
   tab.tap("Logbook")
@@ -41,7 +37,7 @@ test "choosing an entry puts its window on the title, on the smallest screens to
 
 test "choosing the title's own window shows its seal and time in place of a refusal" {
   set_time_limit(2m)
-  tab = quiet_tab()
+  tab = quiet_title()
   finish_clean_run(tab, :chapel, 1)
   tab.type("Window no.", "rose")
   tab.click("Logbook")
@@ -51,7 +47,7 @@ test "choosing the title's own window shows its seal and time in place of a refu
 
 // Cathedrals no. 1 to 500 were finished in that order.
 fn tab_with_500() -> BrowserTab {
-  tab = quiet_tab()
+  tab = quiet_title()
   tab.hide()
   for seed in 1..=500 {
     finish = Finish { church: :cathedral, seed, seal: :silver, ticks: 120 * seed, order: seed }

@@ -1,5 +1,5 @@
 import json
-import test_tabs { BrowserTab, becomes_true, css, open_blank_tab, open_tab, wait }
+import test_tabs { BrowserTab, becomes_true, css, open_blank_tab, wait }
 import ./rules/climber { Controls }
 import ./rules/helpers as rule_helpers { clean_run }
 import ./rules/rose { Church, Seed }
@@ -10,24 +10,68 @@ import ./saves { Unfinished }
 // This window is a wheel of twelve petals. Opening 1 is at ten o'clock, just below where she
 // starts.
 pub const wheel = "/?church=chapel&window=1"
+pub const cathedral = "/?church=cathedral&window=3"
 
-pub fn start_game() -> BrowserTab {
-  tab = open_tab(wheel)
-  tab.set_frame_rate(20)
-  tab.click("Take the rope")
-  wait(100ms)
+pub data Screen { width: Int, height: Int, has_touch: Bool = false }
+
+pub const desktop = Screen { width: 1280, height: 800 }
+
+pub fn phone(width: Int, height: Int) -> Screen { Screen { width, height, has_touch: true } }
+
+// Every other helper that opens a tab begins here. A test is quicker with fewer frames, and with
+// `is_still`, which keeps the title's pilot from playing.
+pub fn open_title(
+  address: Str = wheel,
+  screen: Screen = desktop,
+  save: Str? = none,
+  is_still: Bool = false,
+  frame_rate: Int = 20,
+) -> BrowserTab {
+  tab = open_blank_tab()
+  if screen.has_touch { tab.add_touch_screen() }
+  tab.resize(screen.width, screen.height)
+  tab.set_reduced_motion(is_still)
+  if save is some(text) { tab.store(:local, "panes", text) }
+  tab.visit(address)
+  tab.set_frame_rate(frame_rate)
   tab
 }
 
-pub fn start_on_phone(width: Int, height: Int) -> BrowserTab {
-  tab = open_blank_tab()
-  tab.add_touch_screen()
-  tab.resize(width, height)
-  tab.visit(wheel)
-  tab.set_frame_rate(20)
-  tab.tap("Take the rope")
-  wait(100ms)
+pub fn quiet_title() -> BrowserTab { open_title(is_still: true, frame_rate: 10) }
+
+// A new job, two frames in, so that it has been painted.
+pub fn start_game(
+  address: Str = wheel,
+  screen: Screen = desktop,
+  frame_rate: Int = 20,
+) -> BrowserTab {
+  tab = open_title(address, screen, frame_rate: frame_rate)
+  if screen.has_touch { tab.tap("Take the rope") } else { tab.click("Take the rope") }
+  wait(2s / frame_rate)
   tab
+}
+
+// A saved job, two frames in. The address names no window, so that has to come from the save.
+pub fn carry_on(save: Str, screen: Screen = desktop, frame_rate: Int = 20) -> BrowserTab {
+  tab = open_title("/", screen, save: save, frame_rate: frame_rate)
+  tab.click(carry_on_button(save))
+  wait(2s / frame_rate)
+  tab
+}
+
+// Gives this save to a tab that's at the title, and carries on from it.
+pub fn carry_on_from(tab: BrowserTab, save: Str) {
+  tab.store(:local, "panes", save)
+  tab.click(carry_on_button(save))
+}
+
+fn carry_on_button(save: Str) -> Text {
+  job = job_in(save)
+  "Carry on {job.church.label}, {job.workshop.fitted_count()} of {job.church.panes} fitted"
+}
+
+fn job_in(save: Str) -> Unfinished {
+  json.parse(save).at("unfinished").decode<Unfinished>() catch _ { panic("it has a job") }
 }
 
 pub fn hold(tab: BrowserTab, keys: [Str], time: Duration) {
@@ -55,33 +99,27 @@ pub fn fit_pane_below(tab: BrowserTab) {
   wait(1600ms)
 }
 
-// From her starting place, she drops too fast into an empty opening.
+// From her starting place, this has her drop too fast into an empty opening.
+pub fn leap_too_hard(tab: BrowserTab) { hold(tab, ["right", "down", "space"], 1250ms) }
+
 pub fn crack_first_pane(tab: BrowserTab) {
-  hold(tab, ["right", "down", "space"], 1250ms)
+  leap_too_hard(tab)
   expect becomes_true(3s, () => tally(tab)[1] == "1")
 }
 
 // The text of a save of the wheel, in which the listed panes are waiting and the others are fitted.
-pub fn save_of(waiting: [Int], bests: Str = "") -> Text {
+pub fn save_of(waiting: [Int], ticks: Int = 7200, cracks: Int = 2, bests: Str = "") -> Text {
   fitted = List.filled_by(13, pane => "{not waiting.has(pane)}").join(",")
   list = waiting.map(pane => "{pane}").join(",")
   `{"unfinished":{"church":"chapel","seed":1,"workshop":{"list":[`
     + list
     + `],"in_hand":null,"fitted":[`
     + fitted
-    + `]},"tally":{"ticks":7200,"kicks":20,"cracks":2}},"bests":[`
+    + `]},"tally":{`
+    + "\"ticks\":{ticks},\"kicks\":20,\"cracks\":{cracks}"
+    + `}},"bests":[`
     + bests
     + `]}`
-}
-
-pub fn carry_on(waiting: [Int], bests: Str = "") -> BrowserTab {
-  tab = open_blank_tab()
-  tab.store(:local, "panes", save_of(waiting, bests: bests))
-  tab.visit("/")
-  tab.set_frame_rate(20)
-  tab.click("Carry on Chapel, {13 - waiting.size} of 13 fitted")
-  wait(100ms)
-  tab
 }
 
 // The text of a save that was made a few ticks before the end of the clean run, after `idle`
@@ -98,20 +136,10 @@ pub fn save_near_end(church: Church, seed: Seed, idle: Int = 0) -> Text {
 // Plays the end of the clean run in a tab that's at the title, and goes back there. Playing all of
 // it is slow, so only one test does that.
 pub fn finish_clean_run(tab: BrowserTab, church: Church, seed: Seed, idle: Int = 0) {
-  tab.store(:local, "panes", save_near_end(church, seed, idle: idle))
-  tab.click("Carry on {church.label}, {church.panes - 1} of {church.panes} fitted")
+  carry_on_from(tab, save_near_end(church, seed, idle: idle))
   expect becomes_true(1s, () => tally(tab)[0] == "{church.panes} of {church.panes}")
   tab.press("p")
   tab.click("Leave the rope")
-}
-
-// A tab at the title, where the pilot keeps still, which makes a test quicker.
-pub fn quiet_tab() -> BrowserTab {
-  tab = open_blank_tab()
-  tab.set_reduced_motion(true)
-  tab.visit(wheel)
-  tab.set_frame_rate(10)
-  tab
 }
 
 // Opens the logbook, and reads the entries that are drawn.

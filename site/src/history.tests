@@ -1,8 +1,8 @@
 import json
-import test_tabs { BrowserTab, becomes_true, css, open_tab, wait }
+import test_tabs { BrowserTab, becomes_true, css, wait }
 import ./helpers {
-  carry_on, finish_clean_run, fit_pane_below, quiet_tab, read_logbook, save_near_end, save_of,
-  walk_down_to_opening, wheel,
+  carry_on, carry_on_from, finish_clean_run, fit_pane_below, open_title, quiet_title, read_logbook,
+  save_near_end, save_of, walk_down_to_opening, wheel,
 }
 import ./rules/helpers as rule_helpers { clean_run }
 import ./rules/rose { Church }
@@ -13,7 +13,7 @@ fn standing(tab: BrowserTab) -> Text { tab.texts(css(".standing p")).join("") }
 
 test "the title shows its window's best seal and time, which a worse run leaves alone" {
   set_time_limit(2m)
-  tab = quiet_tab()
+  tab = quiet_title()
   expect standing(tab) == "Not in your logbook yet"
   for (idle, best) in [(44, "Bronze, 1:11"), (13, "Gold, 0:40"), (14, "Gold, 0:40")] {
     finish_clean_run(tab, :chapel, 1, idle: idle)
@@ -28,7 +28,7 @@ test "the title shows its window's best seal and time, which a worse run leaves 
 
 test "an older release's best time makes no entry" {
   set_time_limit(2m)
-  tab = carry_on([4, 7], bests: `{"church":"chapel","ticks":3000}`)
+  tab = carry_on(save_of([4, 7], bests: `{"church":"chapel","ticks":3000}`))
   tab.press("p")
   tab.click("Leave the rope")
   expect tab.is_visible("Chapel 13 panes Best 0:25") and standing(tab) == "Not in your logbook yet"
@@ -36,8 +36,7 @@ test "an older release's best time makes no entry" {
 
 test "the pilot earns nothing by finishing the title's window" {
   set_time_limit(2m)
-  tab = open_tab(wheel)
-  tab.set_frame_rate(10)
+  tab = open_title(frame_rate: 10)
 
   // The middle goes in last, after 14.6 s.
   wait(15500ms)
@@ -48,7 +47,7 @@ test "the pilot earns nothing by finishing the title's window" {
 
 test "a finish that finds the storage full is shown, and is saved with the next" {
   set_time_limit(2m)
-  tab = quiet_tab()
+  tab = quiet_title()
   tab.store(:local, "panes", save_near_end(:chapel, 1))
   tab.set_storage_full(true)
   tab.click("Carry on Chapel, 12 of 13 fitted")
@@ -67,10 +66,9 @@ test "a finish that finds the storage full is shown, and is saved with the next"
 
 test "a run from an older release's save counts for seal and time, and the earlier rival stays" {
   set_time_limit(2m)
-  tab = quiet_tab()
+  tab = quiet_title()
   finish_clean_run(tab, :chapel, 1)
-  tab.store(:local, "panes", save_of([0]).replace("7200", "2400"))
-  tab.click("Carry on Chapel, 12 of 13 fitted")
+  carry_on_from(tab, save_of([0]).replace("7200", "2400"))
   walk_down_to_opening(tab)
   expect becomes_true(4s, () => tab.is_visible("Silver seal"))
   expect tab.has_text(css(".result"), "took 0:21")
@@ -80,7 +78,7 @@ test "a run from an older release's save counts for seal and time, and the earli
 
 test "a run of over ten minutes counts, but leaves no rival" {
   set_time_limit(2m)
-  tab = quiet_tab()
+  tab = quiet_title()
   finish_clean_run(tab, :chapel, 1, idle: 573)
   expect read_logbook(tab) == ["Chapel no. 1 Bronze, 10:00"]
   finish_clean_run(tab, :chapel, 1, idle: 572)
@@ -89,7 +87,7 @@ test "a run of over ten minutes counts, but leaves no rival" {
 
 test "the 21st window takes the first one's rival, and a slower run brings it a new one" {
   set_time_limit(4m)
-  tab = quiet_tab()
+  tab = quiet_title()
   for seed in 1..=21 { finish_clean_run(tab, :chapel, seed) }
   tab.resize(320, 1700)
   before = read_logbook(tab)
@@ -106,7 +104,7 @@ test "the 21st window takes the first one's rival, and a slower run brings it a 
 
 test "two tabs both list what each has finished" {
   set_time_limit(2m)
-  (first, second) = (quiet_tab(), quiet_tab())
+  (first, second) = (quiet_title(), quiet_title())
   finish_clean_run(first, :chapel, 1)
   finish_clean_run(second, :abbey, 1)
   for tab in [first, second] {
@@ -117,7 +115,7 @@ test "two tabs both list what each has finished" {
 
 test "tabs that finish at the same moment lose nothing, even in the same window" {
   set_time_limit(2m)
-  tabs = [quiet_tab(), quiet_tab(), quiet_tab()]
+  tabs = [quiet_title(), quiet_title(), quiet_title()]
   saves = [
     save_near_end(:chapel, 1),
     save_near_end(:chapel, 1, idle: 44),
@@ -125,10 +123,7 @@ test "tabs that finish at the same moment lose nothing, even in the same window"
   ]
 
   // No time passes until they're all under way.
-  for index, tab in tabs {
-    tab.store(:local, "panes", saves[index])
-    tab.click("Carry on Chapel, 12 of 13 fitted")
-  }
+  for index, tab in tabs { carry_on_from(tab, saves[index]) }
 
   wait(3s)
   for tab in tabs {
@@ -151,7 +146,7 @@ fn plant(tab: BrowserTab, church: Church, order: Int, idle: Int = 0) -> Text {
 
 test "a damaged recording is dropped alone, and a slower run takes its place" {
   set_time_limit(2m)
-  tab = quiet_tab()
+  tab = quiet_title()
   text = plant(tab, :chapel, 1)
   _ = plant(tab, :abbey, 2)
   damaged = each("\"{text.first_bytes(40)}", "7", json.encode(text.replace("e", "f")))
@@ -164,7 +159,7 @@ test "a damaged recording is dropped alone, and a slower run takes its place" {
 
 test "so is one that reads well, but doesn't finish its window when it's played" {
   set_time_limit(2m)
-  tab = quiet_tab()
+  tab = quiet_title()
   _ = plant(tab, :chapel, 1)
   tab.store_file("recordings/chapel", json.encode(plant(tab, :abbey, 2)).bytes)
   finish_clean_run(tab, :chapel, 1, idle: 5)
@@ -173,7 +168,7 @@ test "so is one that reads well, but doesn't finish its window when it's played"
 
 test "a damaged entry is dropped alone" {
   set_time_limit(2m)
-  tab = quiet_tab()
+  tab = quiet_title()
   _ = plant(tab, :chapel, 1)
   _ = plant(tab, :abbey, 2)
   sound = tab.stored_file("finishes/abbey")?.text() else panic("it was planted")
@@ -184,7 +179,7 @@ test "a damaged entry is dropped alone" {
 
 test "a new finish is first even if the clock has been put back, and only rivals stay stored" {
   set_time_limit(2m)
-  tab = quiet_tab()
+  tab = quiet_title()
   _ = plant(tab, :chapel, 1, idle: 5)
   _ = plant(tab, :abbey, 2.pow(50))
   finish_clean_run(tab, :chapel, 1)

@@ -1,7 +1,7 @@
 import test_tabs { BrowserTab, TestColor, becomes_true, css, role, wait }
 import ./helpers {
-  advice, carry_on, crack_first_pane, fit_pane_below, in_hand, quiet_tab, read_logbook, save_of,
-  start_game, start_on_phone, tally, walk_down_to_opening, workshop_list,
+  advice, carry_on, carry_on_from, crack_first_pane, fit_pane_below, in_hand, phone, quiet_title,
+  read_logbook, save_of, start_game, tally, walk_down_to_opening, workshop_list,
 }
 
 with test_tabs
@@ -58,7 +58,7 @@ test "no shard or notice of a crack is left over, but the next crack has its not
 
 test "on a phone, the notice of a crack outlasts a pause, but not starting again" {
   set_time_limit(2m)
-  tab = start_on_phone(320, 520)
+  tab = start_game(screen: phone(320, 520))
   crack_first_pane(tab)
   tab.tap("Pause and help")
   expect tab.is_visible(crack_notice)
@@ -68,9 +68,7 @@ test "on a phone, the notice of a crack outlasts a pause, but not starting again
 
 test "starting again keeps the job's own size and seed" {
   set_time_limit(2m)
-  tab = quiet_tab()
-  tab.visit("/?church=abbey&window=77")
-  tab.click("Take the rope")
+  tab = start_game("/?church=abbey&window=77")
   start_again(tab)
   expect tally(tab)[0] == "0 of 25" and tab.address() == "/?church=abbey&window=77"
 }
@@ -98,7 +96,7 @@ test "a job that was started again is saved once a pane goes in, without the old
 
 test "starting again wipes a job that the player agreed to replace, and keeps the best times" {
   set_time_limit(2m)
-  tab = quiet_tab()
+  tab = quiet_title()
   tab.store(:local, "panes", save_of([0, 5], bests: `{"church":"chapel","ticks":9000}`))
   tab.click("Abbey 25 panes")
   tab.click("Start this one")
@@ -111,7 +109,7 @@ test "starting again wipes a job that the player agreed to replace, and keeps th
 
 test "starting again leaves another tab's job, heard of or not, and the new job asks about it" {
   set_time_limit(2m)
-  tab = carry_on([0, 1, 5])
+  tab = carry_on(save_of([0, 1, 5]))
   tab.press("p")
   tab.store(:local, "panes", save_of([0, 5]), is_heard: each(true, false))
   tab.click("Start again")
@@ -125,7 +123,7 @@ test "starting again leaves another tab's job, heard of or not, and the new job 
 
 test "a wipe that finds the storage full doesn't leave the old job looking like another tab's" {
   set_time_limit(2m)
-  tab = carry_on([0, 1, 5])
+  tab = carry_on(save_of([0, 1, 5]))
   tab.press("p")
   tab.set_storage_full(true)
   tab.click("Start again")
@@ -139,9 +137,8 @@ test "a wipe that finds the storage full doesn't leave the old job looking like 
 
 test "a finish still counts if the player starts again before it's shown" {
   set_time_limit(2m)
-  tab = quiet_tab()
-  tab.store(:local, "panes", save_of([0]).replace("7200", "2400"))
-  tab.click("Carry on Chapel, 12 of 13 fitted")
+  tab = quiet_title()
+  carry_on_from(tab, save_of([0]).replace("7200", "2400"))
   walk_down_to_opening(tab)
   expect becomes_true(2s, () => tally(tab)[0] == "13 of 13")
   start_again(tab)
@@ -174,8 +171,7 @@ test "R does nothing while she works, on the title or at the finish" {
   tab.click("Leave the rope")
   tab.press("r")
   expect tab.is_visible("Carry on Chapel, 1 of 13 fitted")
-  tab.store(:local, "panes", save_of([0]))
-  tab.click("Carry on Chapel, 12 of 13 fitted")
+  carry_on_from(tab, save_of([0]))
   fit_pane_below(tab)
   wait(2s)
   tab.press("r")
@@ -184,7 +180,7 @@ test "R does nothing while she works, on the title or at the finish" {
 
 test "R does nothing at the question about another tab's job, and works once that's declined" {
   set_time_limit(2m)
-  tab = carry_on([0, 1, 5])
+  tab = carry_on(save_of([0, 1, 5]))
   tab.press("p")
   tab.store(:local, "panes", save_of([0, 5]))
   tab.click("Carry on")
@@ -197,7 +193,7 @@ test "R does nothing at the question about another tab's job, and works once tha
 
 test "R with Ctrl or Cmd doesn't start again, and nor does one that was held from before the pause" {
   set_time_limit(2m)
-  tab = carry_on([0, 1, 5])
+  tab = carry_on(save_of([0, 1, 5]))
   tab.key_down("r")
   tab.click("Pause and help")
   tab.key_repeat("r")
@@ -209,7 +205,7 @@ test "R with Ctrl or Cmd doesn't start again, and nor does one that was held fro
 test "on the smallest touch screens, the pause screen needs no scrolling, and a tap starts again" {
   set_time_limit(2m)
   (width, height) = each((320, 520), (640, 300))
-  tab = start_on_phone(width, height)
+  tab = start_game(screen: phone(width, height))
   fit_pane_below(tab)
   tab.tap("Pause and help")
   wait(300ms)
@@ -229,7 +225,7 @@ const carry_on_with_one = "Carry on Chapel, 1 of 13 fitted"
 
 // The title of a phone, with a job that will come back paused.
 fn reloaded_in_mid_air(width: Int, height: Int) -> BrowserTab {
-  tab = start_on_phone(width, height)
+  tab = start_game(screen: phone(width, height))
   fit_pane_below(tab)
   tab.tap("Kick")
   wait(200ms)
@@ -275,7 +271,7 @@ test "a job that has come back paused can still be started again" {
 
 test "Space, which kicks, doesn't press Start again even when that has the focus, but Enter does" {
   set_time_limit(2m)
-  tab = carry_on([0, 1, 5])
+  tab = carry_on(save_of([0, 1, 5]))
   tab.press("p")
   for keys in ["space", "shift+space"] { tab.press_in("Start again", keys) }
   expect tab.is_visible("Paused") and tally(tab)[0] == "10 of 13"

@@ -1,5 +1,8 @@
-import test_tabs { BrowserTab, css, open_tab, wait }
-import ./helpers { advice, carry_on, hold, in_hand, start_game, tally, walk_down_to_opening }
+import test_tabs { BrowserTab, css, wait }
+import ./helpers {
+  Screen, advice, carry_on, cathedral, hold, in_hand, save_of, start_game, tally,
+  walk_down_to_opening,
+}
 
 with test_tabs
 
@@ -18,7 +21,7 @@ fn advice_until(tab: BrowserTab, has_happened: fn() -> Bool) -> List<Text> {
 
 test "from the last pane until the ending, the advice says that the window is whole" {
   set_time_limit(2m)
-  tab = carry_on([0])
+  tab = carry_on(save_of([0]))
   walk_down_to_opening(tab)
   expect advice_until(tab, () => tally(tab)[0] == "13 of 13") == ["Hold still, and she'll fit it."]
   expect advice_until(tab, () => tab.is_visible("Every pane is home"))
@@ -62,14 +65,6 @@ test "the first lesson shows at the start, and stays only while opening 1 is bel
   expect advice(tab) == expected
 }
 
-fn start_cathedral(width: Int, height: Int) -> BrowserTab {
-  tab = open_tab("/?church=cathedral&window=3")
-  tab.resize(width, height)
-  tab.set_frame_rate(5)
-  tab.click("Take the rope")
-  tab
-}
-
 // The numbers of the panes whose middles aren't scrolled out of the list.
 fn panes_in_view(tab: BrowserTab) -> List<Int> {
   list = tab.bounding_box(css("ol"))
@@ -83,7 +78,7 @@ fn panes_in_view(tab: BrowserTab) -> List<Int> {
 }
 
 test "in a narrow window, Page Down brings the end of the workshop list into view" {
-  tab = start_cathedral(600, 800)
+  tab = start_game(cathedral, Screen { width: 600, height: 800 }, frame_rate: 5)
   expect not panes_in_view(tab).has(37)
   tab.press("tab")
   tab.press("pagedown")
@@ -94,7 +89,7 @@ test "in a narrow window, Page Down brings the end of the workshop list into vie
 test "in any shape of window, the keyboard can show each pane on the list, and come back" {
   set_time_limit(2m)
   (width, height) = each((340, 600), (740, 340), (900, 600))
-  tab = start_cathedral(width, height)
+  tab = start_game(cathedral, Screen { width, height }, frame_rate: 5)
   at_first = panes_in_view(tab)
   var seen = Set.of(at_first)
   tab.press("tab")

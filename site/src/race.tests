@@ -2,7 +2,8 @@ import json
 import test_tabs { BrowserTab, css, wait }
 import ./art/figure { Figure }
 import ./helpers {
-  finish_clean_run, fit_pane_below, hold, quiet_tab, read_logbook, save_near_end, tally,
+  carry_on_from, finish_clean_run, fit_pane_below, leap_too_hard, quiet_title, read_logbook,
+  save_near_end, tally,
 }
 import ./rules/climber { Controls }
 import ./rules/helpers as rule_helpers { clean_run }
@@ -53,7 +54,7 @@ fn wait_for_clock(tab: BrowserTab, time: Str) {
 }
 
 fn tab_with_rival() -> BrowserTab {
-  tab = quiet_tab()
+  tab = quiet_title()
   finish_clean_run(tab, :chapel, 1)
   tab
 }
@@ -62,16 +63,14 @@ fn tab_with_rival() -> BrowserTab {
 fn carry_on_in_air(tab: BrowserTab, clock: Int) {
   var played = Run(Wall(:chapel, 1))
   for tick in 0..clock { _ = played.step(Controls { kick: tick >= clock - 10 }) }
-  tab.store(:local, "panes", "\{\"unfinished\":{json.encode(Unfinished.of(played))}}")
-  tab.click("Carry on Chapel, 0 of 13 fitted")
+  carry_on_from(tab, "\{\"unfinished\":{json.encode(Unfinished.of(played))}}")
   wait(200ms)
 }
 
 test "the rival repeats the clean run, goes when it ends, and changes nothing in the player's job" {
   set_time_limit(4m)
-  tab = quiet_tab()
-  tab.store(:local, "panes", save_near_end(:chapel, 1))
-  tab.click("Carry on Chapel, 12 of 13 fitted")
+  tab = quiet_title()
+  carry_on_from(tab, save_near_end(:chapel, 1))
   wait(3s)
   tab.click("This one again")
   wait_for_clock(tab, "0:10")
@@ -119,7 +118,7 @@ test "she keeps to the clock through slowed time" {
   tab = tab_with_rival()
   tab.click("Take the rope")
   tab.set_frame_rate(20)
-  hold(tab, ["right", "down", "space"], 1250ms)
+  leap_too_hard(tab)
   wait(2s)
   tab.press("p")
   wait(100ms)
@@ -166,9 +165,8 @@ test "the switch on the pause screen hides her, and is remembered" {
 
 test "she starts again with the player, even after she has gone, and the logbook stays as it was" {
   set_time_limit(4m)
-  tab = quiet_tab()
-  tab.store(:local, "panes", save_near_end(:chapel, 1))
-  tab.click("Carry on Chapel, 12 of 13 fitted")
+  tab = quiet_title()
+  carry_on_from(tab, save_near_end(:chapel, 1))
   wait(3s)
   tab.click("This one again")
   wait(29s)
@@ -198,9 +196,8 @@ test "if she's hidden, she starts again out of sight" {
 
 test "a run that the player starts again from just after its last pane is the new job's rival" {
   set_time_limit(2m)
-  tab = quiet_tab()
-  tab.store(:local, "panes", save_near_end(:chapel, 1))
-  tab.click("Carry on Chapel, 12 of 13 fitted")
+  tab = quiet_title()
+  carry_on_from(tab, save_near_end(:chapel, 1))
   wait(500ms)
   expect tally(tab)[0] == "13 of 13"
   tab.press("p")

@@ -1,6 +1,7 @@
-import test_tabs { BrowserTab, becomes_true, css, open_blank_tab, open_tab, role, wait }
+import test_tabs { BrowserTab, becomes_true, css, open_tab, role, wait }
 import ./helpers {
-  advice, carry_on, fit_pane_below, hold, in_hand, save_of, start_game, tally, wheel, workshop_list,
+  advice, carry_on, crack_first_pane, fit_pane_below, hold, in_hand, open_title, save_of,
+  start_game, tally, wheel, workshop_list,
 }
 import ./rules/climber { Controls }
 import ./rules/forecast { Forecast }
@@ -26,7 +27,7 @@ test "a job goes on after a reload, with no pane lost" {
 test "pausing saves the time so far, however the game is paused" {
   set_time_limit(2m)
   way = each("key", "button", "another tab")
-  tab = carry_on([4, 7])
+  tab = carry_on(save_of([4, 7]))
   wait(3s)
   match way {
     "key" => tab.press("p")
@@ -47,10 +48,7 @@ test "pausing saves the time so far, however the game is paused" {
 test "a crack is saved, even before anything has been fitted" {
   set_time_limit(2m)
   tab = start_game()
-
-  // She drops into an empty opening, fast enough to crack the pane in her hands.
-  hold(tab, ["right", "down", "space"], 1250ms)
-  expect becomes_true(3s, () => tally(tab)[1] == "1")
+  crack_first_pane(tab)
 
   // The first tab stays open, since leaving it would save too.
   other = open_tab("/")
@@ -63,9 +61,7 @@ test "a job is saved with its own size and seed" {
   set_time_limit(2m)
 
   // In this window, opening 1 is a step from where she starts.
-  tab = open_tab("/?church=abbey&window=999018")
-  tab.set_frame_rate(10)
-  tab.click("Take the rope")
+  tab = start_game("/?church=abbey&window=999018", frame_rate: 10)
   hold(tab, ["down"], 200ms)
   expect becomes_true(2s, () => in_hand(tab) == "2")
   tab.visit(wheel)
@@ -75,8 +71,7 @@ test "a job is saved with its own size and seed" {
 
 test "the pilot behind the title saves nothing" {
   set_time_limit(2m)
-  tab = open_tab(wheel)
-  tab.set_frame_rate(10)
+  tab = open_title(frame_rate: 10)
 
   // It fits a pane in this time, as stage.tests shows.
   wait(5s)
@@ -86,7 +81,7 @@ test "the pilot behind the title saves nothing" {
 }
 
 test "starting another window asks first, and leaving it untouched keeps the old one" {
-  tab = carry_on([0, 5])
+  tab = carry_on(save_of([0, 5]))
   tab.click("Pause and help")
   tab.click("Leave the rope")
   tab.click("Start this one")
@@ -103,9 +98,7 @@ test "a save that has lost a pane, doubled one or is for another size of window 
   sound = save_of([0, 5])
   (from, to) =
     each(("[0,5]", "[0]"), ("[0,5]", "[0,5,5]"), ("[0,5]", "[0,5,13]"), ("chapel", "abbey"))
-  tab = open_blank_tab()
-  tab.store(:local, "panes", sound.replace(from, to))
-  tab.visit("/")
+  tab = open_title("/", save: sound.replace(from, to))
   expect tab.is_visible("Take the rope")
 }
 
@@ -119,9 +112,7 @@ test "a save with a pane in two places, or with nothing left to do, isn't used" 
     (save_of([]), "Take the rope"),
   )
 
-  tab = open_blank_tab()
-  tab.store(:local, "panes", text)
-  tab.visit("/")
+  tab = open_title("/", save: text)
   expect tab.is_visible(button)
 }
 
@@ -131,7 +122,7 @@ test "the last pane ends the game, and sets a best time only if it's quicker" {
     (6000, "Your quickest chapel took 0:50.", "0:50"),
   )
 
-  tab = carry_on([0], bests: "\{\"church\":\"chapel\",\"ticks\":{best}}")
+  tab = carry_on(save_of([0], bests: "\{\"church\":\"chapel\",\"ticks\":{best}}"))
   fit_pane_below(tab)
   wait(2s)
   expect tab.is_focused(css("h1", text: "Every pane is home"))
@@ -147,7 +138,7 @@ test "a new best time leaves those of the other sizes alone" {
 
   // One of the others is quicker than hers, and one is slower.
   others = `{"church":"abbey","ticks":1200},{"church":"cathedral","ticks":36000}`
-  tab = carry_on([0], bests: others + each("", `,{"church":"chapel","ticks":9000}`))
+  tab = carry_on(save_of([0], bests: others + each("", `,{"church":"chapel","ticks":9000}`)))
   fit_pane_below(tab)
   wait(2s)
   tab.reload()
@@ -156,7 +147,7 @@ test "a new best time leaves those of the other sizes alone" {
 }
 
 test "finishing in one tab leaves alone a job that another has saved since" {
-  tab = carry_on([0])
+  tab = carry_on(save_of([0]))
   other = open_tab("/")
   other.store(:local, "panes", save_of([0, 5]).replace(`"seed":1`, `"seed":2`))
   other.close()
@@ -168,10 +159,9 @@ test "finishing in one tab leaves alone a job that another has saved since" {
 
 // Pauses a job with 10 panes in, and then fits the 11th in another tab.
 fn overtaken_tab() -> BrowserTab {
-  tab = carry_on([0, 1, 5])
+  tab = carry_on(save_of([0, 1, 5]))
   tab.press("p")
-  other = open_tab("/")
-  other.set_frame_rate(20)
+  other = open_title("/")
   other.click("Carry on Chapel, 10 of 13 fitted")
   fit_pane_below(other)
   other.press("p")
@@ -224,7 +214,7 @@ test "if two tabs play at once, the one that saves second stops to ask" {
 
 test "a new window takes the old job's place once a pane is in, with no more questions" {
   set_time_limit(2m)
-  tab = carry_on([0, 5])
+  tab = carry_on(save_of([0, 5]))
   tab.reload()
   tab.click("Start this one")
   tab.click("Start")
@@ -238,7 +228,7 @@ test "a new window takes the old job's place once a pane is in, with no more que
 
 test "a save that finds the storage full isn't taken for another tab's" {
   set_time_limit(2m)
-  tab = carry_on([0, 1, 5])
+  tab = carry_on(save_of([0, 1, 5]))
   tab.set_storage_full(true)
   tab.press("p")
   tab.click("Carry on")
@@ -253,10 +243,7 @@ test "a save that finds the storage full isn't taken for another tab's" {
 test "a best time outlasts a saved job that can't be read, and the next save too" {
   set_time_limit(2m)
   text = save_of([0, 5], bests: `{"church":"abbey","ticks":1200}`).replace("[0,5]", "[0]")
-  tab = open_blank_tab()
-  tab.store(:local, "panes", text)
-  tab.visit(wheel)
-  tab.set_frame_rate(20)
+  tab = open_title(save: text)
   tab.click("Take the rope")
   fit_pane_below(tab)
   tab.reload()
@@ -298,9 +285,7 @@ expect read_save("not a save") is none
 expect read_save(each("7", "[]", `{"bests":7}`)) == Saved {}
 
 test "a saved job whose clock has no room to run isn't offered" {
-  tab = open_blank_tab()
-  tab.store(:local, "panes", save_of([0, 5]).replace("7200", "{2.pow(56)}"))
-  tab.visit("/")
+  tab = open_title("/", save: save_of([0, 5]).replace("7200", "{2.pow(56)}"))
   expect tab.is_visible("Take the rope")
 }
 
@@ -316,7 +301,7 @@ test "a job is read after any real amount of play, and one that's read has room 
 }
 
 test "Escape declines the question about another tab's job, however often it's asked" {
-  tab = carry_on([0, 1, 5])
+  tab = carry_on(save_of([0, 1, 5]))
   tab.press("p")
   tab.store(:local, "panes", save_of([0, 5]))
   for _ in 0..4 {
@@ -329,7 +314,7 @@ test "Escape declines the question about another tab's job, however often it's a
 
 test "leaving the rope over a red ring doesn't escape the crack" {
   set_time_limit(2m)
-  tab = carry_on([4, 7])
+  tab = carry_on(save_of([4, 7]))
   hold(tab, ["down", "space"], 1s)
   wait(400ms)
   tab.press("p")
@@ -363,7 +348,7 @@ test "a reload keeps her place and the time" {
 
 test "a save with no place opens with her above the window" {
   set_time_limit(2m)
-  tab = carry_on([4, 7])
+  tab = carry_on(save_of([4, 7]))
   expect in_hand(tab) == "5" and tally(tab) == ["11 of 13", "2", "1:00"]
   expect advice(tab) == "Opening 5 is 1 m left and 5 m down." and not tab.is_visible("Paused")
 }
@@ -398,7 +383,7 @@ test "leaving and carrying on plays out just as pausing does, in the air or hang
   until_pause = each(400ms, 1500ms)
   var saves = List<Text?>()
   for leaves in [false, true] {
-    tab = carry_on([4, 7])
+    tab = carry_on(save_of([4, 7]))
     hold(tab, ["down", "space"], 1s)
     wait(until_pause)
     tab.press("p")
@@ -570,7 +555,7 @@ test "however the page is left, it saves just what a pause would have" {
   exit = each(Exit.all)
   var saves = List<Text?>()
   for pauses_first in [true, false] {
-    tab = carry_on([4, 7])
+    tab = carry_on(save_of([4, 7]))
     hold(tab, ["down", "space"], 500ms)
     if pauses_first { tab.press("p") }
     next = leave(tab, exit)
@@ -590,7 +575,7 @@ test "reloading a paused tab leaves alone the job that another has saved since" 
 
 test "however a game is left, another tab's job stays, even one that it hasn't heard of" {
   set_time_limit(2m)
-  tab = carry_on([0, 1, 5])
+  tab = carry_on(save_of([0, 1, 5]))
   tab.store(:local, "panes", save_of([0, 5]), is_heard: each(true, false))
   expect leave(tab, each(Exit.all)).stored(:local, "panes") == save_of([0, 5])
 }

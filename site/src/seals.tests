@@ -1,20 +1,12 @@
-import test_tabs { BrowserTab, becomes_true, css, open_blank_tab, open_tab, wait }
-import ./helpers { hold, save_of, start_game, tally, walk_down_to_opening, wheel }
+import test_tabs { BrowserTab, becomes_true, css, open_tab, wait }
+import ./helpers {
+  carry_on, leap_too_hard, save_of, start_game, tally, walk_down_to_opening, wheel,
+}
+import ./rules/climber { ticks_per_second }
 
 with test_tabs
 
 fn open_seal(tab: BrowserTab) -> Text { tab.texts(css(".open-seal")).join("") }
-
-// Carries on with only pane 1 left, at this time on the clock.
-fn last_pane_at(seconds: Int, cracks: Int) -> BrowserTab {
-  tab = open_blank_tab()
-  counts = "\"ticks\":{120 * seconds},\"kicks\":20,\"cracks\":{cracks}"
-  tab.store(:local, "panes", save_of([0]).replace(`"ticks":7200,"kicks":20,"cracks":2`, counts))
-  tab.visit(wheel)
-  tab.set_frame_rate(20)
-  tab.click("Carry on Chapel, 12 of 13 fitted")
-  tab
-}
 
 test "the title gives the chosen size's times" {
   set_time_limit(2m)
@@ -33,7 +25,7 @@ test "the panel's seal changes just as the clock turns past its time" {
   set_time_limit(2m)
   (seconds, late, before, after) =
     each((40, "0:41", "Gold by 0:40", "Silver by 1:10"), (70, "1:11", "Silver by 1:10", "Bronze"))
-  tab = last_pane_at(seconds, 0)
+  tab = carry_on(save_of([0], ticks: seconds * ticks_per_second, cracks: 0))
   for _ in 0..25 {
     expect open_seal(tab) == if tally(tab)[2] == late { after } else { before }
     wait(50ms)
@@ -45,7 +37,7 @@ test "the panel's seal changes just as the clock turns past its time" {
 test "a crack closes gold at that moment" {
   set_time_limit(2m)
   tab = start_game()
-  hold(tab, ["right", "down", "space"], 1250ms)
+  leap_too_hard(tab)
   expect becomes_true(3s, () => {
     is_cracked = tally(tab)[1] == "1"
     expect open_seal(tab) == if is_cracked { "Silver by 1:10" } else { "Gold by 0:40" }
@@ -61,7 +53,7 @@ test "the finish presents the seal, and says what the next one up takes" {
     (70, 0, "Bronze seal", "For silver, finish by 1:10."),
   )
 
-  tab = last_pane_at(seconds, cracks)
+  tab = carry_on(save_of([0], ticks: seconds * ticks_per_second, cracks: cracks))
   walk_down_to_opening(tab)
   expect becomes_true(4s, () => tab.is_visible("Every pane is home"))
   expect tab.texts(css(".award h2, .award p")) == [seal, next]

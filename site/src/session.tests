@@ -1,6 +1,8 @@
 import json
 import test_tabs { BrowserTab, css, wait }
-import ./helpers { crack_first_pane, quiet_tab, read_logbook, save_of, tally }
+import ./helpers {
+  Screen, carry_on_from, crack_first_pane, open_title, read_logbook, save_of, tally,
+}
 import ./rules/helpers as rule_helpers { clean_run }
 import ./rules/recording
 
@@ -57,8 +59,7 @@ test "the clean run, played by the keys and reloaded in mid-air, earns gold and 
   set_time_limit(4m)
   presses = clean_run(Wall(:chapel, 1)).recording else panic("it was recorded")
   var model = Job(Wall(:chapel, 1))
-  tab = quiet_tab()
-  tab.resize(320, 520)
+  tab = open_title(screen: Screen { width: 320, height: 520 }, is_still: true)
   tab.click("Take the rope")
   tab.press("p")
   press_exactly(tab, "Carry on", edit model, presses[..720])
@@ -76,15 +77,12 @@ test "the clean run, played by the keys and reloaded in mid-air, earns gold and 
 
 test "after a crack, or a save with no recording, starting again gives the same run as a new job" {
   set_time_limit(4m)
-  tab = quiet_tab()
-  tab.resize(320, 520)
+  tab = open_title(screen: Screen { width: 320, height: 520 }, is_still: true)
   if each(true, false) {
-    tab.set_frame_rate(20)
     tab.click("Take the rope")
     crack_first_pane(tab)
   } else {
-    tab.store(:local, "panes", save_of([0]).replace("7200", "2400"))
-    tab.click("Carry on Chapel, 12 of 13 fitted")
+    carry_on_from(tab, save_of([0]).replace("7200", "2400"))
   }
 
   tab.press("p")

@@ -1,5 +1,5 @@
 import test_tabs { becomes_true, wait }
-import ./helpers { finish_clean_run, quiet_tab, start_game, tally, walk_down_to_opening }
+import ./helpers { finish_clean_run, quiet_title, start_game, tally, walk_down_to_opening }
 
 type FakeSpeaker {}
 
@@ -53,7 +53,7 @@ test "however the sound is turned off, the speaker is hushed, and it plays once 
 
 test "the rival kicks, lands and fits her panes in silence" {
   set_time_limit(2m)
-  tab = quiet_tab()
+  tab = quiet_title()
   finish_clean_run(tab, :chapel, 1)
   tones = Speaker.play.calls.size
   tab.click("Take the rope")

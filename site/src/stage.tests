@@ -1,9 +1,10 @@
 import json
 import random
-import test_tabs {
-  BoundingBox, BrowserTab, TestColor, becomes_true, css, open_blank_tab, role, wait,
+import test_tabs { BoundingBox, BrowserTab, TestColor, becomes_true, css, role, wait }
+import ./helpers {
+  Screen, advice, carry_on, cathedral, crack_first_pane, desktop, fit_pane_below, hold, open_title,
+  phone, save_of, start_game,
 }
-import ./helpers { advice, carry_on, fit_pane_below, hold, save_of, start_game, tally, wheel }
 import ./rules/pilot { half_done }
 import ./rules/rose { Church }
 import ./rules/run { Run }
@@ -70,7 +71,7 @@ test "the ring is green over stone, and red over a fitted pane" {
     (1000ms, -1.52, TestColor { r: 255, g: 51, b: 51, a: 255 }),
   )
 
-  tab = carry_on([4, 7])
+  tab = carry_on(save_of([4, 7]))
   hold(tab, ["down", "space"], held)
   wait(400ms)
   expect outside(tab, "worker", -2.59 - 0.3, y) == color
@@ -88,7 +89,7 @@ test "the ring is white over an empty opening" {
 }
 
 test "a cracked pane's color goes from the window and from the floor" {
-  tab = carry_on([4, 7])
+  tab = carry_on(save_of([4, 7]))
   expect is_colorful(inside(tab, "floor", 0.773, 2.237))
   hold(tab, ["down", "space"], 1s)
   wait(2s)
@@ -98,10 +99,7 @@ test "a cracked pane's color goes from the window and from the floor" {
 
 test "the pilot plays behind the title, unless the device asks for less motion" {
   wants_stillness = each(false, true)
-  tab = open_blank_tab()
-  tab.set_reduced_motion(wants_stillness)
-  tab.visit(wheel)
-  tab.set_frame_rate(10)
+  tab = open_title(is_still: wants_stillness, frame_rate: 10)
   wait(5s)
 
   // The title begins with six panes in, and the seventh goes at five o'clock.
@@ -109,7 +107,7 @@ test "the pilot plays behind the title, unless the device asks for less motion" 
 }
 
 test "empty openings show their numbers, and the one for the pane in hand has a gold badge" {
-  tab = carry_on([4, 0])
+  tab = carry_on(save_of([4, 0]))
 
   // The stem of a 1 runs through the middle of opening 1, where a 0 would be hollow.
   expect outside(tab, "glass", -3.1, -1.79).a == 255
@@ -149,27 +147,16 @@ fn openings_under(tab: BrowserTab, wall: Wall, selector: Str) -> List<Int> {
   numbers
 }
 
-fn start_cathedral_on_phone(width: Int, height: Int) -> BrowserTab {
-  tab = open_blank_tab()
-  tab.add_touch_screen()
-  tab.resize(width, height)
-  tab.visit("/?church=cathedral&window=3")
-  tab.set_frame_rate(10)
-  tab.tap("Take the rope")
-  wait(200ms)
-  tab
-}
-
 test "on a phone on its side, no opening is under the stick, Kick, the advice or a button" {
   set_time_limit(2m)
   (width, height) = each((667, 320), (740, 340))
-  tab = start_cathedral_on_phone(width, height)
+  tab = start_game(cathedral, phone(width, height), frame_rate: 10)
   expect openings_under(tab, Wall(:cathedral, 3), ".stick, .kick, .advice, .tools button") == []
 }
 
 test "on an upright phone, the lesson hides no opening, and the rose stays put as the advice changes" {
   set_time_limit(2m)
-  (tab, wall) = (start_cathedral_on_phone(340, 600), Wall(:cathedral, 3))
+  (tab, wall) = (start_game(cathedral, phone(340, 600), frame_rate: 10), Wall(:cathedral, 3))
   expect advice(tab) == "Kick off and pay out rope, to bound down to opening 1."
   expect openings_under(tab, wall, ".advice") == []
   at_first = rose_on(tab, wall)
@@ -191,8 +178,7 @@ test "on an upright phone, the lesson hides no opening, and the rose stays put a
 
 test "on an upright phone, the notice of a crack hides no opening" {
   set_time_limit(2m)
-  tab = carry_on([4, 7])
-  tab.resize(340, 600)
+  tab = carry_on(save_of([4, 7]), Screen { width: 340, height: 600 })
   hold(tab, ["down", "space"], 1s)
   expect becomes_true(3s, () => tab.is_visible("Pane 1 cracked, and is back on the workshop list."))
   wait(500ms)
@@ -269,19 +255,13 @@ test "on any screen, the rose is large, in full view and still, whatever is bein
   set_time_limit(2m)
   has_touch = each(true, false)
   walls = Church.all.flat_map(church => [1, 2, 3].map(seed => Wall(church, seed)).list())
-  tab = open_blank_tab()
-  if has_touch { tab.add_touch_screen() }
-  tab.visit(wheel)
-  tab.set_frame_rate(20)
-  tab.click("Take the rope")
-  wait(100ms)
+  tab = start_game(screen: Screen { ..desktop, has_touch })
   pictures = screen_sizes().map(size => expect_clear_rose(tab, size, has_touch, walls))
 
   // The pane in her hands cracks, and there's also a notice that this couldn't be saved.
   tab.resize(640, 400)
   tab.set_storage_full(true)
-  hold(tab, ["right", "down", "space"], 1250ms)
-  expect becomes_true(3s, () => tally(tab)[1] == "1")
+  crack_first_pane(tab)
   wait(500ms)
   expect tab.is_visible("Pane 1 cracked, and is back on the workshop list.")
   expect tab.is_visible("Your changes couldn't be saved on this device.")
@@ -291,8 +271,7 @@ test "on any screen, the rose is large, in full view and still, whatever is bein
 test "the buttons' tips hide no opening" {
   set_time_limit(2m)
   size = each((320, 520), (640, 300))
-  tab = start_game()
-  tab.resize(size.0, size.1)
+  tab = start_game(screen: Screen { width: size.0, height: size.1 })
   for button in ["Sound", "Pause and help"] {
     tab.hover(button)
     wait(500ms)
@@ -303,12 +282,8 @@ test "the buttons' tips hide no opening" {
 
 test "a long tally doesn't move the rose" {
   set_time_limit(2m)
-  pictures = [`"cracks":2`, `"cracks":1000`].map(cracks => {
-    tab = open_blank_tab()
-    tab.resize(320, 520)
-    tab.store(:local, "panes", save_of([4, 7]).replace(`"cracks":2`, cracks))
-    tab.visit("/")
-    tab.click("Carry on Chapel, 11 of 13 fitted")
+  pictures = [2, 1000].map(cracks => {
+    tab = carry_on(save_of([4, 7], cracks: cracks), Screen { width: 320, height: 520 })
     expect not tab.overflows_horizontally(css(".progress"))
     picture = tab.bounding_box(css(".layer-stone"))
     tab.close()
@@ -318,15 +293,10 @@ test "a long tally doesn't move the rose" {
   expect pictures[0] == pictures[1]
 }
 
-fn crack_on(width: Int, height: Int, has_touch: Bool) -> BrowserTab {
-  tab = open_blank_tab()
-  if has_touch { tab.add_touch_screen() }
-  tab.resize(width, height)
-  tab.visit(wheel)
-  tab.set_frame_rate(20)
-  tab.click("Take the rope")
-  hold(tab, ["right", "down", "space"], 1250ms)
-  expect becomes_true(3s, () => tally(tab)[1] == "1")
+// The notice of a crack has slid into its place.
+fn tab_with_notice(screen: Screen) -> BrowserTab {
+  tab = start_game(screen: screen)
+  crack_first_pane(tab)
   wait(300ms)
   tab
 }
@@ -338,7 +308,7 @@ fn are_apart(tab: BrowserTab, these: Str, those: Str) -> Bool {
 
 test "at 1280 by 800, the notice of a crack and the pause box are clear of both windows" {
   set_time_limit(2m)
-  tab = crack_on(1280, 800, each(false, true))
+  tab = tab_with_notice(Screen { ..desktop, has_touch: each(false, true) })
 
   // The inside window ends 2.4 radii down a picture that's 4.6 high.
   window_foot = tab.bounding_box(css(".inside")).height * 2.4 / 4.6
@@ -352,7 +322,7 @@ test "at 1280 by 800, the notice of a crack and the pause box are clear of both 
 
 test "the notice of a crack goes by itself, even if the pointer was left where it appears" {
   set_time_limit(2m)
-  tab = crack_on(1280, 800, false)
+  tab = tab_with_notice(desktop)
   expect tab.count(css(".toast")) == 1
   wait(4s)
   expect tab.count(css(".toast")) == 0
@@ -361,13 +331,13 @@ test "the notice of a crack goes by itself, even if the pointer was left where i
 test "on an upright phone, the notice of a crack leaves the pane in hand and the seal in view" {
   set_time_limit(2m)
   (width, height) = each((340, 600), (320, 520))
-  tab = crack_on(width, height, each(false, true))
+  tab = tab_with_notice(Screen { width, height, has_touch: each(false, true) })
   expect are_apart(tab, ".toast", ".in-hand, .open-seal, .tally, .advice, .kick")
 }
 
 test "so does the notice of a failed save, at 340 by 600 without touch" {
   set_time_limit(2m)
-  tab = crack_on(340, 600, false)
+  tab = tab_with_notice(Screen { width: 340, height: 600 })
   tab.set_storage_full(true)
   tab.press("p")
   tab.press("p")
@@ -380,12 +350,7 @@ test "the seal takes no room from the rose, and nothing on a phone runs into any
   (width, height, has_touch, picture) =
     each((320, 520, false, 183), (320, 520, true, 234), (640, 300, true, 260))
 
-  tab = open_blank_tab()
-  if has_touch { tab.add_touch_screen() }
-  tab.resize(width, height)
-  tab.store(:local, "panes", save_of([4, 7]))
-  tab.visit(wheel)
-  tab.click("Carry on Chapel, 11 of 13 fitted")
+  tab = carry_on(save_of([4, 7]), Screen { width, height, has_touch })
   expect tab.bounding_box(css(".outside")).height.round() == F64(picture)
   expect are_apart(tab, ".open-seal", ".tally, .pane")
     and are_apart(tab, ".tools", ".kick, .progress")
@@ -394,11 +359,7 @@ test "the seal takes no room from the rose, and nothing on a phone runs into any
 test "on the smallest screens, all of each menu is in view" {
   set_time_limit(2m)
   (width, height) = each((320, 520), (640, 300))
-  tab = open_blank_tab()
-  if each(false, true) { tab.add_touch_screen() }
-  tab.resize(width, height)
-  tab.visit(wheel)
-  tab.set_frame_rate(10)
+  tab = open_title(screen: Screen { width, height, has_touch: each(false, true) }, frame_rate: 10)
   expect is_menu_in_view(tab, width, height)
   tab.store(:local, "panes", save_of([0], bests: `{"church":"chapel","ticks":9000}`))
   tab.type("Window no.", "0")
@@ -416,10 +377,7 @@ test "on the smallest screens, all of each menu is in view" {
 
 test "on any screen, the pause box shows its buttons and its switch without scrolling" {
   set_time_limit(4m)
-  tab = open_blank_tab()
-  if each(false, true) { tab.add_touch_screen() }
-  tab.visit(wheel)
-  tab.click("Take the rope")
+  tab = start_game(screen: Screen { ..desktop, has_touch: each(false, true) })
   tab.press("p")
   wait(300ms)
   var cut_off = List<(Int, Int)>()
@@ -459,17 +417,14 @@ fn menu_sizes() -> List<(Int, Int)> {
 
 test "on any screen, a finger that has pressed Carry on can't reach a button that gives up a job" {
   set_time_limit(5m)
-  tab = open_blank_tab()
-  if each(false, true) { tab.add_touch_screen() }
-  tab.set_reduced_motion(true)
-  tab.visit(wheel)
-  tab.set_frame_rate(1)
+  screen = Screen { ..desktop, has_touch: each(false, true) }
+  tab = open_title(screen: screen, is_still: true, frame_rate: 1)
 
   // These give the title its narrowest Carry on, and its widest and lowest.
-  cathedral = json.encode(Unfinished.of(Run.unrecorded(half_done(Wall(:cathedral, 1)))))
+  large_job = json.encode(Unfinished.of(Run.unrecorded(half_done(Wall(:cathedral, 1)))))
   saved_jobs = [
     save_of(List.filled_by(12, pane => pane + 1)),
-    `{"unfinished":` + cathedral + `,"bests":[{"church":"chapel","ticks":9000}]}`,
+    `{"unfinished":` + large_job + `,"bests":[{"church":"chapel","ticks":9000}]}`,
   ]
 
   on_title = menu_sizes().map(size => {

@@ -1,11 +1,11 @@
 import json
 import test_tabs { BrowserTab, css, wait }
-import ./helpers { advice, fit_pane_below, start_on_phone, tally }
+import ./helpers { advice, fit_pane_below, phone, start_game, tally }
 
 with test_tabs
 
 test "two thumbs at once bound her down to the first opening" {
-  tab = start_on_phone(390, 800)
+  tab = start_game(screen: phone(390, 800))
   tab.finger_down(css(".stick"), 66.0, 105.0)
   tab.finger_down("Kick", 48.0, 48.0, finger: 2)
   wait(1250ms)
@@ -16,7 +16,7 @@ test "two thumbs at once bound her down to the first opening" {
 }
 
 test "an interrupted touch lets go of the stick" {
-  tab = start_on_phone(390, 800)
+  tab = start_game(screen: phone(390, 800))
   tab.tap("Kick")
   wait(1s)
   tab.finger_down(css(".stick"), 60.0, 60.0)
@@ -29,7 +29,7 @@ test "an interrupted touch lets go of the stick" {
 
 test "when two fingers are on the stick, only the later one moves it or lets it go" {
   set_time_limit(2m)
-  tab = start_on_phone(390, 800)
+  tab = start_game(screen: phone(390, 800))
   tab.tap("Kick")
   wait(1s)
   tab.finger_down(css(".stick"), 66.0, 40.0)
@@ -44,7 +44,7 @@ test "when two fingers are on the stick, only the later one moves it or lets it 
 
 test "everything fits on a small phone, whichever way it's held" {
   (width, height) = each((340, 600), (740, 340))
-  tab = start_on_phone(width, height)
+  tab = start_game(screen: phone(width, height))
   expect not tab.overflows_horizontally(css("html"))
   for part in [".outside", ".inside", ".progress", ".stick", ".kick"] {
     box = tab.bounding_box(css(part))
@@ -53,7 +53,7 @@ test "everything fits on a small phone, whichever way it's held" {
 }
 
 test "pushing the stick to the left runs her to the left" {
-  tab = start_on_phone(390, 800)
+  tab = start_game(screen: phone(390, 800))
   tab.tap("Kick")
   wait(1s)
   tab.finger_down(css(".stick"), 15.0, 66.0)
@@ -85,7 +85,7 @@ fn saved(tab: BrowserTab, part: Str, field: Str) -> Text {
 test "a spare finger pauses while the stick or Kick is held, and lifting the thumb does nothing" {
   set_time_limit(2m)
   (held, x, y) = each((".stick", 60.0, 110.0), (".kick", 48.0, 48.0))
-  tab = start_on_phone(667, 375)
+  tab = start_game(screen: phone(667, 375))
   fit_pane_below(tab)
   tab.finger_down(css(held), x, y)
   wait(100ms)
@@ -105,7 +105,7 @@ test "a spare finger pauses while the stick or Kick is held, and lifting the thu
 
 test "a spare finger switches the sound once, and the stick still moves her" {
   set_time_limit(2m)
-  tab = start_on_phone(667, 375)
+  tab = start_game(screen: phone(667, 375))
   tab.tap("Kick")
   wait(1s)
   tab.finger_down(css(".stick"), 60.0, 60.0)
@@ -145,8 +145,7 @@ fn tap_beside(tab: BrowserTab, button: Str, other: Str, order: Str) {
 test "a tap counts once, wherever another finger is and whenever that comes and goes" {
   set_time_limit(4m)
   other = css(each(".stick", ".kick", ".outside", ".progress"))
-  tab = start_on_phone(667, 375)
-  tab.set_frame_rate(5)
+  tab = start_game(screen: phone(667, 375), frame_rate: 5)
   for order in overlaps {
     was_on = is_sound_on(tab)
     tap_beside(tab, "Sound", other, order)
@@ -160,8 +159,7 @@ test "a tap counts once, wherever another finger is and whenever that comes and 
 test "however the game is paused, a finger that was already down presses nothing as it lifts" {
   set_time_limit(4m)
   (width, height) = each((667, 375), (320, 520))
-  tab = start_on_phone(width, height)
-  tab.set_frame_rate(5)
+  tab = start_game(screen: phone(width, height), frame_rate: 5)
   for held in [css(".stick"), "Kick", "Sound"] {
     for way in ["finger", "key", "mouse"] {
       tab.finger_down(held, 22.0, 22.0)
@@ -181,7 +179,7 @@ test "however the game is paused, a finger that was already down presses nothing
 
 test "a spare finger that slides off a button, or is interrupted, presses nothing" {
   set_time_limit(2m)
-  tab = start_on_phone(667, 375)
+  tab = start_game(screen: phone(667, 375))
   tab.finger_down(css(".stick"), 60.0, 60.0)
   tab.finger_down("Sound", 22.0, 22.0, finger: 2)
   tab.finger_move("Sound", 70.0, 22.0, finger: 2)
