@@ -1,8 +1,9 @@
 import test_tabs { BrowserTab, becomes_true, css, open_tab, role, wait }
 import ./helpers {
-  advice, carry_on, fit_pane_below, hold, in_hand, open_title, save_of, start_game, tally, wheel,
-  workshop_list,
+  advice, carry_on, fit_pane_below, hold, in_hand, is_sound_on, open_title, start_game, tally,
+  wheel, workshop_list,
 }
+import ./sample_saves { save_of }
 
 with test_tabs
 
@@ -297,9 +298,9 @@ test "P carries on from a pause, but asks first if another tab's job is in the w
 }
 
 fn m_toggles_sound(tab: BrowserTab) -> Bool {
-  before = tab.attribute(css("[aria-label=Sound]"), "aria-pressed")
+  was_on = is_sound_on(tab)
   tab.press("m")
-  tab.attribute(css("[aria-label=Sound]"), "aria-pressed") != before
+  is_sound_on(tab) != was_on
 }
 
 test "M works on every screen, but not while a number is being typed" {

@@ -1,11 +1,6 @@
-import json
-import test_tabs { BrowserTab, becomes_true, css, open_blank_tab, wait }
-import ./rules/climber { Controls }
-import ./rules/helpers as rule_helpers { clean_run }
+import test_tabs { BrowserTab, TestColor, becomes_true, css, open_blank_tab, wait }
 import ./rules/rose { Church, Seed }
-import ./rules/run { Run }
-import ./rules/wall { Wall }
-import ./saves { Unfinished }
+import ./sample_saves { job_in, save_near_end }
 
 // This window is a wheel of twelve petals. Opening 1 is at ten o'clock, just below where she
 // starts.
@@ -70,10 +65,6 @@ fn carry_on_button(save: Str) -> Text {
   "Carry on {job.church.label}, {job.workshop.fitted_count()} of {job.church.panes} fitted"
 }
 
-fn job_in(save: Str) -> Unfinished {
-  json.parse(save).at("unfinished").decode<Unfinished>() catch _ { panic("it has a job") }
-}
-
 pub fn hold(tab: BrowserTab, keys: [Str], time: Duration) {
   for key in keys { tab.key_down(key) }
   wait(time)
@@ -84,6 +75,10 @@ pub fn advice(tab: BrowserTab) -> Text { tab.texts(css(".advice")).join("") }
 pub fn tally(tab: BrowserTab) -> List<Text> { tab.texts(css(".tally dd")) }
 pub fn in_hand(tab: BrowserTab) -> Text { tab.texts(css(".in-hand .pane")).join("") }
 pub fn workshop_list(tab: BrowserTab) -> Text { tab.texts(css("li.pane")).join(" ") }
+
+pub fn is_sound_on(tab: BrowserTab) -> Bool {
+  tab.attribute(css("[aria-label=Sound]"), "aria-pressed") == "true"
+}
 
 // Walks down the wall until she's beside the opening.
 pub fn walk_down_to_opening(tab: BrowserTab) {
@@ -107,32 +102,6 @@ pub fn crack_first_pane(tab: BrowserTab) {
   expect becomes_true(3s, () => tally(tab)[1] == "1")
 }
 
-// The text of a save of the wheel, in which the listed panes are waiting and the others are fitted.
-pub fn save_of(waiting: [Int], ticks: Int = 7200, cracks: Int = 2, bests: Str = "") -> Text {
-  fitted = List.filled_by(13, pane => "{not waiting.has(pane)}").join(",")
-  list = waiting.map(pane => "{pane}").join(",")
-  `{"unfinished":{"church":"chapel","seed":1,"workshop":{"list":[`
-    + list
-    + `],"in_hand":null,"fitted":[`
-    + fitted
-    + `]},"tally":{`
-    + "\"ticks\":{ticks},\"kicks\":20,\"cracks\":{cracks}"
-    + `}},"bests":[`
-    + bests
-    + `]}`
-}
-
-// The text of a save that was made a few ticks before the end of the clean run, after `idle`
-// seconds.
-pub fn save_near_end(church: Church, seed: Seed, idle: Int = 0) -> Text {
-  wall = Wall(church, seed)
-  whole = clean_run(wall).recording else panic("it was recorded")
-  var played = Run(wall)
-  for _ in 0..120 * idle { _ = played.step(Controls {}) }
-  for controls in whole[..whole.size - 6] { _ = played.step(controls) }
-  "\{\"unfinished\":{json.encode(Unfinished.of(played))}}"
-}
-
 // Plays the end of the clean run in a tab that's at the title, and goes back there. Playing all of
 // it is slow, so only one test does that.
 pub fn finish_clean_run(tab: BrowserTab, church: Church, seed: Seed, idle: Int = 0) {
@@ -148,4 +117,12 @@ pub fn read_logbook(tab: BrowserTab) -> List<Text> {
   entries = tab.texts(css(".entry"))
   tab.click("Close")
   entries
+}
+
+// The color of a layer of the outside picture on the desktop, in meters from the rose's middle.
+pub fn outside(tab: BrowserTab, layer: Str, x: F64, y: F64) -> TestColor {
+  // The picture is 857.6 by 800 pixels, and runs from 7.82 meters above the middle to 5.75 below
+  // it.
+  scale = 800.0 / 13.57
+  tab.color_at(css(".layer-{layer}"), 857.6 / 2.0 + x * scale, (y + 7.82) * scale)
 }

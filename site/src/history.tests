@@ -1,11 +1,13 @@
 import json
 import test_tabs { BrowserTab, becomes_true, css, wait }
 import ./helpers {
-  carry_on, carry_on_from, finish_clean_run, fit_pane_below, open_title, quiet_title, read_logbook,
-  save_near_end, save_of, walk_down_to_opening, wheel,
+  carry_on, carry_on_from, finish_clean_run, fit_pane_below, open_title, outside, quiet_title,
+  read_logbook, walk_down_to_opening, wheel,
 }
+import ./rules/climber { ticks_per_second }
 import ./rules/helpers as rule_helpers { clean_run }
 import ./rules/rose { Church }
+import ./sample_saves { save_near_end, save_of }
 
 with test_tabs
 
@@ -40,7 +42,7 @@ test "the pilot earns nothing by finishing the title's window" {
 
   // The middle goes in last, after 14.6 s.
   wait(15500ms)
-  expect tab.color_at(css(".layer-glass"), 429.0, 490.0).a > 0
+  expect outside(tab, "glass", 0.0, 0.49).a > 0
   wait(3s)
   expect standing(tab) == "Not in your logbook yet" and tab.is_visible("Chapel 13 panes")
 }
@@ -68,7 +70,7 @@ test "a run from an older release's save counts for seal and time, and the earli
   set_time_limit(2m)
   tab = quiet_title()
   finish_clean_run(tab, :chapel, 1)
-  carry_on_from(tab, save_of([0]).replace("7200", "2400"))
+  carry_on_from(tab, save_of([0], ticks: 20 * ticks_per_second))
   walk_down_to_opening(tab)
   expect becomes_true(4s, () => tab.is_visible("Silver seal"))
   expect tab.has_text(css(".result"), "took 0:21")

@@ -1,8 +1,10 @@
 import test_tabs { BrowserTab, TestColor, becomes_true, css, role, wait }
 import ./helpers {
   advice, carry_on, carry_on_from, crack_first_pane, fit_pane_below, in_hand, phone, quiet_title,
-  read_logbook, save_of, start_game, tally, walk_down_to_opening, workshop_list,
+  read_logbook, start_game, tally, walk_down_to_opening, workshop_list,
 }
+import ./rules/climber { ticks_per_second }
+import ./sample_saves { save_of }
 
 with test_tabs
 
@@ -138,7 +140,7 @@ test "a wipe that finds the storage full doesn't leave the old job looking like 
 test "a finish still counts if the player starts again before it's shown" {
   set_time_limit(2m)
   tab = quiet_title()
-  carry_on_from(tab, save_of([0]).replace("7200", "2400"))
+  carry_on_from(tab, save_of([0], ticks: 20 * ticks_per_second))
   walk_down_to_opening(tab)
   expect becomes_true(2s, () => tally(tab)[0] == "13 of 13")
   start_again(tab)

@@ -1,8 +1,8 @@
 import test_tabs { BrowserTab, css, wait }
 import ./helpers {
-  Screen, advice, carry_on, cathedral, hold, in_hand, save_of, start_game, tally,
-  walk_down_to_opening,
+  Screen, advice, carry_on, cathedral, hold, in_hand, start_game, tally, walk_down_to_opening,
 }
+import ./sample_saves { save_of }
 
 with test_tabs
 

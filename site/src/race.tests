@@ -1,25 +1,19 @@
-import json
 import test_tabs { BrowserTab, css, wait }
 import ./art/figure { Figure }
 import ./helpers {
-  carry_on_from, finish_clean_run, fit_pane_below, leap_too_hard, quiet_title, read_logbook,
-  save_near_end, tally,
+  carry_on_from, finish_clean_run, fit_pane_below, leap_too_hard, outside, quiet_title,
+  read_logbook, tally,
 }
 import ./rules/climber { Controls }
 import ./rules/helpers as rule_helpers { clean_run }
-import ./rules/job { Tally }
 import ./rules/run { Run }
 import ./rules/vector { Vector }
 import ./rules/wall { Wall }
-import ./saves { Unfinished }
+import ./sample_saves { save_near_end, save_of_run, saved_job }
 
 with test_tabs
 
-// The picture is 800 pixels high, and runs from 7.82 meters above the middle to 5.75 below it.
-fn opacity(tab: BrowserTab, at: Vector, layer: Str = "rival") -> Int {
-  scale = 800.0 / 13.57
-  tab.color_at(css(".layer-{layer}"), 428.8 + at.x * scale, (at.y + 7.82) * scale).a
-}
+fn opacity(tab: BrowserTab, at: Vector) -> Int { outside(tab, "rival", at.x, at.y).a }
 
 // Her limbs at this tick of the clean run.
 fn limbs_at(clock: Int) -> List<Vector> {
@@ -63,7 +57,7 @@ fn tab_with_rival() -> BrowserTab {
 fn carry_on_in_air(tab: BrowserTab, clock: Int) {
   var played = Run(Wall(:chapel, 1))
   for tick in 0..clock { _ = played.step(Controls { kick: tick >= clock - 10 }) }
-  carry_on_from(tab, "\{\"unfinished\":{json.encode(Unfinished.of(played))}}")
+  carry_on_from(tab, save_of_run(played))
   wait(200ms)
 }
 
@@ -122,8 +116,7 @@ test "she keeps to the clock through slowed time" {
   wait(2s)
   tab.press("p")
   wait(100ms)
-  saved_tally =
-    json.parse(tab.stored(:local, "panes") else "").at("unfinished").at("tally").decode<Tally>()
+  saved_tally = saved_job(tab).tally
   expect saved_tally.cracks == 1 and saved_tally.ticks < 360 and is_as_at(tab, saved_tally.ticks)
 }
 

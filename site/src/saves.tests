@@ -1,12 +1,13 @@
 import test_tabs { BrowserTab, becomes_true, css, open_tab, role, wait }
 import ./helpers {
-  advice, carry_on, crack_first_pane, fit_pane_below, hold, in_hand, open_title, save_of,
-  start_game, tally, wheel, workshop_list,
+  advice, carry_on, crack_first_pane, fit_pane_below, hold, in_hand, open_title, start_game, tally,
+  wheel, workshop_list,
 }
 import ./rules/climber { Controls }
 import ./rules/forecast { Forecast }
 import ./rules/helpers as rule_helpers { clean_run }
 import ./rules/pilot { half_done }
+import ./sample_saves { oldest_save, save_of }
 
 with test_tabs
 
@@ -149,7 +150,7 @@ test "a new best time leaves those of the other sizes alone" {
 test "finishing in one tab leaves alone a job that another has saved since" {
   tab = carry_on(save_of([0]))
   other = open_tab("/")
-  other.store(:local, "panes", save_of([0, 5]).replace(`"seed":1`, `"seed":2`))
+  other.store(:local, "panes", save_of([0, 5], seed: 2))
   other.close()
   fit_pane_below(tab)
   wait(2s)
@@ -285,7 +286,7 @@ expect read_save("not a save") is none
 expect read_save(each("7", "[]", `{"bests":7}`)) == Saved {}
 
 test "a saved job whose clock has no room to run isn't offered" {
-  tab = open_title("/", save: save_of([0, 5]).replace("7200", "{2.pow(56)}"))
+  tab = open_title("/", save: save_of([0, 5], ticks: 2.pow(56)))
   expect tab.is_visible("Take the rope")
 }
 
@@ -348,7 +349,7 @@ test "a reload keeps her place and the time" {
 
 test "a save with no place opens with her above the window" {
   set_time_limit(2m)
-  tab = carry_on(save_of([4, 7]))
+  tab = carry_on(oldest_save)
   expect in_hand(tab) == "5" and tally(tab) == ["11 of 13", "2", "1:00"]
   expect advice(tab) == "Opening 5 is 1 m left and 5 m down." and not tab.is_visible("Paused")
 }

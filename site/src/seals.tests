@@ -1,8 +1,7 @@
 import test_tabs { BrowserTab, becomes_true, css, open_tab, wait }
-import ./helpers {
-  carry_on, leap_too_hard, save_of, start_game, tally, walk_down_to_opening, wheel,
-}
+import ./helpers { carry_on, leap_too_hard, start_game, tally, walk_down_to_opening, wheel }
 import ./rules/climber { ticks_per_second }
+import ./sample_saves { save_of }
 
 with test_tabs
 

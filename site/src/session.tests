@@ -1,10 +1,8 @@
-import json
 import test_tabs { BrowserTab, css, wait }
-import ./helpers {
-  Screen, carry_on_from, crack_first_pane, open_title, read_logbook, save_of, tally,
-}
+import ./helpers { Screen, carry_on_from, crack_first_pane, open_title, read_logbook, tally }
 import ./rules/helpers as rule_helpers { clean_run }
 import ./rules/recording
+import ./sample_saves { save_of, saved_job }
 
 with test_tabs
 
@@ -82,7 +80,7 @@ test "after a crack, or a save with no recording, starting again gives the same 
     tab.click("Take the rope")
     crack_first_pane(tab)
   } else {
-    carry_on_from(tab, save_of([0]).replace("7200", "2400"))
+    carry_on_from(tab, save_of([0], ticks: 20 * ticks_per_second))
   }
 
   tab.press("p")
@@ -90,8 +88,7 @@ test "after a crack, or a save with no recording, starting again gives the same 
   var model = Job(Wall(:chapel, 1))
   press_exactly(tab, "Start again", edit model, presses[..720])
   tab.press("p")
-  saved = json.parse(tab.stored(:local, "panes") else panic("it was saved")).at("unfinished")
-  expect saved.at("recording").decode<Text>() == recording.write(presses[..720])
+  expect saved_job(tab).recording == recording.write(presses[..720])
   press_exactly(tab, "Carry on", edit model, presses[720..])
   tab.set_frame_rate(10)
   wait(3s)

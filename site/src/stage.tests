@@ -1,25 +1,17 @@
-import json
 import random
 import test_tabs { BoundingBox, BrowserTab, TestColor, becomes_true, css, role, wait }
 import ./helpers {
   Screen, advice, carry_on, cathedral, crack_first_pane, desktop, fit_pane_below, hold, open_title,
-  phone, save_of, start_game,
+  outside, phone, start_game,
 }
 import ./rules/pilot { half_done }
 import ./rules/rose { Church }
 import ./rules/run { Run }
 import ./rules/vector { Vector }
 import ./rules/wall { Wall }
-import ./saves { Unfinished }
+import ./sample_saves { save_of, save_of_run }
 
 with test_tabs
-
-fn outside(tab: BrowserTab, layer: Str, x: F64, y: F64) -> TestColor {
-  // The picture is 800 pixels high, and runs from 7.82 meters above the middle to 5.75 below it.
-  scale = 800.0 / 13.57
-  width = tab.bounding_box(css(".outside")).width
-  tab.color_at(css(".layer-{layer}"), width / 2.0 + x * scale, (y + 7.82) * scale)
-}
 
 fn inside(tab: BrowserTab, layer: Str, x: F64, y: F64) -> TestColor {
   // This one runs from 1.4 radii above the middle of the window to 3.2 below it.
@@ -421,10 +413,10 @@ test "on any screen, a finger that has pressed Carry on can't reach a button tha
   tab = open_title(screen: screen, is_still: true, frame_rate: 1)
 
   // These give the title its narrowest Carry on, and its widest and lowest.
-  large_job = json.encode(Unfinished.of(Run.unrecorded(half_done(Wall(:cathedral, 1)))))
+  large_job = Run.unrecorded(half_done(Wall(:cathedral, 1)))
   saved_jobs = [
     save_of(List.filled_by(12, pane => pane + 1)),
-    `{"unfinished":` + large_job + `,"bests":[{"church":"chapel","ticks":9000}]}`,
+    save_of_run(large_job, bests: `{"church":"chapel","ticks":9000}`),
   ]
 
   on_title = menu_sizes().map(size => {

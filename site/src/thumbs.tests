@@ -1,6 +1,6 @@
-import json
 import test_tabs { BrowserTab, css, wait }
-import ./helpers { advice, fit_pane_below, phone, start_game, tally }
+import ./helpers { advice, fit_pane_below, is_sound_on, phone, start_game, tally }
+import ./sample_saves { saved_job }
 
 with test_tabs
 
@@ -71,17 +71,6 @@ fn tap_with_spare_finger(tab: BrowserTab, button: Str) {
   tab.finger_up(finger: 2)
 }
 
-fn is_sound_on(tab: BrowserTab) -> Bool {
-  tab.attribute(css("[aria-label=Sound]"), "aria-pressed") == "true"
-}
-
-// A part of the saved job, as JSON.
-fn saved(tab: BrowserTab, part: Str, field: Str) -> Text {
-  text = tab.stored(:local, "panes") else panic("it was saved")
-  save = json.parse(text) catch _ { panic("it's JSON") }
-  save.at("unfinished").at(part).at(field).json()
-}
-
 test "a spare finger pauses while the stick or Kick is held, and lifting the thumb does nothing" {
   set_time_limit(2m)
   (held, x, y) = each((".stick", 60.0, 110.0), (".kick", 48.0, 48.0))
@@ -91,7 +80,7 @@ test "a spare finger pauses while the stick or Kick is held, and lifting the thu
   wait(100ms)
   tap_with_spare_finger(tab, pause_button)
   expect tab.is_visible("Paused")
-  (clock, kicks) = (tally(tab)[2], saved(tab, "tally", "kicks"))
+  (clock, kicks) = (tally(tab)[2], saved_job(tab).tally.kicks)
   tab.finger_up()
   wait(2s)
   expect tab.is_visible("Paused") and tally(tab)[2] == clock
@@ -100,7 +89,7 @@ test "a spare finger pauses while the stick or Kick is held, and lifting the thu
   tab.tap("Carry on")
   wait(3s)
   tab.press("p")
-  expect saved(tab, "place", "reel").to_float() == 0.0 and saved(tab, "tally", "kicks") == kicks
+  expect saved_job(tab).place?.reel == 0.0 and saved_job(tab).tally.kicks == kicks
 }
 
 test "a spare finger switches the sound once, and the stick still moves her" {
