@@ -1,7 +1,7 @@
 import test_tabs { BrowserTab, becomes_true, css, open_tab, role, wait }
 import ./helpers {
-  advice, carry_on, fit_pane_below, hold, in_hand, is_sound_on, open_title, start_game, tally,
-  wheel, workshop_list,
+  advice, carry_on, crack_notice, fit_pane_below, hold, in_hand, is_sound_on, open_title,
+  start_game, tally, wheel, workshop_list,
 }
 import ./sample_saves { save_of }
 
@@ -135,7 +135,7 @@ test "landing on a fitted pane sends it to the end of the list, and the page say
   hold(tab, ["down", "space"], 1s)
   expect becomes_true(3s, () => tally(tab)[1] == "3")
   expect tally(tab)[0] == "10 of 13" and in_hand(tab) == "5" and workshop_list(tab) == "8 1"
-  expect tab.is_visible("Pane 1 cracked, and is back on the workshop list.")
+  expect tab.is_visible(crack_notice)
   expect advice(tab) == "No footing here. Haul in or pay out to reach stone."
   tab.reload()
   tab.click("Carry on Chapel, 10 of 13 fitted")

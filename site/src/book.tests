@@ -1,7 +1,8 @@
 import json
 import test_tabs { BrowserTab, css, role, wait }
-import ./helpers { cathedral, finish_clean_run, open_title, phone, quiet_title }
+import ./helpers { cathedral, finish_clean_run, open_title, quiet_title }
 import ./rules/logbook { Finish }
+import ./screens { phone }
 
 with test_tabs
 

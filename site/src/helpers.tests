@@ -1,17 +1,12 @@
 import test_tabs { BrowserTab, TestColor, becomes_true, css, open_blank_tab, wait }
 import ./rules/rose { Church, Seed }
 import ./sample_saves { job_in, save_near_end }
+import ./screens { Screen, desktop }
 
 // This window is a wheel of twelve petals. Opening 1 is at ten o'clock, just below where she
 // starts.
 pub const wheel = "/?church=chapel&window=1"
 pub const cathedral = "/?church=cathedral&window=3"
-
-pub data Screen { width: Int, height: Int, has_touch: Bool = false }
-
-pub const desktop = Screen { width: 1280, height: 800 }
-
-pub fn phone(width: Int, height: Int) -> Screen { Screen { width, height, has_touch: true } }
 
 // Every other helper that opens a tab begins here. A test is quicker with fewer frames, and with
 // `is_still`, which keeps the title's pilot from playing.
@@ -79,6 +74,8 @@ pub fn workshop_list(tab: BrowserTab) -> Text { tab.texts(css("li.pane")).join("
 pub fn is_sound_on(tab: BrowserTab) -> Bool {
   tab.attribute(css("[aria-label=Sound]"), "aria-pressed") == "true"
 }
+
+pub const crack_notice = "Pane 1 cracked, and is back on the workshop list."
 
 // Walks down the wall until she's beside the opening.
 pub fn walk_down_to_opening(tab: BrowserTab) {

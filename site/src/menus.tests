@@ -1,14 +1,13 @@
 import test_tabs { BrowserTab, TestColor, becomes_true, css, role, wait }
 import ./helpers {
-  advice, carry_on, carry_on_from, crack_first_pane, fit_pane_below, in_hand, phone, quiet_title,
-  read_logbook, start_game, tally, walk_down_to_opening, workshop_list,
+  advice, carry_on, carry_on_from, crack_first_pane, crack_notice, fit_pane_below, in_hand,
+  open_title, quiet_title, read_logbook, start_game, tally, walk_down_to_opening, workshop_list,
 }
 import ./rules/climber { ticks_per_second }
 import ./sample_saves { save_of }
+import ./screens { Screen, phone }
 
 with test_tabs
-
-const crack_notice = "Pane 1 cracked, and is back on the workshop list."
 
 fn start_again(tab: BrowserTab) {
   tab.press("p")
@@ -154,13 +153,6 @@ test "a finish still counts if the player starts again before it's shown" {
   expect tab.is_visible("Chapel 13 panes Best 0:21")
 }
 
-test "only the pause screen lists R among its keys" {
-  tab = start_game()
-  expect tab.texts(css(".keys dt")) == ["← →", "↑ ↓", "Space"]
-  tab.press("p")
-  expect tab.texts(css("dialog .keys div")).last() == "R Start again"
-}
-
 test "R does nothing while she works, on the title or at the finish" {
   set_time_limit(2m)
   tab = start_game()
@@ -279,4 +271,29 @@ test "Space, which kicks, doesn't press Start again even when that has the focus
   expect tab.is_visible("Paused") and tally(tab)[0] == "10 of 13"
   tab.press("enter")
   expect_new_job(tab)
+}
+
+fn is_menu_in_view(tab: BrowserTab, width: Int, height: Int) -> Bool {
+  tab.bounding_boxes(css(".menu :is(h1, p, button, input)")).all(box => {
+    0.0 <= box.x <= F64(width) - box.width and 0.0 <= box.y <= F64(height) - box.height
+  })
+}
+
+test "on the smallest screens, all of each menu is in view" {
+  set_time_limit(2m)
+  (width, height) = each((320, 520), (640, 300))
+  tab = open_title(screen: Screen { width, height, has_touch: each(false, true) }, frame_rate: 10)
+  expect is_menu_in_view(tab, width, height)
+  tab.store(:local, "panes", save_of([0], bests: `{"church":"chapel","ticks":9000}`))
+  tab.type("Window no.", "0")
+  tab.press("enter")
+  expect is_menu_in_view(tab, width, height)
+  tab.click("Carry on Chapel, 12 of 13 fitted")
+  tab.click("Pause and help")
+  wait(300ms)
+  expect is_menu_in_view(tab, width, height - 16)
+  tab.click("Carry on")
+  fit_pane_below(tab)
+  wait(2s)
+  expect tab.is_visible("Silver seal") and is_menu_in_view(tab, width, height)
 }

@@ -1,8 +1,9 @@
 import test_tabs { BrowserTab, css, wait }
 import ./helpers {
-  Screen, advice, carry_on, cathedral, hold, in_hand, start_game, tally, walk_down_to_opening,
+  advice, carry_on, cathedral, hold, in_hand, start_game, tally, walk_down_to_opening,
 }
 import ./sample_saves { save_of }
+import ./screens { Screen, are_apart }
 
 with test_tabs
 
@@ -102,4 +103,29 @@ test "in any shape of window, the keyboard can show each pane on the list, and c
   }
 
   expect at_first.size < 36 and seen.size == 36 and panes_in_view(tab) == at_first
+}
+
+test "a long tally doesn't move the rose" {
+  set_time_limit(2m)
+  pictures = [2, 1000].map(cracks => {
+    tab = carry_on(save_of([4, 7], cracks: cracks), Screen { width: 320, height: 520 })
+    expect not tab.overflows_horizontally(css(".progress"))
+    picture = tab.bounding_box(css(".layer-stone"))
+    tab.close()
+    picture
+  })
+
+  expect pictures[0] == pictures[1]
+}
+
+// Each height is what the picture would have if the panel showed no seal.
+test "the seal takes no room from the rose, and nothing on a phone runs into anything else" {
+  set_time_limit(2m)
+  (width, height, has_touch, picture) =
+    each((320, 520, false, 183), (320, 520, true, 234), (640, 300, true, 260))
+
+  tab = carry_on(save_of([4, 7]), Screen { width, height, has_touch })
+  expect tab.bounding_box(css(".outside")).height.round() == F64(picture)
+  expect are_apart(tab, ".open-seal", ".tally, .pane")
+    and are_apart(tab, ".tools", ".kick, .progress")
 }

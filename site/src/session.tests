@@ -1,8 +1,9 @@
 import test_tabs { BrowserTab, css, wait }
-import ./helpers { Screen, carry_on_from, crack_first_pane, open_title, read_logbook, tally }
+import ./helpers { carry_on_from, crack_first_pane, open_title, read_logbook, tally }
 import ./rules/helpers as rule_helpers { clean_run }
 import ./rules/recording
 import ./sample_saves { save_of, saved_job }
+import ./screens { Screen }
 
 with test_tabs
 

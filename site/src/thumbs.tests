@@ -1,6 +1,7 @@
 import test_tabs { BrowserTab, css, wait }
-import ./helpers { advice, fit_pane_below, is_sound_on, phone, start_game, tally }
+import ./helpers { advice, fit_pane_below, is_sound_on, start_game, tally }
 import ./sample_saves { saved_job }
+import ./screens { phone }
 
 with test_tabs
 
@@ -40,16 +41,6 @@ test "when two fingers are on the stick, only the later one moves it or lets it 
   tab.finger_up(finger: 2)
   wait(500ms)
   expect advice(tab) == "Opening 1 is 1 m left and 2 m down."
-}
-
-test "everything fits on a small phone, whichever way it's held" {
-  (width, height) = each((340, 600), (740, 340))
-  tab = start_game(screen: phone(width, height))
-  expect not tab.overflows_horizontally(css("html"))
-  for part in [".outside", ".inside", ".progress", ".stick", ".kick"] {
-    box = tab.bounding_box(css(part))
-    expect box.height > 60.0 and box.y + box.height <= F64(height) + 0.5
-  }
 }
 
 test "pushing the stick to the left runs her to the left" {
