@@ -1,4 +1,4 @@
-import test_tabs { BrowserTab, TestColor, becomes_true, css, open_blank_tab, wait }
+import test_tabs { BrowserTab, TestColor, becomes_true, css, open_blank_tab, role, wait }
 import ./rules/rose { Church, Seed }
 import ./sample_saves { job_in, save_near_end }
 import ./screens { Screen, desktop }
@@ -122,4 +122,12 @@ pub fn outside(tab: BrowserTab, layer: Str, x: F64, y: F64) -> TestColor {
   // it.
   scale = 800.0 / 13.57
   tab.color_at(css(".layer-{layer}"), 857.6 / 2.0 + x * scale, (y + 7.82) * scale)
+}
+
+pub fn expect_new_job(tab: BrowserTab) {
+  expect not tab.is_visible(role(:dialog)) and tally(tab) == ["0 of 13", "0", "0:00"]
+  expect tab.texts(css(".open-seal")) == ["Gold by 0:40"]
+  expect in_hand(tab) == "1" and workshop_list(tab) == "2 3 4 5 6 7 8 9 10 11 12 13"
+  expect advice(tab) == "Kick off and pay out rope, to bound down to opening 1."
+  expect tab.count(css(".toast")) == 0
 }

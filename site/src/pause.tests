@@ -1,10 +1,10 @@
-import test_tabs { BoundingBox, css, role, wait }
-import ./helpers { cathedral, open_title, start_game }
+import test_tabs { BoundingBox, BrowserTab, css, role, wait }
+import ./helpers { cathedral, expect_new_job, fit_pane_below, open_title, start_game, tally }
 import ./rules/pilot { half_done }
 import ./rules/run { Run }
 import ./rules/wall { Wall }
 import ./sample_saves { save_of, save_of_run }
-import ./screens { Screen, desktop, screen_sizes }
+import ./screens { Screen, desktop, phone, screen_sizes }
 
 with test_tabs
 
@@ -90,4 +90,71 @@ test "on any screen, a finger that has pressed Carry on can't reach a button tha
   }
 
   expect within_reach == []
+}
+
+test "on the smallest touch screens, the pause screen needs no scrolling, and a tap starts again" {
+  set_time_limit(2m)
+  (width, height) = each((320, 520), (640, 300))
+  tab = start_game(screen: phone(width, height))
+  fit_pane_below(tab)
+  tab.tap("Pause and help")
+  wait(300ms)
+  frame = tab.bounding_box(role(:dialog))
+  expect 0.0 <= frame.x <= F64(width) - frame.width and 0.0 <= frame.y <= F64(height) - frame.height
+  for control in ["Carry on", "Start again", "Leave the rope", "Show the rival"] {
+    box = tab.bounding_box(control)
+    expect 0.0 <= box.x - frame.x <= frame.width - box.width
+    expect 0.0 <= box.y - frame.y <= frame.height - box.height
+  }
+
+  tab.tap("Start again")
+  expect_new_job(tab)
+}
+
+const carry_on_with_one = "Carry on Chapel, 1 of 13 fitted"
+
+// The title of a phone, with a job that will come back paused.
+fn reloaded_in_mid_air(width: Int, height: Int) -> BrowserTab {
+  tab = start_game(screen: phone(width, height))
+  fit_pane_below(tab)
+  tab.tap("Kick")
+  wait(200ms)
+  tab.tap("Pause and help")
+  tab.reload()
+  tab
+}
+
+// Taps a point of the screen, which has to be somewhere on the target.
+fn tap_at(tab: BrowserTab, target: Str, x: F64, y: F64) {
+  box = tab.bounding_box(target)
+  tab.finger_down(target, x - box.x, y - box.y)
+  tab.finger_up()
+}
+
+test "a second tap on the left end of the title's Carry on keeps the job, however late it comes" {
+  set_time_limit(4m)
+  (width, height, delay) =
+    each((667, 375, 600ms), (667, 375, 5s), (640, 300, 600ms), (640, 360, 600ms), (720, 360, 600ms))
+
+  tab = reloaded_in_mid_air(width, height)
+  button = tab.bounding_box(carry_on_with_one)
+  (x, y) = (button.x + 4.0, button.y + button.height / 2.0)
+  tap_at(tab, carry_on_with_one, x, y)
+  wait(delay)
+  expect tab.is_visible("Paused") and tally(tab) == ["1 of 13", "0", "0:03"]
+  tap_at(tab, role(:dialog), x, y)
+  expect tally(tab) == ["1 of 13", "0", "0:03"]
+  tab.reload()
+  expect tab.is_visible(carry_on_with_one)
+}
+
+test "a job that has come back paused can still be started again" {
+  set_time_limit(2m)
+  tab = reloaded_in_mid_air(667, 375)
+  tab.tap(carry_on_with_one)
+  wait(1s)
+  tab.tap("Start again")
+  expect_new_job(tab)
+  tab.reload()
+  expect tab.texts(css(".actions button")) == ["Take the rope"]
 }

@@ -1,8 +1,7 @@
 import test_tabs { BrowserTab, css, wait }
 import ./art/figure { Figure }
 import ./helpers {
-  carry_on_from, finish_clean_run, fit_pane_below, leap_too_hard, outside, quiet_title,
-  read_logbook, tally,
+  carry_on_from, finish_clean_run, fit_pane_below, leap_too_hard, outside, quiet_title, tally,
 }
 import ./rules/climber { Controls }
 import ./rules/helpers as rule_helpers { clean_run }
@@ -36,9 +35,9 @@ fn is_as_at(tab: BrowserTab, clock: Int) -> Bool {
 }
 
 // Her feet are 1.46 m left of the middle and 0.77 m below it, so this is her trunk.
-fn is_at_spot(tab: BrowserTab) -> Bool { opacity(tab, Vector { x: -1.45, y: -0.1 }) == 255 }
+pub fn is_at_spot(tab: BrowserTab) -> Bool { opacity(tab, Vector { x: -1.45, y: -0.1 }) == 255 }
 
-fn wait_for_clock(tab: BrowserTab, time: Str) {
+pub fn wait_for_clock(tab: BrowserTab, time: Str) {
   for _ in 0..200 {
     if tally(tab)[2] == time { return }
     wait(100ms)
@@ -47,14 +46,14 @@ fn wait_for_clock(tab: BrowserTab, time: Str) {
   panic("the clock never got there")
 }
 
-fn tab_with_rival() -> BrowserTab {
+pub fn tab_with_rival() -> BrowserTab {
   tab = quiet_title()
   finish_clean_run(tab, :chapel, 1)
   tab
 }
 
 // The job comes back paused, since she's in the air, and the clock is at just this tick.
-fn carry_on_in_air(tab: BrowserTab, clock: Int) {
+pub fn carry_on_in_air(tab: BrowserTab, clock: Int) {
   var played = Run(Wall(:chapel, 1))
   for tick in 0..clock { _ = played.step(Controls { kick: tick >= clock - 10 }) }
   carry_on_from(tab, save_of_run(played))
@@ -85,7 +84,7 @@ test "the rival repeats the clean run, goes when it ends, and changes nothing in
   expect opacity(tab, last_place) == 0 and tally(tab)[..2] == ["0 of 13", "0"]
 }
 
-test "she's at that spot too if the job was reloaded and carried on" {
+test "the rival keeps to the clock of a job that was reloaded and carried on" {
   set_time_limit(2m)
   tab = tab_with_rival()
   tab.click("Take the rope")
@@ -154,47 +153,4 @@ test "the switch on the pause screen hides her, and is remembered" {
   tab.click("Leave the rope")
   wait(200ms)
   expect not is_at_spot(tab)
-}
-
-test "she starts again with the player, even after she has gone, and the logbook stays as it was" {
-  set_time_limit(4m)
-  tab = quiet_title()
-  carry_on_from(tab, save_near_end(:chapel, 1))
-  wait(3s)
-  tab.click("This one again")
-  wait(29s)
-  wait_for_clock(tab, "0:30")
-  tab.press("p")
-  tab.click("Start again")
-  wait_for_clock(tab, "0:10")
-  expect is_at_spot(tab)
-  tab.reload()
-  expect read_logbook(tab) == ["Chapel no. 1 Gold, 0:27 Rival 0:27"]
-  expect tab.is_visible("Chapel 13 panes Best 0:27")
-}
-
-test "if she's hidden, she starts again out of sight" {
-  set_time_limit(2m)
-  tab = tab_with_rival()
-  carry_on_in_air(tab, 720)
-  tab.click("Show the rival")
-  tab.press("r")
-  wait_for_clock(tab, "0:10")
-  expect not is_at_spot(tab)
-  tab.press("p")
-  tab.click("Show the rival")
-  wait(200ms)
-  expect is_at_spot(tab)
-}
-
-test "a run that the player starts again from just after its last pane is the new job's rival" {
-  set_time_limit(2m)
-  tab = quiet_title()
-  carry_on_from(tab, save_near_end(:chapel, 1))
-  wait(500ms)
-  expect tally(tab)[0] == "13 of 13"
-  tab.press("p")
-  tab.press("r")
-  wait_for_clock(tab, "0:10")
-  expect is_at_spot(tab)
 }

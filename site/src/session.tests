@@ -1,8 +1,6 @@
 import test_tabs { BrowserTab, css, wait }
-import ./helpers { carry_on_from, crack_first_pane, open_title, read_logbook, tally }
+import ./helpers { open_title, read_logbook, tally }
 import ./rules/helpers as rule_helpers { clean_run }
-import ./rules/recording
-import ./sample_saves { save_of, saved_job }
 import ./screens { Screen }
 
 with test_tabs
@@ -23,7 +21,7 @@ fn keys_for(controls: Controls) -> List<Text> {
 
 // Leaves a pause by this button, and holds these controls for a tick each. Frames are 8 ms apart,
 // so each has one tick at most, and this works out which ones do. `model` follows the page's job.
-fn press_exactly(tab: BrowserTab, button: Str, edit model: Job, presses: [Controls]) {
+pub fn press_exactly(tab: BrowserTab, button: Str, edit model: Job, presses: [Controls]) {
   tab.set_frame_rate(125)
   wait(200ms)
   tab.click(button)
@@ -65,31 +63,6 @@ test "the clean run, played by the keys and reloaded in mid-air, earns gold and 
   expect model.climber.stance is :flying(_) and tally(tab)[2] == "0:06"
   tab.reload()
   tab.click("Carry on Chapel, {model.workshop.fitted_count()} of 13 fitted")
-  press_exactly(tab, "Carry on", edit model, presses[720..])
-  tab.set_frame_rate(10)
-  wait(3s)
-  expect tab.texts(css(".award h2, .result"))
-    == ["Gold seal", "Chapel window no. 1 took 0:27, with 10 kicks and not one crack."]
-  tab.click("Next window")
-  expect read_logbook(tab) == ["Chapel no. 1 Gold, 0:27 Rival 0:27"]
-}
-
-test "after a crack, or a save with no recording, starting again gives the same run as a new job" {
-  set_time_limit(4m)
-  tab = open_title(screen: Screen { width: 320, height: 520 }, is_still: true)
-  if each(true, false) {
-    tab.click("Take the rope")
-    crack_first_pane(tab)
-  } else {
-    carry_on_from(tab, save_of([0], ticks: 20 * ticks_per_second))
-  }
-
-  tab.press("p")
-  presses = clean_run(Wall(:chapel, 1)).recording else panic("it was recorded")
-  var model = Job(Wall(:chapel, 1))
-  press_exactly(tab, "Start again", edit model, presses[..720])
-  tab.press("p")
-  expect saved_job(tab).recording == recording.write(presses[..720])
   press_exactly(tab, "Carry on", edit model, presses[720..])
   tab.set_frame_rate(10)
   wait(3s)
