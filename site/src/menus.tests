@@ -1,63 +1,83 @@
 import test_tabs { BrowserTab, css, wait }
-import ./helpers {
-  carry_on, carry_on_from, expect_new_job, fit_pane_below, open_title, start_game, tally,
-}
+import ./helpers { advice, carry_on, fit_pane_below, open_title, tally }
 import ./sample_saves { save_of }
 import ./screens { Screen }
 
 with test_tabs
 
-test "R does nothing while she works, on the title or at the finish" {
+test "nothing that the pilot does behind the title counts for the player" {
+  tab = open_title(frame_rate: 10)
+  wait(4s)
+  tab.press("space")
+  expect tally(tab) == ["0 of 13", "0", "0:00"]
+  wait(500ms)
+  expect advice(tab) == "Kick off and pay out rope, to bound down to opening 1."
+}
+
+const refusal = "Type a whole number from 1 to 999999."
+
+test "a typed number chooses its window, and anything else is refused" {
   set_time_limit(2m)
-  tab = start_game()
-  fit_pane_below(tab)
-  tab.press("r")
-  expect tally(tab) == ["1 of 13", "0", "0:02"]
-  wait(1s)
-  expect tally(tab) == ["1 of 13", "0", "0:03"]
-  tab.press("p")
-  tab.click("Leave the rope")
-  tab.press("r")
-  expect tab.is_visible("Carry on Chapel, 1 of 13 fitted")
-  carry_on_from(tab, save_of([0]))
+  tab = open_title(frame_rate: 5)
+  for text in ["4242", "0", "1000000", "4.5", "rose", "", "-7", "99999999999999999999", "4242"] {
+    tab.type("Window no.", text)
+    tab.press("enter")
+    expect tab.is_visible(refusal) == (text != "4242")
+    expect tab.value("Window no.") == "4242" and tab.address() == "/?church=chapel&window=4242"
+    expect tab.is_visible("Take the rope")
+  }
+}
+
+test "typing replaces the number, on coming to its field and after a refusal" {
+  set_time_limit(2m)
+  tab = open_title(frame_rate: 5)
+  tab.click("Window no.")
+  for key in ["0", "enter", "4", "2", "enter"] { tab.press(key) }
+  expect tab.address() == "/?church=chapel&window=42"
+}
+
+// A phone's number pad may have no Enter.
+test "a typed number is also taken on leaving the field, and a refusal goes with its window" {
+  set_time_limit(2m)
+  tab = open_title(frame_rate: 5)
+  tab.type("Window no.", "0")
+  tab.press("tab")
+  expect tab.is_visible(refusal)
+  tab.click("Abbey 25 panes")
+  expect not tab.is_visible(refusal)
+  tab.type("Window no.", " 999999 ")
+  tab.tap("Take the rope")
+  expect tab.address() == "/?church=abbey&window=999999" and tally(tab)[0] == "0 of 25"
+}
+
+test "the last pane ends the game, and sets a best time only if it's quicker" {
+  (best, verdict, shown) = each(
+    (9000, "That's your quickest chapel yet.", "1:01"),
+    (6000, "Your quickest chapel took 0:50.", "0:50"),
+  )
+
+  tab = carry_on(save_of([0], bests: "\{\"church\":\"chapel\",\"ticks\":{best}}"))
   fit_pane_below(tab)
   wait(2s)
-  tab.press("r")
-  expect tab.is_visible("Every pane is home")
+  expect tab.is_focused(css("h1", text: "Every pane is home"))
+  expect tab.texts(css(".result")) == ["Chapel window no. 1 took 1:01, with 20 kicks and 2 cracks."]
+  expect tab.texts(css(".best")) == [verdict]
+  tab.click("Next window")
+  expect tab.is_visible("Chapel 13 panes Best {shown}") and tab.is_visible("Take the rope")
+  expect tab.is_visible("Abbey 25 panes")
 }
 
-test "R does nothing at the question about another tab's job, and works once that's declined" {
+test "a new best time leaves those of the other sizes alone" {
   set_time_limit(2m)
-  tab = carry_on(save_of([0, 1, 5]))
-  tab.press("p")
-  tab.store(:local, "panes", save_of([0, 5]))
-  tab.click("Carry on")
-  tab.press("r")
-  expect tab.is_visible("Replace it") and tally(tab)[0] == "10 of 13"
-  tab.click("Cancel")
-  tab.press("r")
-  expect_new_job(tab)
-}
 
-test "R with Ctrl or Cmd doesn't start again, and nor does one that was held from before the pause" {
-  set_time_limit(2m)
-  tab = carry_on(save_of([0, 1, 5]))
-  tab.key_down("r")
-  tab.click("Pause and help")
-  tab.key_repeat("r")
-  tab.key_up("r")
-  for keys in ["ctrl+r", "meta+r"] { tab.press(keys) }
-  expect tab.is_visible("Paused") and tally(tab)[0] == "10 of 13"
-}
-
-test "Space, which kicks, doesn't press Start again even when that has the focus, but Enter does" {
-  set_time_limit(2m)
-  tab = carry_on(save_of([0, 1, 5]))
-  tab.press("p")
-  for keys in ["space", "shift+space"] { tab.press_in("Start again", keys) }
-  expect tab.is_visible("Paused") and tally(tab)[0] == "10 of 13"
-  tab.press("enter")
-  expect_new_job(tab)
+  // One of the others is quicker than hers, and one is slower.
+  others = `{"church":"abbey","ticks":1200},{"church":"cathedral","ticks":36000}`
+  tab = carry_on(save_of([0], bests: others + each("", `,{"church":"chapel","ticks":9000}`)))
+  fit_pane_below(tab)
+  wait(2s)
+  tab.reload()
+  expect tab.texts(css(".churches button"))
+    == ["Chapel 13 panes Best 1:01", "Abbey 25 panes Best 0:10", "Cathedral 37 panes Best 5:00"]
 }
 
 fn is_menu_in_view(tab: BrowserTab, width: Int, height: Int) -> Bool {

@@ -1,4 +1,4 @@
-import test_tabs { BrowserTab, becomes_true, css, open_tab, role, wait }
+import test_tabs { BrowserTab, becomes_true, open_tab, role, wait }
 import ./helpers {
   advice, carry_on, crack_first_pane, fit_pane_below, hold, in_hand, open_title, start_game, tally,
   wheel, workshop_list,
@@ -115,36 +115,6 @@ test "a save with a pane in two places, or with nothing left to do, isn't used" 
 
   tab = open_title("/", save: text)
   expect tab.is_visible(button)
-}
-
-test "the last pane ends the game, and sets a best time only if it's quicker" {
-  (best, verdict, shown) = each(
-    (9000, "That's your quickest chapel yet.", "1:01"),
-    (6000, "Your quickest chapel took 0:50.", "0:50"),
-  )
-
-  tab = carry_on(save_of([0], bests: "\{\"church\":\"chapel\",\"ticks\":{best}}"))
-  fit_pane_below(tab)
-  wait(2s)
-  expect tab.is_focused(css("h1", text: "Every pane is home"))
-  expect tab.texts(css(".result")) == ["Chapel window no. 1 took 1:01, with 20 kicks and 2 cracks."]
-  expect tab.texts(css(".best")) == [verdict]
-  tab.click("Next window")
-  expect tab.is_visible("Chapel 13 panes Best {shown}") and tab.is_visible("Take the rope")
-  expect tab.is_visible("Abbey 25 panes")
-}
-
-test "a new best time leaves those of the other sizes alone" {
-  set_time_limit(2m)
-
-  // One of the others is quicker than hers, and one is slower.
-  others = `{"church":"abbey","ticks":1200},{"church":"cathedral","ticks":36000}`
-  tab = carry_on(save_of([0], bests: others + each("", `,{"church":"chapel","ticks":9000}`)))
-  fit_pane_below(tab)
-  wait(2s)
-  tab.reload()
-  expect tab.texts(css(".churches button"))
-    == ["Chapel 13 panes Best 1:01", "Abbey 25 panes Best 0:10", "Cathedral 37 panes Best 5:00"]
 }
 
 test "finishing in one tab leaves alone a job that another has saved since" {

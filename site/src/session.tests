@@ -1,6 +1,7 @@
-import test_tabs { BrowserTab, css, wait }
-import ./helpers { open_title, read_logbook, tally }
+import test_tabs { BrowserTab, css, role, wait }
+import ./helpers { advice, carry_on, hold, open_title, read_logbook, start_game, tally }
 import ./rules/helpers as rule_helpers { clean_run }
+import ./sample_saves { save_of }
 import ./screens { Screen }
 
 with test_tabs
@@ -70,4 +71,48 @@ test "the clean run, played by the keys and reloaded in mid-air, earns gold and 
     == ["Gold seal", "Chapel window no. 1 took 0:27, with 10 kicks and not one crack."]
   tab.click("Next window")
   expect read_logbook(tab) == ["Chapel no. 1 Gold, 0:27 Rival 0:27"]
+}
+
+test "pausing stops the clock, and lets go of the keys" {
+  tab = start_game()
+  tab.press("space")
+  wait(2s)
+  tab.key_down("s")
+  tab.press(each("p", "escape"))
+  expect tab.is_visible(role(:dialog))
+  wait(5s)
+  expect tally(tab)[2] == "0:02"
+  tab.click("Carry on")
+  wait(1s)
+  expect tally(tab)[2] == "0:03" and advice(tab) == "Opening 1 is 1 m left and 3 m down."
+}
+
+test "going to another tab pauses the game, and Escape carries on" {
+  tab = start_game()
+  tab.hide()
+  wait(3s)
+  tab.show()
+  expect tab.is_visible(role(:dialog))
+  tab.press("escape")
+  wait(1s)
+  expect not tab.is_visible(role(:dialog)) and tally(tab)[2] == "0:01"
+}
+
+test "a long gap between frames counts as a tenth of a second" {
+  set_time_limit(2m)
+  tab = start_game()
+  tab.set_frame_rate(1)
+  wait(15s)
+  expect tally(tab)[2] == "0:01"
+}
+
+test "time slows down just before a crack" {
+  tab = carry_on(save_of([4, 7]))
+
+  // At full speed, this kick would come down after about 1.55 seconds.
+  hold(tab, ["down", "space"], 1s)
+  wait(850ms)
+  expect tally(tab)[1] == "2"
+  wait(500ms)
+  expect tally(tab)[1] == "3"
 }
