@@ -159,7 +159,7 @@ test "a damaged recording is dropped alone, and a slower run takes its place" {
   expect read_logbook(tab)[0] == "Chapel no. 1 Gold, 0:27 Rival 0:32"
 }
 
-test "so is one that reads well, but doesn't finish its window when it's played" {
+test "a recording that reads well but doesn't finish its window gives way to a slower run" {
   set_time_limit(2m)
   tab = quiet_title()
   _ = plant(tab, :chapel, 1)
