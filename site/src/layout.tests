@@ -96,7 +96,7 @@ fn expect_clear_rose(
 }
 
 test "on any screen, the rose is large, in full view and still, whatever is being said" {
-  set_time_limit(2m)
+  set_time_limit(4m)
   has_touch = each(true, false)
   walls = Church.all.flat_map(church => [1, 2, 3].map(seed => Wall(church, seed)).list())
   tab = start_game(screen: Screen { ..desktop, has_touch })

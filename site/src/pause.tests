@@ -21,7 +21,7 @@ test "on any screen, the pause box shows its buttons and its switch without scro
   tab.press("p")
   wait(300ms)
   var cut_off = List<(Int, Int)>()
-  for (width, height) in screen_sizes() + [(640, 353), (738, 737), (1280, 545)] {
+  for (width, height) in screen_sizes() {
     tab.resize(width, height)
     frame = tab.bounding_box(role(:dialog))
     is_whole = tab.bounding_boxes(css("dialog .menu :is(button, input)"))

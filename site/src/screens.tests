@@ -11,13 +11,25 @@ pub const desktop = Screen { width: 1280, height: 800 }
 
 pub fn phone(width: Int, height: Int) -> Screen { Screen { width, height, has_touch: true } }
 
-// The smallest screens, both sides of each edge in the style sheets, and some at random.
+// The last pixel before each edge in the style sheets' media queries, where a rem is 16 pixels. The
+// widths are 24, 30, 55, 64 and 80 rem, and the heights 22, 28, 34 and 46. A new edge belongs here.
+const width_edges = [384, 480, 880, 1024, 1279]
+const height_edges = [352, 448, 544, 736]
+
+// The smallest, longest and squarest screens, both sides of each edge, and some at random.
 pub fn screen_sizes() -> List<(Int, Int)> {
   var sizes = [
-    (320, 520), (320, 700), (320, 1400), (520, 520), (640, 640), (1100, 1100), (640, 300),
-    (640, 400), (640, 544), (640, 545), (640, 639), (880, 879), (1024, 545), (1025, 545),
-    (1025, 1024), (2400, 300), (2400, 545),
+    (320, 520), (320, 700), (320, 1400), (640, 300), (640, 400), (2400, 300), (2400, 545),
+    (520, 520), (640, 640), (1100, 1100), (640, 639), (880, 879), (1025, 1024),
   ].list()
+
+  // Some width edges count only above 34 rem, and the height edges mostly on a sideways screen.
+  for edge in width_edges { sizes.extend([(edge, 545), (edge + 1, 545)]) }
+  for edge in height_edges {
+    width = max(640, edge + 2)
+    sizes.extend([(width, edge), (width, edge + 1)])
+  }
+
   var rng = random.new(1)
   for _ in 0..8 {
     (width, height) = (320 + rng.below(500), 300 + rng.below(500))
