@@ -37,3 +37,26 @@ test "however a window comes to be on the title screen, the address names it" {
     expect_window_in_address(tab)
   }
 }
+
+test "an address keeps its number if the size is misspelled, and loses its leading zeros" {
+  (opened, shown) = each(
+    ("/?church=Abbey&window=999999", "/?church=chapel&window=999999"),
+    ("/?church=abbey&window=007", "/?church=abbey&window=7"),
+  )
+
+  expect open_tab(opened).address() == shown
+}
+
+fn has_small_number(tab: BrowserTab, church: Str) -> Bool {
+  number = tab.address().strip_prefix("/?church={church}&window=")?.to_int() else return false
+  1 <= number <= 9999
+}
+
+test "a number that's too large, or Another, gives a window of the same size from 1 to 9999" {
+  tab = open_tab("/?church=abbey&window=1000000")
+  expect has_small_number(tab, "abbey")
+  tab.visit("/?church=cathedral&window=999999")
+  expect tab.address() == "/?church=cathedral&window=999999"
+  tab.click("Another")
+  expect has_small_number(tab, "cathedral")
+}

@@ -1,9 +1,11 @@
-import test_tabs { becomes_true, open_tab, wait }
+import test_tabs { becomes_true, open_tab, role, wait }
 import ./helpers {
   advice, carry_on, crack_notice, fit_pane_below, hold, in_hand, open_title, start_game, tally,
   workshop_list,
 }
+import ./rules/wall { Wall }
 import ./sample_saves { save_of }
+import ./screens { rose_on }
 
 with test_tabs
 
@@ -29,6 +31,28 @@ test "she fits a pane by standing still beside its opening, and is handed the ne
   fit_pane_below(tab)
   expect tally(tab)[..2] == ["1 of 13", "0"] and in_hand(tab) == "2"
   expect workshop_list(tab) == "3 4 5 6 7 8 9 10 11 12 13"
+}
+
+// README.md begins with these steps.
+test "a new player fits the first pane, pauses, and carries on by a click on the rose" {
+  set_time_limit(2m)
+  tab = start_game()
+  expect advice(tab) == "Kick off and pay out rope, to bound down to opening 1."
+  tab.key_down("down")
+  expect becomes_true(6s, () => advice(tab) == "Hold still, and she'll fit it.")
+  tab.key_up("down")
+  wait(2s)
+  expect tally(tab) == ["1 of 13", "0", "0:03"] and in_hand(tab) == "2"
+  tab.press("p")
+  wait(1s)
+  (box, rose) = (tab.bounding_box(role(:dialog)), rose_on(tab, Wall(:chapel, 1)).middle)
+  expect rose.x < box.x
+  tab.point_at(role(:dialog), rose.x - box.x, rose.y - box.y)
+  tab.pointer_down()
+  tab.pointer_up()
+  expect not tab.is_visible(role(:dialog)) and tally(tab)[2] == "0:03"
+  wait(1s)
+  expect tally(tab) == ["1 of 13", "0", "0:04"]
 }
 
 test "landing on a fitted pane sends it to the end of the list, and the page says so" {

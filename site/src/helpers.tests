@@ -91,6 +91,12 @@ pub fn fit_pane_below(tab: BrowserTab) {
   wait(1600ms)
 }
 
+// One kick on the spot ends the first lesson, so that the advice says where she is.
+pub fn kick_and_land(tab: BrowserTab) {
+  tab.press("space")
+  wait(1s)
+}
+
 // From her starting place, this has her drop too fast into an empty opening.
 pub fn leap_too_hard(tab: BrowserTab) { hold(tab, ["right", "down", "space"], 1250ms) }
 

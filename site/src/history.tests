@@ -66,6 +66,24 @@ test "a finish that finds the storage full is shown, and is saved with the next"
   expect standing(tab) == "Your best: Gold, 0:27"
 }
 
+test "a finish that finds the storage full is lost on a reload, and its job is offered again" {
+  set_time_limit(2m)
+  tab = quiet_title()
+  finish_clean_run(tab, :chapel, 1, idle: 20)
+  expect read_logbook(tab) == ["Chapel no. 1 Silver, 0:47 Rival 0:47"]
+  tab.store(:local, "panes", save_near_end(:chapel, 1))
+  tab.set_storage_full(true)
+  tab.click("Carry on Chapel, 12 of 13 fitted")
+  expect becomes_true(4s, () => tab.is_visible("Gold seal"))
+  tab.click("Next window")
+  expect read_logbook(tab) == ["Chapel no. 1 Gold, 0:27 Rival 0:27"]
+  tab.set_storage_full(false)
+  wait(5s)
+  tab.reload()
+  expect read_logbook(tab) == ["Chapel no. 1 Silver, 0:47 Rival 0:47"]
+  expect tab.is_visible("Carry on Chapel, 12 of 13 fitted")
+}
+
 test "a run from an older release's save counts for seal and time, and the earlier rival stays" {
   set_time_limit(2m)
   tab = quiet_title()

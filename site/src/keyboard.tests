@@ -1,7 +1,7 @@
 import test_tabs { BrowserTab, open_tab, role, wait }
 import ./helpers {
   advice, carry_on, carry_on_from, expect_new_job, fit_pane_below, hold, in_hand, is_sound_on,
-  open_title, start_game, tally, wheel,
+  kick_and_land, open_title, start_game, tally, wheel,
 }
 import ./sample_saves { save_of }
 
@@ -21,11 +21,28 @@ test "each arrow key, and each of W, A, S and D, moves her its own way" {
 
   set_time_limit(2m)
   tab = start_game()
-  tab.press("space")
-  wait(1s)
+  kick_and_land(tab)
   for key in keys.split(' ') { hold(tab, [key], 400ms) }
   wait(300ms)
   expect advice(tab) == "Opening 1 is {way}."
+}
+
+test "opposite keys cancel, and of two keys for one way, the one that's still held counts" {
+  set_time_limit(2m)
+  tab = start_game()
+  kick_and_land(tab)
+  expect advice(tab) == "Opening 1 is 1 m left and 3 m down."
+  for opposites in [["left", "right"], ["up", "down"]] {
+    hold(tab, opposites, 1s)
+    expect advice(tab) == "Opening 1 is 1 m left and 3 m down."
+  }
+
+  tab.key_down("down")
+  tab.key_down("s")
+  tab.key_up("down")
+  wait(400ms)
+  tab.key_up("s")
+  expect advice(tab) == "Opening 1 is 1 m left and 2 m down."
 }
 
 test "a tap of Space that's over before the next frame is still a kick" {
@@ -38,8 +55,7 @@ test "a tap of Space that's over before the next frame is still a kick" {
 test "a key that repeats lets go with one release, and one that's pressed with Ctrl does nothing" {
   set_time_limit(2m)
   tab = start_game()
-  tab.press("space")
-  wait(1s)
+  kick_and_land(tab)
   hold(tab, ["ctrl", "down"], 600ms)
   expect advice(tab) == "Opening 1 is 1 m left and 3 m down."
   tab.key_down("down")

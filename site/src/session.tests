@@ -1,5 +1,7 @@
-import test_tabs { BrowserTab, css, role, wait }
-import ./helpers { advice, carry_on, hold, open_title, read_logbook, start_game, tally }
+import test_tabs { BrowserTab, becomes_true, css, role, wait }
+import ./helpers {
+  advice, carry_on, hold, open_title, read_logbook, start_game, tally, walk_down_to_opening,
+}
 import ./rules/helpers as rule_helpers { clean_run }
 import ./sample_saves { save_of }
 import ./screens { Screen }
@@ -115,4 +117,20 @@ test "time slows down just before a crack" {
   expect tally(tab)[1] == "2"
   wait(500ms)
   expect tally(tab)[1] == "3"
+}
+
+test "a pause after the last pane holds back the finish, and adds nothing to its time" {
+  set_time_limit(2m)
+  tab = carry_on(save_of([0]))
+  expect tab.is_visible("No more panes are waiting.")
+  walk_down_to_opening(tab)
+  expect becomes_true(2s, () => tally(tab)[0] == "13 of 13")
+  tab.press("p")
+  wait(5s)
+  expect tab.is_visible("Paused") and tab.count(css(".result")) == 0
+  tab.click("Carry on")
+  wait(1s)
+  expect tab.count(css(".result")) == 0
+  wait(1500ms)
+  expect tab.texts(css(".result")) == ["Chapel window no. 1 took 1:01, with 20 kicks and 2 cracks."]
 }

@@ -65,6 +65,22 @@ test "on a phone, the notice of a crack outlasts a pause, but not starting again
   expect_new_job(tab)
 }
 
+test "Start again takes a tap only from a finger that's alone" {
+  set_time_limit(2m)
+  tab = start_game(screen: phone(667, 375))
+  fit_pane_below(tab)
+  tab.tap("Pause and help")
+  wait(1s)
+  tab.finger_down(css("h1", text: "Paused"), 10.0, 10.0)
+  tab.finger_down("Start again", 22.0, 22.0, finger: 2)
+  tab.finger_up(finger: 2)
+  tab.finger_up()
+  wait(1s)
+  expect tab.is_visible("Paused") and tally(tab)[0] == "1 of 13"
+  tab.tap("Start again")
+  expect_new_job(tab)
+}
+
 test "starting again keeps the job's own size and seed" {
   set_time_limit(2m)
   tab = start_game("/?church=abbey&window=77")

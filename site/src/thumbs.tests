@@ -1,5 +1,5 @@
 import test_tabs { BrowserTab, css, wait }
-import ./helpers { advice, fit_pane_below, is_sound_on, start_game, tally }
+import ./helpers { advice, fit_pane_below, hold, is_sound_on, start_game, tally }
 import ./sample_saves { saved_job }
 import ./screens { phone }
 
@@ -52,6 +52,19 @@ test "pushing the stick to the left runs her to the left" {
   tab.finger_up()
   wait(300ms)
   expect advice(tab) == "Opening 1 is 1 m right and 3 m down."
+}
+
+test "a finger that rests on the stick overrules the keys until it lifts" {
+  set_time_limit(2m)
+  tab = start_game(screen: phone(390, 800))
+  tab.tap("Kick")
+  wait(1s)
+  tab.finger_down(css(".stick"), 60.0, 70.0)
+  hold(tab, ["down"], 1s)
+  expect advice(tab) == "Opening 1 is 1 m left and 3 m down."
+  tab.finger_up()
+  hold(tab, ["down"], 400ms)
+  expect advice(tab) == "Opening 1 is 1 m left and 2 m down."
 }
 
 const pause_button = "Pause and help"

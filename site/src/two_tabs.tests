@@ -1,5 +1,5 @@
 // No tab loses another's job.
-import test_tabs { BrowserTab, open_tab, role, wait }
+import test_tabs { BrowserTab, css, open_tab, role, wait }
 import ./carrying_on { Exit, leave }
 import ./helpers { carry_on, fit_pane_below, open_title, start_game, tally }
 import ./sample_saves { save_of }
@@ -63,6 +63,21 @@ test "reloading a paused tab leaves alone the job that another has saved since" 
   tab = overtaken_tab()
   tab.reload()
   expect tab.is_visible("Carry on Chapel, 11 of 13 fitted")
+}
+
+test "reloading a paused tab doesn't bring back a job that was given up in another" {
+  set_time_limit(2m)
+  tab = carry_on(save_of([0, 1, 5]))
+  tab.press("p")
+  other = open_title()
+  other.click("Start this one")
+  other.click("Start")
+  other.press("p")
+  other.click("Start again")
+  other.close()
+  expect tally(tab)[0] == "10 of 13"
+  tab.reload()
+  expect tab.texts(css(".actions button")) == ["Take the rope"]
 }
 
 test "Escape declines the question about another tab's job, however often it's asked" {
