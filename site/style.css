@@ -122,9 +122,6 @@ dialog { background: #1a1426; }
 }
 
 @media (orientation: landscape) and (height > 34rem) {
-  /* This keeps Replace it clear of a finger that's still on the pause box's Carry on. */
-  [role="alertdialog"] { bottom: 4rem; }
-
   /* Where the keys aren't listed, or another notice is there, it goes on the floor, beside Kick. */
   .game:has(> .notices) .toasts { --toasts-inset: calc(55dvh - 6rem) 0.6rem auto auto; }
 

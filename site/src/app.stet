@@ -9,6 +9,7 @@ import ./history
 import ./input
 import ./menus
 import ./panel
+import ./pause
 import ./rules/job { Job }
 import ./saves
 import ./session
@@ -75,8 +76,8 @@ fn run_shortcut(key: KeyboardEvent) {
   match (shortcut_for(key) else return, session.phase) {
     (:mute, _) => sound.toggle()
     (:pause | :pause_or_carry_on, :playing) => session.pause()
-    (:pause_or_carry_on, :paused) => menus.resume()
-    (:start_again, :paused) if not menus.is_asking => session.start_again()
+    (:pause_or_carry_on, :paused) => pause.resume()
+    (:start_again, :paused) if not pause.is_asking => session.start_again()
     else => return
   }
 
@@ -117,7 +118,7 @@ view Page() {
     <Tools/>
     if session.phase is :playing | :paused { <thumbs.Pad/> }
     if session.phase == :playing { <Notices status class="notices"/> }
-    if session.phase == :paused { <menus.Paused/> }
+    if session.phase == :paused { <pause.Paused/> }
     <dialog.ConfirmDialog/>
     <toasts.ToastList/>
     <tooltips.Tooltips/>

@@ -35,56 +35,17 @@ p { margin: 0; color: var(--parchment); font-size: 0.95rem; }
    rows, Carry on has the lower one, which is below the pause box's buttons. */
 .actions:has(small) { flex-wrap: wrap-reverse; }
 
-/* On a phone on its side, they're level. Carry on is in the right half of the screen, so Start again
-   keeps to the left half. */
-@media (orientation: landscape) and (max-height: 34rem) {
-  .paused .actions { display: grid; grid-template-columns: repeat(4, 1fr); }
-  .paused .actions :last-child { grid-column: 4; }
-}
-
-.heading { display: flex; align-items: center; justify-content: space-between; }
-.heading label { min-height: 1.75rem; }
-
-.rings { display: grid; gap: 0.4rem; margin: 0; padding: 0; font-size: 0.95rem; }
-.rings li { display: flex; align-items: center; gap: 0.7rem; margin: 0; }
-.ring { display: grid; flex: none; place-items: center; width: 1.6rem; height: 1.6rem; border: 3px solid; border-radius: 50%; font-size: 0.8rem; line-height: 1; }
-.on-stone { color: hsl(140 90% 58%); }
-.in-gap { border-style: dashed; color: white; }
-.cracking { border-color: hsl(0 100% 60%); color: white; }
-
-/* With room for it, the pause box keeps to the side, so that the player can see where she is. It
-   leaves space below for the notice of a crack, and for a finger that's still on the title's Carry on. */
-@media (orientation: landscape) and (height > 34rem) {
-  .paused { width: calc(var(--side) - 1.2rem); max-height: calc(100dvh - 5.6rem); margin: auto 0.6rem 5rem auto; padding: 1rem 1.2rem; }
-  .paused::backdrop { background: rgb(17 13 25 / 0.25); }
-  .paused .menu { gap: 0.6rem; }
-}
-
-/* Where that side is narrow and short, its buttons take two rows, so the rest has to be smaller. */
-@media (orientation: landscape) and (34rem < height <= 46rem) and (width < 80rem) {
-  .paused { padding: 0.7rem 0.9rem; }
-  .paused .menu { gap: 0.45rem; }
-  .paused p, .rings { font-size: 0.8rem; line-height: 1.35; }
-  .rings { gap: 0.2rem; }
-  .paused .actions button { padding-inline: 0.4rem; }
-}
-
 /* On a phone, a menu has to be short for its buttons to be in view. */
 @media (max-width: 30rem), (max-height: 34rem) {
   .menu { gap: 0.45rem; }
-  .paused { width: 36rem; padding: 0.7rem 0.9rem; }
-  .rings { gap: 0.2rem; }
-  .ring { width: 1.3rem; height: 1.3rem; font-size: 0.6rem; }
-  p, .rings, .targets { font-size: 0.8rem; line-height: 1.35; }
+  p, .targets { font-size: 0.8rem; line-height: 1.35; }
   .churches button { padding-block: 0.25rem; line-height: 1.25; }
   .actions button { padding-inline: 0.4rem; }
   .award { --emblem: 4rem; }
   .award h2 { font-size: 1.3rem; }
 }
 
-/* On the shortest screens, someone who has a job or a time saved can do without the introduction,
-   and the rings share a line to leave one for the keys. */
+/* On the shortest screens, someone who has a job or a time saved can do without the introduction. */
 @media (max-height: 22rem) {
-  .rings { display: flex; flex-wrap: wrap; column-gap: 1.1rem; }
   .menu:has(.actions small, .churches small + small) .blurb { display: none; }
 }

@@ -53,27 +53,16 @@ ol { display: flex; flex-wrap: wrap; align-content: start; gap: 3px; margin: 0; 
 .keys dt { gap: 0.15rem; }
 kbd { color: var(--parchment); }
 
-.touch-keys { display: none; }
-
-@media (pointer: coarse) {
-  .keys, .progress .touch-keys { display: none; }
-  .touch-keys { display: block; font-size: 0.95rem; }
-}
+@media (pointer: coarse) { .keys { display: none; } }
 
 /* With a mouse as well as touch, a short screen hasn't room for both Kick and the keys. */
 @media (any-pointer: coarse) and (max-height: 28rem) {
   .progress .keys { display: none; }
 }
 
-/* This matches the rest of a narrow, short pause box. */
-@media (orientation: landscape) and (34rem < height <= 46rem) and (width < 80rem) {
-  .touch-keys { font-size: 0.8rem; line-height: 1.35; }
-}
-
 /* On a phone, the panel is a strip, and the list is one row that scrolls. */
 @media (orientation: portrait), (max-height: 34rem) {
   .progress { gap: 0.35rem; }
-  .touch-keys { font-size: 0.8rem; }
   .open-seal { margin-block: -0.15rem; font-size: 0.8rem; }
   .tally div { display: flex; align-items: baseline; gap: 0.3rem; min-width: 0; }
 

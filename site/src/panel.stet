@@ -64,9 +64,6 @@ pub view Keys(is_paused: Bool = false) {
     <div><dt><kbd>"Space"</kbd></dt><dd>"Kick off. Hold it to swing farther"</dd></div>
     if is_paused { <div><dt><kbd>"R"</kbd></dt><dd>"Start again"</dd></div> }
   </dl>
-  <p class="touch-keys">
-    "Push the stick sideways to run, and up or down to work the rope. Hold Kick to swing farther."
-  </p>
 }
 
 pub view Advice() {
