@@ -1,3 +1,4 @@
+/* The page's layout. Each part's own rules are in the sheet beside its file, in src. */
 @import "stet/look";
 
 @palette { color: #f0bd4f }
@@ -28,8 +29,6 @@ body { margin: 0; background: var(--night); color: var(--parchment); }
 
 dialog { background: #1a1426; }
 .game button:not(.primary, .ghost) { background: #282037; }
-/* In a dialog, Stet draws its own notice, whose button would otherwise have dark words. */
-.game dialog [role="alert"] button { padding: 0.25rem 0.6rem; color: var(--parchment); }
 .game button:not(.primary):hover { background: #382d4d; }
 
 /* The two pictures */
@@ -71,27 +70,6 @@ dialog { background: #1a1426; }
 
 .tools { grid-area: small; place-self: start end; z-index: 1; display: flex; gap: 0.4rem; margin: 0.6rem; }
 
-/* A notice lies over the list of keys, where it hides neither picture nor any pane. */
-.toasts { --toasts-inset: auto 0.6rem 0.3rem auto; max-width: calc(var(--side) - 1.2rem); }
-
-/* It would stay for as long as the pointer was on it, and that's where Take the rope was. */
-.toasts, .toast { pointer-events: none; }
-.toast button { pointer-events: auto; }
-
-/* It has a button, and a key for that, only so that it can be taken back. Its × does the same. */
-.toast [aria-keyshortcuts], .toast kbd { display: none; }
-
-/* Stet's notice of a failed save would otherwise lie across the foot of the window. */
-.notices {
-  grid-area: panel;
-  position: absolute;
-  inset: auto 0.6rem 0.3rem;
-  padding: 0.4rem 0.7rem;
-  border: 1px solid var(--gold);
-  border-radius: var(--radius);
-  background: var(--night);
-}
-
 /* The panel, whichever is showing */
 
 .panel { grid-area: panel; padding: 1rem 1.4rem 1.2rem; border-top: 1px solid var(--rule); }
@@ -121,18 +99,6 @@ dialog { background: #1a1426; }
   }
 }
 
-@media (orientation: landscape) and (height > 34rem) {
-  /* Where the keys aren't listed, or another notice is there, it goes on the floor, beside Kick. */
-  .game:has(> .notices) .toasts { --toasts-inset: calc(55dvh - 6rem) 0.6rem auto auto; }
-
-  @media (any-pointer: coarse) {
-    .game.phase-playing .toasts {
-      --toasts-inset: calc(55dvh - 6rem) 7.2rem auto auto;
-      max-width: calc(var(--side) - 7.8rem);
-    }
-  }
-}
-
 /* A screen that's taller than it's wide has the pictures one above the other. */
 @media (orientation: portrait) {
   :root { --advice-room: 3.25rem; }
@@ -141,18 +107,6 @@ dialog { background: #1a1426; }
   .phase-title .inside, .phase-finished .outside { display: none; }
   .advice { margin-right: 6.2rem; }
   .tools { grid-area: large; place-self: end; align-items: center; height: var(--advice-room); margin: 0 0.3rem; }
-
-  /* Notices go below the panel, clear of the pane in hand. */
-  .toasts { --toasts-inset: auto 0.3rem 0.3rem 0.3rem; width: auto; max-width: none; }
-  .notices { grid-area: small; inset: 0.3rem 0.3rem auto; }
-
-  /* If the stick is there, a crack's is one line that fits above it. */
-  @media (any-pointer: coarse) {
-    .notices { grid-area: panel; inset: auto 0.6rem 0.3rem; }
-    .phase-playing .toasts { --toasts-inset: calc(73dvh - 0.55rem) 0.3rem auto 0.3rem; }
-    .phase-playing .toast { min-height: 0; padding: 0.1rem 0.5rem; font-size: 0.75rem; line-height: 1.3; }
-    .phase-playing .toast button { display: none; }
-  }
 }
 
 /* A phone on its side has no room for the small picture beside a menu. */
@@ -166,6 +120,4 @@ dialog { background: #1a1426; }
 
 @media (orientation: portrait), (max-height: 34rem) {
   .panel { padding: 0.6rem 0.9rem; }
-  .toast, .notices { font-size: 0.8rem; }
-  .toast { padding-block: 0.3rem; }
 }

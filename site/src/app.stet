@@ -1,13 +1,12 @@
 import browser
 import icons { Icon }
-import notices { Notices }
 import widgets/dialog
 import widgets/shortcuts { Command }
-import widgets/toasts
 import widgets/tooltips
 import ./history
 import ./input
 import ./menus
+import ./notice
 import ./panel
 import ./pause
 import ./rules/job { Job }
@@ -117,10 +116,9 @@ view Page() {
     }
     <Tools/>
     if session.phase is :playing | :paused { <thumbs.Pad/> }
-    if session.phase == :playing { <Notices status class="notices"/> }
     if session.phase == :paused { <pause.Paused/> }
     <dialog.ConfirmDialog/>
-    <toasts.ToastList/>
+    <notice.Board is_playing={session.phase == :playing}/>
     <tooltips.Tooltips/>
   </main>
 }

@@ -58,5 +58,5 @@ test "at 340 by 600 without touch, the notice of a failed save is clear of the p
   tab.set_storage_full(true)
   tab.press("p")
   tab.press("p")
-  expect are_apart(tab, ".notices", ".progress, .toast")
+  expect are_apart(tab, ".failed-save", ".progress, .toast")
 }

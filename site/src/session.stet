@@ -1,11 +1,11 @@
 // The game that's on the page, and the loop that runs it.
-import widgets/toasts
 import ./address
 import ./art/effects { Effects }
 import ./art/glazing
 import ./art/motion { Motion }
 import ./history
 import ./input
+import ./notice
 import ./race
 import ./rules/climber { Controls, tick, ticks_per_second }
 import ./rules/forecast { Forecast }
@@ -85,7 +85,7 @@ pub fn start_again() {
   claim saves.wipe called and play called
 
   saves.wipe()
-  tell_of_crack.stop()
+  notice.take_back_cracks()
   play(Run(@job.wall))
 }
 
@@ -162,16 +162,7 @@ fn announce(event: Event) {
 
   // If another tab's job is in the way, the player is asked about it as they carry on.
   if event is :fitted(_) | :cracked(_) and not saves.keep(@current) { pause() }
-  if event is :cracked(pane) { tell_of_crack(pane) }
-}
-
-// Stopping this takes its notices back. Only a toast with a button does that, so it has a spare
-// one, which style.css hides.
-action tell_of_crack(pane: Int) {
-  overlap if running
-
-  notice = "Pane {pane + 1} cracked, and is back on the workshop list."
-  _ = await toasts.show_with_button(notice, "Dismiss", kind: :warning, duration: 3s)
+  if event is :cracked(pane) { notice.tell_of_crack(pane) }
 }
 
 // Pausing also lets go of the keys, since one that's released in another window is never reported.
