@@ -88,7 +88,7 @@ with open_game(390, 700, GPU_CANVASES + LESS_MOTION, saved_job=ONE_PANE_LEFT) as
     expect_pictures_back(tab, "at the finish")
 
     tab.click(".actions .primary")
-    tab.wait_until(lambda: tab.texts(".standing button"))
-    tab.click(".standing button")
+    tab.wait_until(lambda: tab.texts(".logbook-line button"))
+    tab.click(".logbook-line button")
     tab.wait_until(lambda: any(name == "entry-chapel-1" and any(pixels) for name, pixels in pictures(tab)))
     expect_pictures_back(tab, "in the logbook")

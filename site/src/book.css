@@ -12,7 +12,7 @@ li { height: 72px; margin: 0; padding: 0.2rem 0.3rem; }
 .entry span { flex: 1; min-width: 0; line-height: 1.3; white-space: normal; }
 .entry strong { display: block; font-weight: 600; }
 .entry small { margin-right: 0.4em; color: var(--parchment); font-weight: 400; white-space: nowrap; }
-.entry small + small { color: var(--faded); }
+.entry .rival { color: var(--faded); }
 canvas { flex: none; width: 56px; height: 56px; border-radius: 50%; background: #4a4054; }
 
 @media (max-width: 24rem) {

@@ -53,7 +53,7 @@ pub view Book(on.close) {
               <strong>"{entry.church.label} no. {entry.seed}"</strong> " "
               <small>{words.standing(entry)}</small>
               if entry.rival is some(rival) {
-                " " <small>"Rival {words.clock(rival.ticks)}"</small>
+                " " <small class="rival">"Rival {words.clock(rival.ticks)}"</small>
               }
             </span>
             <seals.Emblem seal={entry.seal}/>

@@ -33,7 +33,7 @@ test "choosing an entry puts its window on the title, on the smallest screens to
     != tab.color_at(css("#entry-cathedral-999999 canvas"), 28.0, 28.0)
   tab.tap(css(".entry", showing: "Cathedral"))
   expect tab.address() == "/?church=cathedral&window=999999" and not tab.is_visible(role(:dialog))
-  expect tab.has_text(css(".standing"), "Your best: Bronze, 6:")
+  expect tab.has_text(css(".logbook-line"), "Your best: Bronze, 6:")
 }
 
 test "choosing the title's own window shows its seal and time in place of a refusal" {
@@ -43,7 +43,7 @@ test "choosing the title's own window shows its seal and time in place of a refu
   tab.type("Window no.", "rose")
   tab.click("Logbook")
   tab.click(css(".entry"))
-  expect tab.texts(css(".standing p")) == ["Your best: Gold, 0:27"]
+  expect tab.texts(css(".logbook-line p")) == ["Your best: Gold, 0:27"]
 }
 
 // Cathedrals no. 1 to 500 were finished in that order.

@@ -11,21 +11,21 @@ import ./sample_saves { save_near_end, save_of }
 
 with test_tabs
 
-fn standing(tab: BrowserTab) -> Text { tab.texts(css(".standing p")).join("") }
+fn logbook_line(tab: BrowserTab) -> Text { tab.texts(css(".logbook-line p")).join("") }
 
 test "the title shows its window's best seal and time, which a worse run leaves alone" {
   set_time_limit(2m)
   tab = quiet_title()
-  expect standing(tab) == "Not in your logbook yet"
+  expect logbook_line(tab) == "Not in your logbook yet"
   for (idle, best) in [(44, "Bronze, 1:11"), (13, "Gold, 0:40"), (14, "Gold, 0:40")] {
     finish_clean_run(tab, :chapel, 1, idle: idle)
-    expect standing(tab) == "Your best: {best}"
+    expect logbook_line(tab) == "Your best: {best}"
   }
 
   tab.reload()
-  expect standing(tab) == "Your best: Gold, 0:40"
+  expect logbook_line(tab) == "Your best: Gold, 0:40"
   tab.click("Abbey 25 panes")
-  expect standing(tab) == "Not in your logbook yet"
+  expect logbook_line(tab) == "Not in your logbook yet"
 }
 
 test "an older release's best time makes no entry" {
@@ -33,7 +33,8 @@ test "an older release's best time makes no entry" {
   tab = carry_on(save_of([4, 7], bests: `{"church":"chapel","ticks":3000}`))
   tab.press("p")
   tab.click("Leave the rope")
-  expect tab.is_visible("Chapel 13 panes Best 0:25") and standing(tab) == "Not in your logbook yet"
+  expect tab.is_visible("Chapel 13 panes Best 0:25")
+    and logbook_line(tab) == "Not in your logbook yet"
 }
 
 test "the pilot earns nothing by finishing the title's window" {
@@ -44,7 +45,7 @@ test "the pilot earns nothing by finishing the title's window" {
   wait(15500ms)
   expect outside(tab, "glass", 0.0, 0.49).a > 0
   wait(3s)
-  expect standing(tab) == "Not in your logbook yet" and tab.is_visible("Chapel 13 panes")
+  expect logbook_line(tab) == "Not in your logbook yet" and tab.is_visible("Chapel 13 panes")
 }
 
 test "a finish that finds the storage full is shown, and is saved with the next" {
@@ -60,10 +61,10 @@ test "a finish that finds the storage full is shown, and is saved with the next"
   fit_pane_below(tab)
   tab.press("p")
   tab.click("Leave the rope")
-  expect standing(tab) == "Your best: Gold, 0:27"
+  expect logbook_line(tab) == "Your best: Gold, 0:27"
   finish_clean_run(tab, :chapel, 2)
   tab.visit(wheel)
-  expect standing(tab) == "Your best: Gold, 0:27"
+  expect logbook_line(tab) == "Your best: Gold, 0:27"
 }
 
 test "a finish that finds the storage full is lost on a reload, and its job is offered again" {

@@ -13,27 +13,28 @@ p { margin: 0; color: var(--parchment); font-size: 0.95rem; }
 
 .award { --emblem: 5.6rem; display: flex; align-items: center; gap: 1.1rem; }
 .award h2 { margin: 0 0 0.2rem; font: 1.6rem/1.1 var(--font-heading); }
+.best { color: var(--faded); }
 
 .seed { display: flex; align-items: center; justify-content: space-between; color: var(--faded); }
 .seed label { display: flex; align-items: center; gap: 0.5rem; color: inherit; font-weight: 400; white-space: nowrap; }
 .seed input { width: 5.2rem; min-height: 0; height: 2rem; padding: 0 0.5rem; color: var(--parchment); font-size: 1rem; }
 
 /* It keeps its height, so that a refusal doesn't move a button from under a finger. */
-.standing { display: flex; align-items: center; justify-content: space-between; gap: 0.5rem; min-height: 2.25rem; margin-top: -0.3rem; }
-.standing button { flex: none; }
-.standing p { line-height: 1.15; }
+.logbook-line { display: flex; align-items: center; justify-content: space-between; gap: 0.5rem; min-height: 2.25rem; margin-top: -0.3rem; }
+.logbook-line button { flex: none; }
+.logbook-line p { line-height: 1.15; }
 .earned { --emblem: 1.7em; display: flex; align-items: center; gap: 0.4em; }
+.unlogged { color: var(--faded); }
 .refusal { color: #ff9d8f; }
 
 .actions { display: flex; flex-wrap: wrap; gap: 0.5rem; }
 .actions button { flex: 1 1 auto; min-height: 2.75rem; font-size: 1rem; }
-.actions button:has(small) { display: grid; gap: 0; height: auto; padding-block: 0.3rem; }
-.actions small { color: inherit; font-weight: 400; }
-.best { color: var(--faded); }
+.actions .carry-on { display: grid; gap: 0; height: auto; padding-block: 0.3rem; }
+.carry-on small { color: inherit; font-weight: 400; }
 
 /* A second tap on the title's Carry on mustn't find Start again. So if the title's buttons take two
    rows, Carry on has the lower one, which is below the pause box's buttons. */
-.actions:has(small) { flex-wrap: wrap-reverse; }
+.actions.has-job { flex-wrap: wrap-reverse; }
 
 /* On a phone, a menu has to be short for its buttons to be in view. */
 @media (max-width: 30rem), (max-height: 34rem) {
@@ -47,5 +48,5 @@ p { margin: 0; color: var(--parchment); font-size: 0.95rem; }
 
 /* On the shortest screens, someone who has a job or a time saved can do without the introduction. */
 @media (max-height: 22rem) {
-  .menu:has(.actions small, .churches small + small) .blurb { display: none; }
+  .has-job-or-time .blurb { display: none; }
 }

@@ -4,13 +4,16 @@ import icons { Icon }
 import widgets/dialog
 import ./book
 import ./history
-import ./rules/rose { Church }
+import ./rules/rose { Church, Seed }
 import ./rules/run { Run }
 import ./rules/seal { Seal }
 import ./saves
 import ./seals
 import ./session
 import ./words
+
+live church = session.job.wall.church
+live seed = session.job.wall.seed
 
 action start() {
   skip if running
@@ -24,25 +27,47 @@ action start() {
   session.play(Run(session.job.wall))
 }
 
-// So that typing replaces the number, and doesn't add to it.
-action select_number() {
-  restart if running
-
-  await next_draw()
-  document.query_selector("#number:focus")?.as<HTMLInputElement>()?.select()
-}
-
 pub view Title() {
-  live church = session.job.wall.church
-  live seed = session.job.wall.seed
-  var typed: Text? = none
-  var is_refused = false
+  live has_job_or_time =
+    saves.unfinished is not none or Church.all.any(size => saves.best_ticks(size) is not none)
   var is_book_open = false
 
-  // Either way, the field goes back to naming the window that's shown.
-  fn take_number() {
-    text = @typed.take() else return
-    number = words.read_seed(text)
+  <section class="panel menu" class.has-job-or-time={@has_job_or_time}>
+    <h1>"Swinging the Panes Home"</h1>
+    <p class="blurb">
+      "The glass is back from the workshop. Swing each numbered pane to its opening, "
+      "and land only on stone."
+    </p>
+    <Sizes/>
+    <WindowChoice on.open_book={@is_book_open = true}/>
+    <StartButtons/>
+  </section>
+  if @is_book_open { <book.Book on.close={@is_book_open = false}/> }
+}
+
+view Sizes() {
+  <div class="churches" role="group" aria-label="Size of window">
+    for choice in Church.all {
+      <button aria-pressed={choice == @church} on.click={session.choose(choice, @seed)}>
+        {choice.label} " " <small>"{choice.panes} panes"</small>
+        if saves.best_ticks(choice) is some(ticks) {
+          " " <small>"Best {words.clock(ticks)}"</small>
+        }
+      </button>
+    }
+  </div>
+  <p class="targets">
+    <span><seals.Emblem seal={:gold}/>"{words.target(@church, :gold)}, no crack"</span>
+    <span><seals.Emblem seal={:silver}/>{words.target(@church, :silver)}</span>
+  </p>
+}
+
+// The window's number, and what the logbook says of it. A refusal takes the place of that until
+// another window is chosen or the logbook is opened.
+view WindowChoice(on.open_book) {
+  var is_refused = false
+
+  fn choose(number: Seed?) {
     @is_refused = number is none
     if number is some(chosen) { session.choose(@church, chosen) }
   }
@@ -53,89 +78,93 @@ pub view Title() {
     @is_refused = false
   }
 
-  <section class="panel menu">
-    <h1>"Swinging the Panes Home"</h1>
-    <p class="blurb">
-      "The glass is back from the workshop. Swing each numbered pane to its opening, "
-      "and land only on stone."
+  <div class="seed">
+    <NumberField on.number={choose(value)}/>
+    <button class="ghost small" on.click={session.choose(@church, session.any_seed())}>
+      <Icon name={icons.dices}/>"Another"
+    </button>
+  </div>
+  <div class="logbook-line">
+    if @is_refused {
+      <p class="refusal" role="alert">"Type a whole number from 1 to 999999."</p>
+    } else {
+      <BestSoFar/>
+    }
+    <button
+      class="small"
+      on.click={
+        @is_refused = false
+        on.open_book()
+      }
+    >
+      <Icon name={icons.book_open}/>"Logbook"
+    </button>
+  </div>
+}
+
+// It sends none if what was typed isn't a window's number.
+view NumberField(on.number: Seed?) {
+  var typed: Text? = none
+
+  // Either way, the field goes back to naming the window that's shown.
+  fn take_number() { on.number(words.read_seed(@typed.take() else return)) }
+
+  <form
+    on.submit={
+      take_number()
+      select_number()
+    }
+  >
+    <label>
+      "Window no."
+      <input
+        id="number"
+        inputmode="numeric"
+        enterkeyhint="go"
+        autocomplete="off"
+        value={@typed else "{@seed}"}
+        on.focus={select_number()}
+        on.input={@typed = value}
+        on.blur={take_number()}
+      />
+    </label>
+  </form>
+}
+
+// So that typing replaces the number, and doesn't add to it.
+action select_number() {
+  restart if running
+
+  await next_draw()
+  document.query_selector("#number:focus")?.as<HTMLInputElement>()?.select()
+}
+
+view BestSoFar() {
+  if history.book.entry(@church, @seed) is some(entry) {
+    <p class="earned"><seals.Emblem seal={entry.seal}/>"Your best: {words.standing(entry)}"</p>
+  } else {
+    <p class="unlogged">
+      if not (history.is_loading or history.is_unavailable) { "Not in your logbook yet" }
     </p>
-    <div class="churches" role="group" aria-label="Size of window">
-      for choice in Church.all {
-        <button aria-pressed={choice == @church} on.click={session.choose(choice, @seed)}>
-          {choice.label} " " <small>"{choice.panes} panes"</small>
-          if saves.best_ticks(choice) is some(ticks) {
-            " " <small>"Best {words.clock(ticks)}"</small>
-          }
-        </button>
-      }
-    </div>
-    <p class="targets">
-      <span><seals.Emblem seal={:gold}/>"{words.target(@church, :gold)}, no crack"</span>
-      <span><seals.Emblem seal={:silver}/>{words.target(@church, :silver)}</span>
-    </p>
-    <div class="seed">
-      <form
-        on.submit={
-          take_number()
-          select_number()
-        }
-      >
-        <label>
-          "Window no."
-          <input
-            id="number"
-            inputmode="numeric"
-            enterkeyhint="go"
-            autocomplete="off"
-            value={@typed else "{@seed}"}
-            on.focus={select_number()}
-            on.input={@typed = value}
-            on.blur={take_number()}
-          />
-        </label>
-      </form>
-      <button class="ghost small" on.click={session.choose(@church, session.any_seed())}>
-        <Icon name={icons.dices}/>"Another"
+  }
+}
+
+view StartButtons() {
+  <div class="actions" class.has-job={saves.unfinished is not none}>
+    if saves.unfinished is some(job) {
+      <button class="primary carry-on" autofocus on.click={session.play(saves.take_up(job))}>
+        "Carry on " <small>{words.progress(job.church, job.workshop)}</small>
       </button>
-    </div>
-    <div class="standing">
-      if @is_refused {
-        <p class="refusal" role="alert">"Type a whole number from 1 to 999999."</p>
-      } else if history.book.entry(@church, @seed) is some(entry) {
-        <p class="earned"><seals.Emblem seal={entry.seal}/>"Your best: {words.standing(entry)}"</p>
-      } else {
-        <p class="best">
-          if not (history.is_loading or history.is_unavailable) { "Not in your logbook yet" }
-        </p>
-      }
-      <button
-        class="small"
-        on.click={
-          @is_refused = false
-          @is_book_open = true
-        }
-      >
-        <Icon name={icons.book_open}/>"Logbook"
-      </button>
-    </div>
-    <div class="actions">
-      if saves.unfinished is some(job) {
-        <button class="primary" autofocus on.click={session.play(saves.take_up(job))}>
-          "Carry on " <small>{words.progress(job.church, job.workshop)}</small>
-        </button>
-        <button on.click={start()}>"Start this one"</button>
-      } else {
-        <button class="primary" autofocus on.click={start()}>"Take the rope"</button>
-      }
-    </div>
-  </section>
-  if @is_book_open { <book.Book on.close={@is_book_open = false}/> }
+      <button on.click={start()}>"Start this one"</button>
+    } else {
+      <button class="primary" autofocus on.click={start()}>"Take the rope"</button>
+    }
+  </div>
 }
 
 pub view Finished() {
-  live wall = session.job.wall
   live tally = session.job.tally
-  live seal = Seal.of(@wall.church, @tally)
+  live seal = Seal.of(@church, @tally)
 
   <section class="panel menu">
     // The heading takes the focus, so that a stray kick doesn't press a button.
@@ -144,15 +173,15 @@ pub view Finished() {
       <seals.Emblem seal={@seal} has_ribbons/>
       <div>
         <h2>"{@seal.label} seal"</h2>
-        <p>{words.next_seal(@wall.church, @seal)}</p>
+        <p>{words.next_seal(@church, @seal)}</p>
       </div>
     </div>
-    <p class="result">{words.summary(@wall, @tally)}</p>
-    if saves.best_ticks(@wall.church) is some(best) {
-      <p class="best">{words.against_best(@wall.church, @tally.ticks, best)}</p>
+    <p class="result">{words.summary(session.job.wall, @tally)}</p>
+    if saves.best_ticks(@church) is some(best) {
+      <p class="best">{words.against_best(@church, @tally.ticks, best)}</p>
     }
     <div class="actions">
-      <button class="primary" on.click={session.choose(@wall.church, session.any_seed())}>
+      <button class="primary" on.click={session.choose(@church, session.any_seed())}>
         "Next window"
       </button>
       <button on.click={start()}>"This one again"</button>
