@@ -51,7 +51,7 @@ pub view Book(on.close) {
             ></canvas>
             <span>
               <strong>"{entry.church.label} no. {entry.seed}"</strong> " "
-              <small>{words.standing(entry)}</small>
+              <small>{words.seal_and_time(entry)}</small>
               if entry.rival is some(rival) {
                 " " <small class="rival">"Rival {words.clock(rival.ticks)}"</small>
               }

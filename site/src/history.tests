@@ -28,7 +28,7 @@ test "the title shows its window's best seal and time, which a worse run leaves 
   expect logbook_line(tab) == "Not in your logbook yet"
 }
 
-test "an older release's best time makes no entry" {
+test "a best time that was saved without a finish makes no entry" {
   set_time_limit(2m)
   tab = carry_on(save_of([4, 7], bests: `{"church":"chapel","ticks":3000}`))
   tab.press("p")
@@ -85,7 +85,7 @@ test "a finish that finds the storage full is lost on a reload, and its job is o
   expect tab.is_visible("Carry on Chapel, 12 of 13 fitted")
 }
 
-test "a run from an older release's save counts for seal and time, and the earlier rival stays" {
+test "a run from a save with no recording counts for seal and time, and the earlier rival stays" {
   set_time_limit(2m)
   tab = quiet_title()
   finish_clean_run(tab, :chapel, 1)
@@ -192,8 +192,8 @@ test "a damaged entry is dropped alone" {
   tab = quiet_title()
   _ = plant(tab, :chapel, 1)
   _ = plant(tab, :abbey, 2)
-  sound = tab.stored_file("finishes/abbey")?.text() else panic("it was planted")
-  tab.store_file("finishes/abbey", each(sound.first_bytes(20), sound.replace("gold", "tin")).bytes)
+  intact = tab.stored_file("finishes/abbey")?.text() else panic("it was planted")
+  tab.store_file("finishes/abbey", each(intact.first_bytes(20), intact.replace("gold", "tin")).bytes)
   tab.reload()
   expect read_logbook(tab) == ["Chapel no. 1 Gold, 0:27 Rival 0:27"]
 }

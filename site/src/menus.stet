@@ -141,7 +141,7 @@ action select_number() {
 
 view BestSoFar() {
   if history.book.entry(@church, @seed) is some(entry) {
-    <p class="earned"><seals.Emblem seal={entry.seal}/>"Your best: {words.standing(entry)}"</p>
+    <p class="earned"><seals.Emblem seal={entry.seal}/>"Your best: {words.seal_and_time(entry)}"</p>
   } else {
     <p class="unlogged">
       if not (history.is_loading or history.is_unavailable) { "Not in your logbook yet" }

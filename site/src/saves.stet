@@ -17,7 +17,7 @@ pub data Unfinished {
   seed: Seed,
   workshop: Workshop,
   tally: Tally,
-  // The first releases saved no place.
+  // A save in the oldest format has no place.
   place: Place? = none,
   // The run so far, as `recording.write` gives it, if it's being recorded.
   recording: Text? = none,
@@ -183,7 +183,7 @@ fn Saved.finish(edit self, church: Church, seed: Seed, ticks: Size, replaceable:
 }
 
 fn read_save(text: Str) -> Saved? {
-  var found = decode<Saved>(text) else try sound_parts(text)
+  var found = decode<Saved>(text) else try readable_parts(text)
   if found.unfinished?.tally is some(tally)
       and max(tally.ticks, max(tally.kicks, tally.cracks)) > largest_count {
     found.unfinished = none
@@ -193,9 +193,9 @@ fn read_save(text: Str) -> Saved? {
 }
 
 // A part that can't be read is no reason to lose the others.
-fn sound_parts(text: Str) -> Saved? {
+fn readable_parts(text: Str) -> Saved? {
   document = json.parse(text) catch _ { return none }
-  var parts = Saved { unfinished: sound_job(document.at("unfinished")) }
+  var parts = Saved { unfinished: readable_job(document.at("unfinished")) }
   if document.at("bests").value() is :list(items) {
     for item in items {
       if json.try_decode<Best>(item.json()) is some(best) { parts.bests.push(best) }
@@ -205,7 +205,7 @@ fn sound_parts(text: Str) -> Saved? {
   parts
 }
 
-fn sound_job(part: json.Node) -> Unfinished? {
+fn readable_job(part: json.Node) -> Unfinished? {
   if decode<Unfinished>(part.json()) is some(job) { return job }
   var fields = part.tree() catch _ { return none }
 

@@ -10,20 +10,20 @@ import ./sample_saves { oldest_save, save_of }
 with test_tabs
 
 test "a save that has lost a pane, doubled one or is for another size of window isn't used" {
-  sound = save_of([0, 5])
+  intact = save_of([0, 5])
   (from, to) =
     each(("[0,5]", "[0]"), ("[0,5]", "[0,5,5]"), ("[0,5]", "[0,5,13]"), ("chapel", "abbey"))
-  tab = open_title("/", save: sound.replace(from, to))
+  tab = open_title("/", save: intact.replace(from, to))
   expect tab.is_visible("Take the rope")
 }
 
 test "a save with a pane in two places, or with nothing left to do, isn't used" {
   set_time_limit(2m)
-  sound = save_of([0, 5])
+  intact = save_of([0, 5])
   (text, button) = each(
-    (sound, "Carry on Chapel, 11 of 13 fitted"),
-    (sound.replace("null", "5"), "Take the rope"),
-    (sound.replace("[0,5]", "[0,5,1]"), "Take the rope"),
+    (intact, "Carry on Chapel, 11 of 13 fitted"),
+    (intact.replace("null", "5"), "Take the rope"),
+    (intact.replace("[0,5]", "[0,5,1]"), "Take the rope"),
     (save_of([]), "Take the rope"),
   )
 
@@ -56,20 +56,20 @@ fn damaged(part: Str, damage: Damage) -> Text {
   }
 }
 
-test "each sound part of a save is read, whatever is wrong with the others" (
+test "each intact part of a save is read, whatever is wrong with the others" (
   harm_to_job: Damage,
   bests: List<(Church, u16, Damage)>,
 ) {
   job = Unfinished { church: :abbey, seed: 7, workshop: Workshop(25), tally: Tally { ticks: 90 } }
-  var parts = List<Text>(), sound = List<Best>()
+  var parts = List<Text>(), intact = List<Best>()
   for (church, ticks, harm) in bests {
     parts.push(damaged(json.encode(Best { church, ticks }), harm))
-    if harm == :nothing { sound.push(Best { church, ticks }) }
+    if harm == :nothing { intact.push(Best { church, ticks }) }
   }
 
   text = "\{\"unfinished\":{damaged(json.encode(job), harm_to_job)},\"bests\":[{parts.join(",")}]}"
   expect read_save(text)
-    == Saved { unfinished: if harm_to_job == :nothing { job } else { none }, bests: sound }
+    == Saved { unfinished: if harm_to_job == :nothing { job } else { none }, bests: intact }
 }
 
 expect read_save("not a save") is none

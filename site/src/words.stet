@@ -141,7 +141,7 @@ pub fn next_seal(church: Church, earned: Seal) -> Text {
   }
 }
 
-pub fn standing(entry: Entry) -> Text { "{entry.seal.label}, {clock(entry.ticks)}" }
+pub fn seal_and_time(entry: Entry) -> Text { "{entry.seal.label}, {clock(entry.ticks)}" }
 
 // The window's number that someone has typed, if it is one.
 pub fn read_seed(typed: Str) -> Seed? { Seed.of(try typed.trim().parse_digits(10)) }

@@ -26,7 +26,7 @@ test "only the first 20 windows keep their rivals, and one that's lost doesn't c
   expect book.entries[20].seed == 2 and book.entries[20].rival is none
 }
 
-// Works out each entry by looking back from the latest finish, as the ticket words it.
+// Works out each entry by looking back from the latest finish.
 fn plain_entries(finishes: [Finish], recorded: Set<Text>) -> List<Entry> {
   var entries = List<Entry>()
   for latest in finishes.reversed() {

@@ -23,7 +23,7 @@ pub fn write(recording: [Controls]) -> Text {
 }
 
 pub fn parse(text: Str) -> Recording? {
-  body = try sound_body(text)
+  body = try checked_body(text)
   var recording = List<Controls>(), at = 0
   while at < body.size {
     controls = try controls_for(body[at])
@@ -37,9 +37,9 @@ pub fn parse(text: Str) -> Recording? {
   Recording.of(recording)
 }
 
-pub fn is_undamaged(text: Str) -> Bool { sound_body(text) is not none }
+pub fn is_undamaged(text: Str) -> Bool { checked_body(text) is not none }
 
-fn sound_body(text: Str) -> Str? {
+fn checked_body(text: Str) -> Str? {
   (sum, some(body)) = text.cut(':') else return none
   if sum == checksum(body) { body } else { none }
 }
