@@ -239,7 +239,7 @@ A page test can't stage the following, so the scripts in test/ drive the built p
   touch, and with both, either one being the main pointer. Those devices are emulated.
 
 A held Enter isn't checked. Stet's pages drop its repeats by themselves, so the test browser shows the
-same whether or not `ignore_repeats` in app.stet does too.
+same whether or not `is_unwanted_repeat` in keyboard.stet does too.
 
 A save is checked at run time, as it's read. A job is ignored if it has lost or doubled a pane, or has
 a count in its tally that's over 2^52. So is a best time that can't be read, but the rest of the save is

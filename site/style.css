@@ -68,7 +68,7 @@ dialog { background: #1a1426; }
   text-align: center;
 }
 
-.tools { grid-area: small; place-self: start end; z-index: 1; display: flex; gap: 0.4rem; margin: 0.6rem; }
+.tools { grid-area: small; place-self: start end; z-index: 1; display: flex; gap: 0.4rem; margin: 0.6rem; outline: none; }
 
 /* The panel, whichever is showing */
 

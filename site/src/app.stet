@@ -1,10 +1,8 @@
-import browser
 import icons { Icon }
 import widgets/dialog
-import widgets/shortcuts { Command }
 import widgets/tooltips
 import ./history
-import ./input
+import ./keyboard
 import ./menus
 import ./notice
 import ./panel
@@ -31,78 +29,11 @@ claim before session.play(next) {
 // Nothing but the news of a tick, such as the last pane going in, adds to the logbook.
 claim never uses history.enter except [session.announce]
 
-type Shortcut = pause | pause_or_carry_on | start_again | mute
-
-const commands = [
-  Command { id: Shortcut.pause_or_carry_on, label: "Pause, or carry on", keys: "p" },
-  Command { id: Shortcut.pause, label: "Pause", keys: "escape" },
-  Command { id: Shortcut.start_again, label: "Start again", keys: "r" },
-  Command { id: Shortcut.mute, label: "Sound", keys: "m" },
-]
-
-var listener = shortcuts.Listener()
-
-fn press(key: KeyEvent) {
-  if session.phase == :playing and input.press(key) { key.prevent_default() }
-}
-
-// A key that's pressed in a dialog never reaches the page's own handler, so this listens above it.
-task hear_shortcuts {
-  window.on_keydown(key => run_shortcut(key), capture: true)
-  await sleep(forever)
-}
-
-fn shortcut_for(key: KeyboardEvent) -> Shortcut? {
-  // When nothing has the focus, Stet follows a key with a copy of it, which isn't a second press.
-  if key.repeat or not key.is_trusted { return none }
-
-  // Shortcuts go by their letters and moving by a key's place, so in some layouts they clash.
-  if input.moves_her(key.code) { return none }
-  pressed = KeyEvent {
-    key: key.key,
-    code: key.code,
-    shift: key.shift_key,
-    ctrl: key.ctrl_key,
-    alt: key.alt_key,
-    meta: key.meta_key,
-    in_text_field: key.target?.as<HTMLInputElement>()?.type == "text",
-  }
-
-  @listener.press(pressed, commands)
-}
-
-fn run_shortcut(key: KeyboardEvent) {
-  match (shortcut_for(key) else return, session.phase) {
-    (:mute, _) => sound.toggle()
-    (:pause | :pause_or_carry_on, :playing) => session.pause()
-    (:pause_or_carry_on, :paused) => pause.resume()
-    (:start_again, :paused) if not pause.is_asking => session.start_again()
-    else => return
-  }
-
-  key.prevent_default()
-}
-
-// The browser takes each repeat of a held key for a new press, of whichever button or dialog the
-// first one has brought up.
-task ignore_repeats {
-  window.on_keydown(
-    key => if key.repeat and key.key is "Escape" | "Enter" | " " { key.prevent_default() },
-    capture: true,
-  )
-  await sleep(forever)
-}
-
-// Some browsers press a focused button when Space comes up, even if its going down was prevented.
-fn release(key: KeyEvent) {
-  if input.release(key) { key.prevent_default() }
-}
-
 view Page() {
   <main
     class="game dark phase-{session.phase.name}"
-    on.keydown={press(event)}
-    on.keyup={release(event)}
+    on.keydown={keyboard.press(event)}
+    on.keyup={keyboard.release(event)}
   >
     <stage.Outside/>
     <stage.Inside/>
@@ -124,7 +55,9 @@ view Page() {
 }
 
 view Tools() {
-  <div class="tools" on.keydown={input.ignore_space(event)} on.keyup={input.ignore_space(event)}>
+  // If Tab leaves the page from here, that pauses the game, and this takes the focus back
+  // afterward.
+  <div class="tools" tabindex="-1">
     <thumbs.Button
       class="icon"
       aria-label="Sound"

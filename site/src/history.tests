@@ -193,7 +193,10 @@ test "a damaged entry is dropped alone" {
   _ = plant(tab, :chapel, 1)
   _ = plant(tab, :abbey, 2)
   intact = tab.stored_file("finishes/abbey")?.text() else panic("it was planted")
-  tab.store_file("finishes/abbey", each(intact.first_bytes(20), intact.replace("gold", "tin")).bytes)
+  tab.store_file(
+    "finishes/abbey",
+    each(intact.first_bytes(20), intact.replace("gold", "tin")).bytes,
+  )
   tab.reload()
   expect read_logbook(tab) == ["Chapel no. 1 Gold, 0:27 Rival 0:27"]
 }

@@ -1,52 +1,28 @@
-// What the player is holding down, on the keyboard or on a touch screen.
+// What the player is holding down, as keyboard.stet and thumbs.stet report it.
 import ./rules/climber { Controls, Way }
 
-type Button = left | right | up | down | kick
-
-// These are places on the keyboard, so W, A, S and D are a cross in any layout.
-table button_for(code: Str) -> Button? {
-  "ArrowLeft" or "KeyA"  => :left
-  "ArrowRight" or "KeyD" => :right
-  "ArrowUp" or "KeyW"    => :up
-  "ArrowDown" or "KeyS"  => :down
-  "Space"                => :kick
-  else                   => none
-}
+pub type Move = left | right | up | down | kick
 
 // The share of the stick's width, around its middle, in which it does nothing.
 const dead_zone = 0.24
 
 pub data Stick { finger: Int? = none, run: Way = 0, pay_out: Way = 0 }
 
-var held_keys: List<Text> = []
+// Two keys may make the same move, so each is held by its own name.
+var held_keys = Map<Text, Move>()
 pub var stick = Stick {}
 var is_kick_touched = false
 
 // A tap can begin and end between two frames, and should still be a kick.
 var has_fresh_kick = false
 
-pub fn moves_her(code: Str) -> Bool { button_for(code) is not none }
-
-// Space moves her, so this keeps it from pressing a button that starts again, pauses or mutes.
-pub fn ignore_space(key: KeyEvent) {
-  if key.key == " " { key.prevent_default() }
-}
-
-// Returns false if this isn't one of the game's keys.
-pub fn press(key: KeyEvent) -> Bool {
-  if key.ctrl or key.meta or key.alt { return false }
-  button = button_for(key.code) else return false
-  if not @held_keys.has(key.code) { @held_keys.push(key.code) }
-  if button == :kick and not key.repeat { @has_fresh_kick = true }
-  true
+pub fn hold_key(name: Str, move: Move, is_repeat: Bool) {
+  @held_keys[name] = move
+  if move == :kick and not is_repeat { @has_fresh_kick = true }
 }
 
 // Returns false if the game wasn't holding this key.
-pub fn release(key: KeyEvent) -> Bool {
-  position = @held_keys.find(key.code) else return false
-  _ = @held_keys.remove(position)
-  true
-}
+pub fn release_key(name: Str) -> Bool { @held_keys.swap_remove(name) is not none }
 
 pub fn push_stick(touch: PointerEvent) {
   @stick.finger = touch.id
@@ -80,7 +56,7 @@ pub fn release_kick() { @is_kick_touched = false }
 pub fn release_all() {
   @stick = Stick {}
   @is_kick_touched = false
-  @held_keys = []
+  @held_keys = Map()
   @has_fresh_kick = false
 }
 
@@ -95,8 +71,8 @@ pub fn read() -> Controls {
   Controls { run: way(:left, :right), pay_out: way(:up, :down), kick }
 }
 
-fn is_held(button: Button) -> Bool { @held_keys.any(code => button_for(code) == button) }
+fn is_held(move: Move) -> Bool { @held_keys.any((_, held) => held == move) }
 
-fn way(backward: Button, forward: Button) -> Way {
+fn way(backward: Move, forward: Move) -> Way {
   (if is_held(forward) { 1 } else { 0 }) - (if is_held(backward) { 1 } else { 0 })
 }

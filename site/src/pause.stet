@@ -1,6 +1,5 @@
 // The pause box, and the question that it asks if another tab's job is in the way.
 import widgets/dialog
-import ./input
 import ./panel
 import ./race
 import ./saves
@@ -72,13 +71,7 @@ pub view Paused() {
       </ul>
       <div class="actions">
         <button class="primary" autofocus on.click={resume()}>"Carry on"</button>
-        <button
-          on.click={session.start_again()}
-          on.keydown={input.ignore_space(event)}
-          on.keyup={input.ignore_space(event)}
-        >
-          "Start again"
-        </button>
+        <button data-ignores-space on.click={session.start_again()}>"Start again"</button>
         <button class="leave" on.click={session.choose(@wall.church, @wall.seed)}>
           "Leave the rope"
         </button>

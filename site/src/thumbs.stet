@@ -28,7 +28,13 @@ pub view Button(on.press, children: view(), ...button) {
     }
   }
 
-  <button class="spare" on.click={on.press()} on.touchend={lift(event.handle)} ...>
+  <button
+    class="spare"
+    data-ignores-space
+    on.click={on.press()}
+    on.touchend={lift(event.handle)}
+    ...
+  >
     children()
   </button>
 }
