@@ -1,4 +1,3 @@
-import icons { Icon }
 import widgets/dialog
 import widgets/tooltips
 import ./history
@@ -10,10 +9,10 @@ import ./pause
 import ./rules/job { Job }
 import ./saves
 import ./session
-import ./sound
 import ./speaker { Speaker, WebAudio }
 import ./stage
 import ./thumbs
+import ./tools
 
 with Speaker = WebAudio {}
 
@@ -45,41 +44,11 @@ view Page() {
       }
       :finished => <menus.Finished/>
     }
-    <Tools/>
+    <tools.Tools/>
     if session.phase is :playing | :paused { <thumbs.Pad/> }
     if session.phase == :paused { <pause.Paused/> }
     <dialog.ConfirmDialog/>
     <notice.Board is_playing={session.phase == :playing}/>
     <tooltips.Tooltips/>
   </main>
-}
-
-view Tools() {
-  // If Tab leaves the page from here, that pauses the game, and this takes the focus back
-  // afterward.
-  <div class="tools" tabindex="-1">
-    <thumbs.Button
-      class="icon"
-      aria-label="Sound"
-      data-tip="Sound"
-      data-tip-keys="M"
-      data-tip-side="bottom"
-      aria-pressed={sound.is_on}
-      on.press={sound.toggle()}
-    >
-      <Icon name={if sound.is_on { icons.volume_2 } else { icons.volume_x }}/>
-    </thumbs.Button>
-    if session.phase is :playing | :paused {
-      <thumbs.Button
-        class="icon"
-        aria-label="Pause and help"
-        data-tip="Pause and help"
-        data-tip-keys="P"
-        data-tip-side="bottom"
-        on.press={session.pause()}
-      >
-        <Icon name={icons.pause}/>
-      </thumbs.Button>
-    }
-  </div>
 }

@@ -39,6 +39,3 @@
 }
 
 .kick { width: 6rem; height: 6rem; font-size: 1.2rem; }
-
-/* With a finger on the picture too, the browser would otherwise take a tap for the start of a pinch. */
-.spare { touch-action: none; }
