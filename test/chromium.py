@@ -1,7 +1,5 @@
-"""Drives the built page in Chromium, for the devices and faults that a page test can't stage."""
+"""Starts Chromium, and speaks its DevTools protocol. The game's own steps are in game.py."""
 import contextlib
-import functools
-import http.server
 import json
 import os
 import select
@@ -9,15 +7,25 @@ import shutil
 import signal
 import subprocess
 import tempfile
-import threading
 import time
 
+# The seconds to wait for anything, which is enough for a slow machine.
 PATIENCE = 60
 
+FLAGS = [
+    "--headless",
+    # Chromium's sandbox won't start for root, which is who runs the tests in a container. The only
+    # page that's opened is our own.
+    "--no-sandbox",
+    # With pipes, there's no port to choose, and no need for a WebSocket library.
+    "--remote-debugging-pipe",
+    # Nothing should leave this machine, not even a check for updates.
+    "--disable-background-networking",
+]
 
-class QuietHandler(http.server.SimpleHTTPRequestHandler):
-    def log_message(self, *_):
-        pass
+# Chromium reads commands from descriptor 3 and writes replies to 4, but Popen can only connect 0 to 2.
+# So a shell moves its input and output to those, and gives Chromium /dev/null in their place.
+WITH_PIPES_MOVED = ["sh", "-c", 'exec "$@" 3<&0 4>&1 </dev/null >/dev/null', "sh"]
 
 
 class Tab:
@@ -28,6 +36,8 @@ class Tab:
         self.unread, self.last_id, self.session = b"", 0, None
         target = self.call_browser("Target.createTarget", url="about:blank")["targetId"]
         self.session = self.call_browser("Target.attachToTarget", targetId=target, flatten=True)["sessionId"]
+
+        # Without this, a headless tab doesn't count as having the focus.
         self.call("Emulation.setFocusEmulationEnabled", enabled=True)
 
     def call_browser(self, method, **params):
@@ -37,6 +47,7 @@ class Tab:
         return self.send({"method": method, "params": params, "sessionId": self.session})
 
     def send(self, message):
+        """Each message is JSON that ends in a zero byte. Events that come before the reply are dropped."""
         self.last_id += 1
         os.write(self.commands, json.dumps({**message, "id": self.last_id}).encode() + b"\0")
         while True:
@@ -59,7 +70,7 @@ class Tab:
     def wait_until(self, condition):
         deadline = time.monotonic() + PATIENCE
         while not condition():
-            assert time.monotonic() < deadline, f"gave up waiting, at: {self.texts('main')}"
+            assert time.monotonic() < deadline, f"gave up waiting, at: {self.texts('body')}"
             time.sleep(0.02)
 
     def wait_for_frames(self, count=3):
@@ -68,6 +79,13 @@ class Tab:
 
     def resize(self, width, height):
         self.call("Emulation.setDeviceMetricsOverride", width=width, height=height, deviceScaleFactor=1, mobile=False)
+
+    def visit(self, address):
+        self.call("Page.navigate", url=address)
+
+    def run_before_each_page(self, script):
+        self.call("Page.enable")
+        self.call("Page.addScriptToEvaluateOnNewDocument", source=script)
 
     def texts(self, selector):
         return self.evaluate(f"[...document.querySelectorAll({json.dumps(selector)})].map(it => it.textContent)")
@@ -92,58 +110,20 @@ class Tab:
         self.key("keyDown", place, letter)
         self.key("keyUp", place, letter)
 
-    def tally(self):
-        return self.texts(".tally dd")
-
-    def is_paused(self):
-        return self.texts("dialog h1") == ["Paused"]
-
-    def take_the_rope(self):
-        self.click(".actions .primary")
-        self.wait_until(self.tally)
-
-    def fit_first_pane(self):
-        # The page's clock is the real one, so the key comes up from inside, where it can't be late.
-        self.evaluate("""(async () => {
-          const key = step => document.querySelector("main")
-            .dispatchEvent(new KeyboardEvent(step, { code: "ArrowDown", bubbles: true }))
-          key("keydown")
-          while (!document.querySelector(".advice").textContent.startsWith("Hold still")) {
-            await new Promise(requestAnimationFrame)
-          }
-          key("keyup")
-        })()""")
-        self.wait_until(lambda: self.texts(".in-hand .pane") == ["2"] or self.texts("h1") == ["Every pane is home"])
-
-    def saved_job(self):
-        return json.loads(self.evaluate("localStorage.panes") or "{}").get("unfinished")
-
 
 @contextlib.contextmanager
-def open_game(width, height, flags=(), saved_job=None):
-    """A fresh browser, at the title of chapel no. 1."""
+def open_tab(flags=()):
+    """A blank tab in a fresh browser, which has a profile of its own."""
     program = os.environ.get("CHROME") or os.environ.get("CHROME_PATH") or shutil.which("chromium")
     assert program, "Chromium wasn't found"
-    handler = functools.partial(QuietHandler, directory=os.environ["SITE"])
-    with http.server.ThreadingHTTPServer(("127.0.0.1", 0), handler) as server, \
-            tempfile.TemporaryDirectory(ignore_cleanup_errors=True) as profile:
-        threading.Thread(target=server.serve_forever, daemon=True).start()
+    with tempfile.TemporaryDirectory(ignore_cleanup_errors=True) as profile:
+        # It gets a process group of its own, so that its helpers can be ended with it.
         browser = subprocess.Popen(
-            ["sh", "-c", 'exec "$@" 3<&0 4>&1 </dev/null >/dev/null', "sh", program, "--headless", "--no-sandbox",
-             "--remote-debugging-pipe", "--disable-background-networking", f"--user-data-dir={profile}", *flags],
+            [*WITH_PIPES_MOVED, program, *FLAGS, f"--user-data-dir={profile}", *flags],
             stdin=subprocess.PIPE, stdout=subprocess.PIPE, stderr=subprocess.DEVNULL, start_new_session=True,
         )
-        try:
-            tab = Tab(browser.stdin.fileno(), browser.stdout.fileno())
-            tab.resize(width, height)
-            if saved_job:
-                save = json.dumps({"unfinished": saved_job})
-                tab.call("Page.enable")
-                tab.call("Page.addScriptToEvaluateOnNewDocument", source=f"localStorage.panes ??= {json.dumps(save)}")
-            tab.call("Page.navigate", url=f"http://127.0.0.1:{server.server_port}/?church=chapel&window=1")
-            tab.wait_until(lambda: tab.texts(".actions .primary"))
-            yield tab
-        finally:
-            os.killpg(browser.pid, signal.SIGKILL)
-            browser.wait()
-            server.shutdown()
+        with browser:
+            try:
+                yield Tab(browser.stdin.fileno(), browser.stdout.fileno())
+            finally:
+                os.killpg(browser.pid, signal.SIGKILL)

@@ -1,15 +1,28 @@
 #!/usr/bin/env python3
 """Restarts the browser's GPU process, as a driver's reset would, and checks what comes back."""
-from chromium import open_game
+import unittest
 
-GPU_CANVASES = [
-    "--enable-gpu", "--ignore-gpu-blocklist", "--enable-gpu-rasterization", "--use-gl=angle",
-    "--use-angle=swiftshader", "--enable-unsafe-swiftshader", "--disable-gpu-process-crash-limit",
+from game import LESS_MOTION, open_game
+
+FLAGS = [
+    # A canvas is lost in a reset only if the GPU holds it.
+    "--enable-gpu", "--ignore-gpu-blocklist", "--enable-gpu-rasterization",
+    # SwiftShader is a GPU in software, so no graphics card is needed.
+    "--use-gl=angle", "--use-angle=swiftshader", "--enable-unsafe-swiftshader",
+    # Otherwise Chromium gives up on the GPU after a few resets.
+    "--disable-gpu-process-crash-limit",
+    LESS_MOTION,
 ]
-LESS_MOTION = ["--force-prefers-reduced-motion"]
 
 # These change from frame to frame while she works, as the opening glows.
 MOVING = ["layer-worker", "layer-shadow"]
+
+ONE_PANE_LEFT = {
+    "church": "chapel",
+    "seed": 1,
+    "workshop": {"list": [0], "in_hand": None, "fitted": [False] + [True] * 12},
+    "tally": {"ticks": 7200, "kicks": 20, "cracks": 2},
+}
 
 
 def pictures(tab):
@@ -53,42 +66,41 @@ def expect_pictures_back(tab, screen, moving=()):
     assert not wrong, f"{screen}: these didn't come back: {wrong}"
 
 
-with open_game(1280, 800, GPU_CANVASES + LESS_MOTION) as tab:
-    expect_pictures_back(tab, "on the title")
+class GraphicsReset(unittest.TestCase):
+    def test_the_pictures_come_back_and_the_job_is_untouched(self):
+        with open_game(1280, 800, FLAGS) as game:
+            expect_pictures_back(game.tab, "on the title")
 
-    tab.take_the_rope()
-    tab.fit_first_pane()
-    saved = tab.saved_job()
-    expect_pictures_back(tab, "while she works", moving=MOVING)
-    assert tab.tally()[:2] == ["1 of 13", "0"] and not tab.is_paused()
-    assert tab.saved_job() == saved
+            game.take_the_rope()
+            game.fit_first_pane()
+            saved = game.saved_job()
+            expect_pictures_back(game.tab, "while she works", moving=MOVING)
+            assert game.tally()[:2] == ["1 of 13", "0"] and not game.is_paused()
+            assert game.saved_job() == saved
 
-    tab.press("KeyP", "p")
-    tally, saved = tab.tally(), tab.saved_job()
-    expect_pictures_back(tab, "during a pause")
-    assert tab.is_paused() and tab.tally() == tally
-    assert tab.saved_job() == saved and saved["recording"]
+            game.pause()
+            tally, saved = game.tally(), game.saved_job()
+            expect_pictures_back(game.tab, "during a pause")
+            assert game.is_paused() and game.tally() == tally
+            assert game.saved_job() == saved and saved["recording"]
 
-# Every canvas comes back on the other screens too, at a phone's size, where one picture is hidden.
-ONE_PANE_LEFT = {
-    "church": "chapel",
-    "seed": 1,
-    "workshop": {"list": [0], "in_hand": None, "fitted": [False] + [True] * 12},
-    "tally": {"ticks": 7200, "kicks": 20, "cracks": 2},
-}
+    def test_every_canvas_comes_back_on_a_phone_where_one_picture_is_hidden(self):
+        with open_game(390, 700, FLAGS, saved_job=ONE_PANE_LEFT) as game:
+            tab = game.tab
+            expect_pictures_back(tab, "on a phone's title")
+            game.take_the_rope()
+            game.pause()
+            expect_pictures_back(tab, "during a phone's pause")
+            game.carry_on()
+            game.fit_first_pane()
+            expect_pictures_back(tab, "at the finish")
 
-with open_game(390, 700, GPU_CANVASES + LESS_MOTION, saved_job=ONE_PANE_LEFT) as tab:
-    expect_pictures_back(tab, "on a phone's title")
-    tab.take_the_rope()
-    tab.press("KeyP", "p")
-    expect_pictures_back(tab, "during a phone's pause")
-    tab.press("KeyP", "p")
-    tab.wait_until(lambda: not tab.is_paused())
-    tab.fit_first_pane()
-    expect_pictures_back(tab, "at the finish")
+            tab.click(".actions .primary")
+            tab.wait_until(lambda: tab.texts(".logbook-line button"))
+            tab.click(".logbook-line button")
+            tab.wait_until(lambda: any(name == "entry-chapel-1" and any(pixels) for name, pixels in pictures(tab)))
+            expect_pictures_back(tab, "in the logbook")
 
-    tab.click(".actions .primary")
-    tab.wait_until(lambda: tab.texts(".logbook-line button"))
-    tab.click(".logbook-line button")
-    tab.wait_until(lambda: any(name == "entry-chapel-1" and any(pixels) for name, pixels in pictures(tab)))
-    expect_pictures_back(tab, "in the logbook")
+
+if __name__ == "__main__":
+    unittest.main()

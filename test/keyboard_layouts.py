@@ -1,41 +1,25 @@
 #!/usr/bin/env python3
 """Presses keys as other layouts send them, where a key's place and its letter differ."""
+import unittest
 from string import ascii_letters
 
-from chromium import open_game
+from game import LESS_MOTION, SOUND, open_game
 
-with open_game(640, 400) as tab:
-    tab.take_the_rope()
-    tab.fit_first_pane()
-    tab.press("KeyP", "p")
-    tally, saved = tab.tally(), tab.saved_job()
-
-    # On Colemak, the key in S's place types R.
-    tab.press("KeyS", "r")
-    assert tab.is_paused() and tab.tally() == tally and tally[0] == "1 of 13", tab.tally()
-    assert saved and tab.saved_job() == saved
-
-    tab.click("dialog .primary")
-    tab.wait_until(lambda: not tab.is_paused())
-    tab.key("keyDown", "KeyS", "r")
-    tab.wait_for_frames(20)
-    tab.press("KeyP", "p")
-    tab.key("keyUp", "KeyS", "r")
-    assert tab.saved_job()["place"]["y"] > saved["place"]["y"], "it didn't pay out rope"
-
-    tab.press("KeyR", "r")
-    assert not tab.is_paused() and tab.tally()[0] == "0 of 13" and not tab.saved_job()
+# Each key is its place, and then the letter that it types.
+COLEMAK_R = ("KeyS", "r")
+DVORAK_P, DVORAK_R = ("KeyR", "p"), ("KeyO", "r")
+AZERTY_M = ("Semicolon", "m")
+RUSSIAN = [("KeyP", "з"), ("KeyR", "к"), ("KeyM", "ь")]
 
 MOVING_PLACES = ["KeyW", "KeyA", "KeyS", "KeyD", "ArrowUp", "ArrowLeft", "ArrowDown", "ArrowRight", "Space"]
-RUSSIAN = [("KeyP", "з"), ("KeyR", "к"), ("KeyM", "ь")]
 
 
 def state(tab):
     """What a shortcut can change. Starting again ends the pause, so that shows too."""
-    return tab.evaluate("""[
-      document.querySelector("main").className,
-      document.querySelector("[aria-label=Sound]").ariaPressed,
-    ]""")
+    return tab.evaluate(f"""({{
+      phase: document.querySelector("main").className,
+      sound: document.querySelector("{SOUND}").ariaPressed,
+    }})""")
 
 
 def expect_no_shortcut(tab, screen):
@@ -45,17 +29,42 @@ def expect_no_shortcut(tab, screen):
         assert state(tab) == before, f"{screen}: {place} is a shortcut when it types {letter}"
 
 
-# Whatever letter a key that moves her types, it's no shortcut on any screen.
-with open_game(640, 400, ["--force-prefers-reduced-motion"]) as tab:
-    expect_no_shortcut(tab, "on the title")
-    tab.take_the_rope()
-    expect_no_shortcut(tab, "while she works")
+class KeyboardLayouts(unittest.TestCase):
+    def test_colemaks_r_pays_out_rope_and_never_starts_again(self):
+        with open_game(640, 400) as game:
+            game.take_the_rope()
+            game.fit_first_pane()
+            game.pause()
+            tally, saved = game.tally(), game.saved_job()
 
-    # The other keys go by their letters. These are Dvorak's P and R, and AZERTY's M.
-    tab.press("KeyR", "p")
-    assert tab.is_paused()
-    expect_no_shortcut(tab, "during a pause")
-    tab.press("KeyO", "r")
-    assert not tab.is_paused()
-    tab.press("Semicolon", "m")
-    assert state(tab)[1] == "false"
+            game.tab.press(*COLEMAK_R)
+            assert game.is_paused() and game.tally() == tally and tally[0] == "1 of 13", game.tally()
+            assert saved and game.saved_job() == saved
+
+            game.tab.click("dialog .primary")
+            game.tab.wait_until(lambda: not game.is_paused())
+            game.tab.key("keyDown", *COLEMAK_R)
+            game.tab.wait_for_frames(20)
+            game.pause()
+            game.tab.key("keyUp", *COLEMAK_R)
+            assert game.saved_job()["place"]["y"] > saved["place"]["y"], "it didn't pay out rope"
+
+            game.tab.press("KeyR", "r")
+            assert not game.is_paused() and game.tally()[0] == "0 of 13" and not game.saved_job()
+
+    def test_shortcuts_go_by_their_latin_letters_except_on_keys_that_move_her(self):
+        with open_game(640, 400, [LESS_MOTION]) as game:
+            expect_no_shortcut(game.tab, "on the title")
+            game.take_the_rope()
+            expect_no_shortcut(game.tab, "while she works")
+            game.tab.press(*DVORAK_P)
+            assert game.is_paused()
+            expect_no_shortcut(game.tab, "during a pause")
+            game.tab.press(*DVORAK_R)
+            assert not game.is_paused()
+            game.tab.press(*AZERTY_M)
+            assert state(game.tab)["sound"] == "false"
+
+
+if __name__ == "__main__":
+    unittest.main()
