@@ -1,3 +1,4 @@
+// What the page tests share: ways to open a tab, the player's steps, and readings of the page.
 import test_tabs { BrowserTab, TestColor, becomes_true, css, open_blank_tab, role, wait }
 import ./rules/rose { Church, Seed }
 import ./sample_saves { job_in, save_near_end }
@@ -124,8 +125,7 @@ pub fn read_logbook(tab: BrowserTab) -> List<Text> {
 
 // The color of a layer of the outside picture on the desktop, in meters from the rose's middle.
 pub fn outside(tab: BrowserTab, layer: Str, x: F64, y: F64) -> TestColor {
-  // The picture is 857.6 by 800 pixels, and runs from 7.82 meters above the middle to 5.75 below
-  // it.
+  // The picture is 857.6 by 800 pixels, and runs from 7.82 m above the middle to 5.75 m below it.
   scale = 800.0 / 13.57
   tab.color_at(css(".layer-{layer}"), 857.6 / 2.0 + x * scale, (y + 7.82) * scale)
 }

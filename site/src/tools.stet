@@ -5,8 +5,7 @@ import ./session
 import ./sound
 
 pub view Tools() {
-  // If Tab leaves the page from here, that pauses the game, and this takes the focus back
-  // afterward.
+  // Tabbing out of the page from here pauses the game, and this takes the focus when it goes on.
   <div class="tools" tabindex="-1">
     <Button
       aria-label="Sound"
